@@ -1,0 +1,88 @@
+// What a bird knows, and how it decides. A taste enters a Mind only through `learn`, after a bite.
+import ./wings { Wings, likeness }
+
+pub type Taste = bitter | tasty
+
+pub const remembered_meals = 12
+
+// Hunger and risk share a scale, and a bird attacks when its hunger is the greater.
+pub const starving = 1000
+
+pub type Hunger = Int where 0 <= it <= starving
+
+// A bitter meal makes this many times the impression that a tasty one does.
+const bitter_weight = 2
+
+// A bird gives any wings the benefit of the doubt, as if it had once enjoyed a pair just like them.
+const doubt = 100
+
+pub data Meal { wings: Wings, taste: Taste }
+
+// The meals run from the oldest to the latest.
+pub type Mind { pub readonly meals: List<Meal> = [], pub readonly hunger: Hunger = 0 }
+  claim @meals.size <= remembered_meals
+
+pub fn Mind.new() -> Mind { Mind {} }
+
+// How strongly these wings remind a bird of its meals that had this taste.
+fn reminder(meals: [Meal], wings: Wings, taste: Taste) -> Int {
+  claim result >= 0
+
+  meals.sum(meal => if meal.taste == taste { Int(likeness(meal.wings, wings)) } else { 0 })
+}
+
+pub fn Mind.risk(self, wings: Wings) -> Int {
+  claim 0 <= result < starving
+
+  // A bird is wary of just those wings that have some likeness to a bitter meal that it remembers.
+  claim (result > 0)
+    == any meal in @meals { meal.taste == :bitter and likeness(meal.wings, wings) > 0 }
+
+  warning = bitter_weight * reminder(@meals, wings, :bitter)
+  temptation = doubt + reminder(@meals, wings, :tasty)
+  starving * warning / (warning + temptation)
+}
+
+pub fn Mind.would_attack(self, wings: Wings) -> Bool {
+  // No pattern protects its wearer for ever, and a full bird leaves everyone alone.
+  claim if @hunger == starving { result }
+  claim if @hunger == 0 { not result }
+
+  @hunger > @risk(wings)
+}
+
+// Any bite takes the bird's hunger away, since a tasty one fills it and a bitter one sickens it.
+pub fn Mind.learn(edit self, meal: Meal) {
+  spec forgotten = if old @meals.size == remembered_meals { 1 } else { 0 }
+  claim @meals == (old @meals)[forgotten..] + [meal]
+  claim @hunger == 0
+
+  if @meals.size == remembered_meals { _ = @meals.remove(0) }
+  @meals.push(meal)
+  @hunger = 0
+}
+
+// Hunger comes back quickly at first and then ever more slowly. So a bird soon tries wings that it
+// only doubts, and holds out for a long time against those that it dreads.
+pub fn Mind.grow_hungrier(edit self) {
+  claim @hunger > old @hunger or @hunger == starving
+  claim @meals == old @meals
+
+  @hunger += (starving - @hunger).ceil_div(24)
+}
+
+// Two birds with the same meals agree about the same markings, whoever is wearing them. If they're
+// equally hungry too, they make the same choice.
+pub proof fn identical_wings_look_equally_risky(one: Mind, other: Mind, a: Wings, b: Wings) {
+  require one.meals == other.meals and a.panes == b.panes
+  claim one.risk(a) == other.risk(b)
+  claim if one.hunger == other.hunger { one.would_attack(a) == other.would_attack(b) }
+}
+
+// Apart from what it pushes out of memory, a bitter meal makes no wings look safer, and a tasty
+// one makes none look riskier.
+pub proof fn meals_teach_the_right_lesson(before: Mind, after: Mind, meal: Meal, seen: Wings) {
+  require after.meals == before.meals + [meal]
+  claim if meal.taste == :bitter { after.risk(seen) >= before.risk(seen) }
+  claim if meal.taste == :tasty { after.risk(seen) <= before.risk(seen) }
+}
