@@ -1,0 +1,146 @@
+// The living butterflies, and the books that account for them. Other modules can only change a
+// Population through these methods, so the books balance whatever they do.
+import shading { Vec2 }
+import ./mind { Meal, Mind, Taste }
+import ./wings { Pane, Pigment, Wings, difference }
+
+// Each release starts a new `cloud`, which its descendants belong to as well. The `body` is
+// whatever a butterfly needs to move about, and these rules don't look inside it.
+pub data Butterfly<Body> { id: Int, taste: Taste, wings: Wings, cloud: Int, body: Body }
+
+// A butterfly as others see it. The id lets a bird keep its eye on one.
+pub data Sighting { id: Int, wings: Wings, at: Vec2 }
+
+pub data Ledger { released: Int = 0, born: Int = 0, eaten: Int = 0, died_old: Int = 0 }
+
+pub type Population<Body> {
+  pub readonly butterflies: List<Butterfly<Body>> = [],
+  bitter: Ledger = Ledger {},
+  tasty: Ledger = Ledger {},
+  next_id: Int = 0,
+}
+  // Each population is exactly its releases and births minus its deaths.
+  claim @butterflies.count(one => one.taste == :bitter) == balance(@bitter)
+  claim @butterflies.count(one => one.taste == :tasty) == balance(@tasty)
+  // The ids ascend, so no two butterflies share one.
+  claim every one in @butterflies { one.id < @next_id }
+  claim every later in 0..@butterflies.size {
+    every earlier in 0..later { @butterflies[earlier].id < @butterflies[later].id }
+  }
+
+spec fn balance(ledger: Ledger) -> Int {
+  ledger.released + ledger.born - ledger.eaten - ledger.died_old
+}
+
+// The books have gained this entry for one taste, and nothing else in them has changed.
+spec fn is_booked<Body>(
+  before: Population<Body>,
+  after: Population<Body>,
+  taste: Taste,
+  entry: Ledger,
+) -> Bool {
+  (was, now) = (before.ledger(taste), after.ledger(taste))
+  other: Taste = if taste == :bitter { :tasty } else { :bitter }
+  now.released == was.released + entry.released
+    and now.born == was.born + entry.born
+    and now.eaten == was.eaten + entry.eaten
+    and now.died_old == was.died_old + entry.died_old
+    and after.ledger(other) == before.ledger(other)
+}
+
+pub fn Population.new<Body>() -> Population<Body> { Population {} }
+
+pub fn Population.ledger<Body>(self, taste: Taste) -> Ledger {
+  if taste == :bitter { @bitter } else { @tasty }
+}
+
+pub fn Population.alive<Body>(self, taste: Taste) -> Int {
+  claim result == balance(@ledger(taste))
+
+  @butterflies.count(one => one.taste == taste)
+}
+
+pub fn Population.release<Body>(
+  edit self,
+  taste: Taste,
+  wings: Wings,
+  cloud: Int,
+  take body: Body,
+) {
+  claim is_booked(old self, self, taste, Ledger { released: 1 })
+  claim @butterflies.last() is some(new) and new.taste == taste and new.wings == wings
+
+  @butterflies.push(Butterfly { id: @next_id, taste, wings, cloud, body })
+  @next_id += 1
+  if taste == :bitter { @bitter.released += 1 } else { @tasty.released += 1 }
+}
+
+pub data Mutation { pane: Pane, pigment: Pigment }
+
+// A child has its parent's taste, and wings that differ from its parent's in at most one pane.
+pub fn Population.breed<Body>(edit self, parent: Size, mutation: Mutation?, take body: Body) {
+  require parent < @butterflies.size
+  spec mother = old @butterflies[parent]
+  claim is_booked(old self, self, mother.taste, Ledger { born: 1 })
+  claim @butterflies.last() is some(child)
+    and child.taste == mother.taste
+    and difference(mother.wings, child.wings) <= 1
+
+  (taste, cloud) = (@butterflies[parent].taste, @butterflies[parent].cloud)
+  var wings = @butterflies[parent].wings
+  if mutation is some(change) { wings = wings.repainted(change.pane, change.pigment) }
+  @butterflies.push(Butterfly { id: @next_id, taste, wings, cloud, body })
+  @next_id += 1
+  if taste == :bitter { @bitter.born += 1 } else { @tasty.born += 1 }
+}
+
+pub fn Population.die_of_age<Body>(edit self, index: Size) {
+  require index < @butterflies.size
+  spec dead = old @butterflies[index]
+  claim is_booked(old self, self, dead.taste, Ledger { died_old: 1 })
+  claim every one in @butterflies { one.id != dead.id }
+
+  taste = @butterflies.remove(index).taste
+  if taste == :bitter { @bitter.died_old += 1 } else { @tasty.died_old += 1 }
+}
+
+// A bird learns the true taste of what it bites. It swallows a tasty butterfly and spits out a
+// bitter one, which survives if the bite was gentle.
+pub fn Population.bite<Body>(edit self, index: Size, edit mind: Mind, is_gentle: Bool) {
+  require index < @butterflies.size
+  spec prey = old @butterflies[index]
+  spec survives = prey.taste == :bitter and is_gentle
+  claim mind.meals.last() == Meal { wings: prey.wings, taste: prey.taste }
+  claim is_booked(old self, self, prey.taste, Ledger { eaten: if survives { 0 } else { 1 } })
+  claim survives == any one in @butterflies { one.id == prey.id }
+
+  taste = @butterflies[index].taste
+  mind.learn(Meal { wings: @butterflies[index].wings, taste })
+  if taste == :bitter and is_gentle { return }
+  _ = @butterflies.remove(index)
+  if taste == :bitter { @bitter.eaten += 1 } else { @tasty.eaten += 1 }
+}
+
+// `move` isn't told a butterfly's taste, so the way that one flies can't give it away.
+pub fn Population.move_each<Body>(edit self, move: fn(Size, edit Body)) {
+  for index in 0..@butterflies.size { move(index, edit @butterflies[index].body) }
+}
+
+// The sightings are in the butterflies' own order.
+pub fn Population.sightings<Body>(self, place: pure fn(Body) -> Vec2) -> List<Sighting> {
+  @butterflies.map(one => Sighting { id: one.id, wings: one.wings, at: place(one.body) })
+}
+
+// Two populations that differ only in their tastes look exactly the same.
+pub proof fn taste_is_invisible<Body>(
+  a: Population<Body>,
+  b: Population<Body>,
+  place: pure fn(Body) -> Vec2,
+) {
+  require a.butterflies.size == b.butterflies.size
+  require every index, one in a.butterflies {
+    identical(b.butterflies[index], Butterfly { ..one, taste: b.butterflies[index].taste })
+  }
+
+  claim identical(a.sightings(place), b.sightings(place))
+}
