@@ -1,0 +1,31 @@
+import shading { Vec2 }
+import test_tabs { BrowserTab, TestColor, css, open_blank_tab, open_tab, wait }
+
+with test_tabs
+
+fn open_valley() -> BrowserTab {
+  tab = open_blank_tab()
+  tab.add_gpu()
+  tab.resize(960, 600)
+  tab.visit("/")
+  wait(50ms)
+  tab
+}
+
+fn color_at(tab: BrowserTab, at: Vec2) -> TestColor {
+  camera = Lens().camera(vec2(960, 600))
+  pixel = (at - camera.top_left) / camera.size * vec2(960, 600)
+  tab.color_at(css("canvas"), F64(pixel.x), F64(pixel.y))
+}
+
+test "a blue stream runs through a pale meadow in a dark forest" {
+  tab = open_valley()
+  water = color_at(tab, vec2(100, land.stream_y(100)))
+  expect water.b > water.r + 30
+  expect color_at(tab, vec2(100, 40)).g > 180
+  expect color_at(tab, vec2(-25, 40)).g < 130
+}
+
+test "a browser with no GPU is told why there's no valley" {
+  expect open_tab("/").is_visible("This page needs WebGPU.")
+}

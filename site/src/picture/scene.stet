@@ -1,0 +1,47 @@
+// Draws the valley, from the ground up.
+import browser
+import gpu
+import graphics { Frame, RenderPass }
+import shading { Camera2d, Quad, Vec2, black }
+import ../life/land { Land }
+import ./ground
+import ./light { Light }
+import ./plants { Crown }
+
+// What never moves is sent to the GPU only once.
+pub type Scene { crowns: gpu.Buffer<Crown>, flowers: gpu.Buffer<Vec2> }
+
+pub fn Scene.new(land: Land) -> Scene {
+  Scene { crowns: gpu.Buffer.of(plants.crowns(land)), flowers: gpu.Buffer.of(land.flowers) }
+}
+
+pub fn Scene.draw(self, canvas: HTMLCanvasElement, camera: Camera2d, seconds: F32) {
+  frame = Frame.new(canvas)
+  light = Light(seconds, camera.size.y / F32(frame.height))
+  frame.render_to_screen(black, (edit pass) => {
+    pass.camera = camera
+    pass.fill(pixel => ground.color_at(pixel.position_2d(), light))
+    @draw_plants(edit pass, light)
+  })
+}
+
+fn Scene.draw_plants(self, edit pass: RenderPass, light: Light) {
+  pass.draw_quads(
+    @flowers,
+    :alpha,
+    flower => Quad.square(flower, plants.flower_radius),
+    (pixel, flower) => plants.flower_color(flower, pixel.position_2d(), light),
+  )
+  pass.draw_quads(
+    @crowns,
+    :alpha,
+    crown => crown.shadow_quad(light),
+    (pixel, _) => plants.round_shadow(pixel.uv, light),
+  )
+  pass.draw_quads(
+    @crowns,
+    :alpha,
+    crown => crown.quad(),
+    (pixel, crown) => crown.color_at(pixel.position_2d(), light),
+  )
+}
