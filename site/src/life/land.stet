@@ -57,3 +57,12 @@ fn ashore(at: Vec2) -> Vec2 {
   while distance_to_water(place) < 2.5 { place.y += uphill }
   place
 }
+
+pub fn Land.nearest_bush(self, at: Vec2) -> Int {
+  var nearest = 0
+  for bush, place in @bushes {
+    if (place - at).length() < (@bushes[nearest] - at).length() { nearest = bush }
+  }
+
+  nearest
+}

@@ -1,0 +1,29 @@
+// The warning patterns that a valley starts with.
+import ../rules/wings { Pigment, Wings }
+
+pub const tiger = painted((:amber, :amber, :ink, :chalk), (:amber, :amber, :amber, :ink))
+const postman = painted((:ink, :ruby, :ruby, :ink), (:ink, :chalk, :ruby, :chalk))
+const morpho = painted((:azure, :azure, :azure, :lemon), (:chalk, :azure, :ink, :azure))
+const wasp = painted((:lemon, :ink, :lemon, :ruby), (:lemon, :lemon, :lemon, :ruby))
+const emperor = painted((:chalk, :violet, :violet, :amber), (:violet, :ink, :violet, :lemon))
+const birdwing = painted((:jade, :chalk, :jade, :violet), (:ruby, :jade, :jade, :amber))
+
+pub const all: List<Wings> = [tiger, postman, morpho, wasp, emperor, birdwing]
+
+// The colors of a wing's root, band, tip and eyespot. The band and the tip have two panes each.
+type Colors = (Pigment, Pigment, Pigment, Pigment)
+
+fn painted(fore: Colors, hind: Colors) -> Wings {
+  var pattern = Wings.plain(:ink)
+  for pane, pigment in panes_of(fore) + panes_of(hind) { pattern.panes[pane] = pigment }
+  pattern
+}
+
+fn panes_of(colors: Colors) -> List<Pigment> {
+  (root, band, tip, eyespot) = colors
+  [root, band, band, tip, tip, eyespot]
+}
+
+test "a lesson about one founder says nothing about another" {
+  expect all.all(one => all.all(other => one == other or wings.likeness(one, other) == 0))
+}

@@ -1,0 +1,60 @@
+// The whole living valley. It knows nothing of the page or the GPU, and a seed decides all that
+// happens in it, apart from what the viewer releases.
+import shading { Vec2, vec2 }
+import ../rules/mind { Taste }
+import ../rules/population { Population }
+import ../rules/wings { Wings }
+import ./clock { Time, tick_seconds }
+import ./dice { Dice }
+import ./flight { Body }
+import ./founders
+import ./garden { Garden }
+import ./land { Land }
+
+// The butterflies that the valley starts with belong to this cloud.
+const wild_cloud = 0
+
+pub type Valley {
+  pub readonly land: Land,
+  pub readonly garden: Garden,
+  pub readonly population: Population<Body> = Population(),
+  pub readonly time: Time = Time {},
+  dice: Dice,
+}
+
+pub fn Valley.new(seed: u32) -> Valley {
+  var valley = Valley.empty(seed)
+  var unplaced = copy founders.all
+  for k in 0..founders.all.size {
+    wings = unplaced.remove(valley.dice.below(unplaced.size))
+    valley.settle(
+      :bitter,
+      wings,
+      land.size * vec2(F32(k % 3) + 0.5, F32(k / 3) + 0.5) / vec2(3, 2),
+      130,
+    )
+  }
+
+  valley
+}
+
+// A valley that has no butterflies yet.
+fn Valley.empty(seed: u32) -> Valley {
+  var dice = Dice(seed)
+  meadow = Land(edit dice)
+  Valley { garden: Garden(meadow), land: meadow, dice }
+}
+
+fn Valley.settle(edit self, taste: Taste, wings: Wings, center: Vec2, count: Int) {
+  for _ in 0..count {
+    at = land.inside(@dice.near(center, 33))
+    @population.release(taste, wings, wild_cloud, Body(at, @land.nearest_bush(at), edit @dice))
+  }
+}
+
+// Moves the valley on by one tick.
+pub fn Valley.step(edit self) {
+  @time.tick += 1
+  @garden.refill(tick_seconds)
+  @population.move_each((_, edit body) => body.step(edit @garden, edit @dice))
+}
