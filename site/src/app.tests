@@ -1,5 +1,9 @@
-import shading { Vec2 }
+import shading { Vec2, vec2 }
 import test_tabs { BrowserTab, TestColor, css, open_blank_tab, open_tab, wait }
+import ./life/land
+import ./life/founders
+import ./life/valley { Valley }
+import ./picture/lens { Lens }
 
 with test_tabs
 
@@ -7,7 +11,7 @@ fn open_valley() -> BrowserTab {
   tab = open_blank_tab()
   tab.add_gpu()
   tab.resize(960, 600)
-  tab.visit("/")
+  tab.visit("/?seed=1")
   wait(50ms)
   tab
 }
@@ -24,6 +28,15 @@ test "a blue stream runs through a pale meadow in a dark forest" {
   expect water.b > water.r + 30
   expect color_at(tab, vec2(100, 40)).g > 180
   expect color_at(tab, vec2(-25, 40)).g < 130
+}
+
+test "a butterfly is drawn where it is, in its own colors" {
+  tab = open_valley()
+  tigers = Valley(1).population.butterflies.filter(one => one.wings == founders.tiger)
+  for tiger in tigers[..5] {
+    color = color_at(tab, tiger.body.at + tiger.body.heading.perpendicular() * 0.3)
+    expect color.b < 100 and color.r >= color.g
+  }
 }
 
 test "a browser with no GPU is told why there's no valley" {

@@ -10,11 +10,12 @@ pub data Land { trees: List<Vec2>, bushes: List<Vec2>, flowers: List<Vec2> }
 
 pub fn Land.new(edit dice: Dice) -> Land {
   var flowers = List<Vec2>()
-  for bed in scatter(edit dice, 11, 8, 7) {
-    for _ in 0..4 + dice.below(7) { flowers.push(ashore(dice.near(bed, 5.5))) }
+  for bed in scatter(edit dice, 14, 10, 5) {
+    for _ in 0..3 + dice.below(5) { flowers.push(ashore(dice.near(bed, 7.5))) }
   }
 
   trees = scatter(edit dice, 6, 5, 9)
+  flowers.retain(flower => trees.all(tree => (tree - flower).length() > 5))
   Land { trees, bushes: scatter(edit dice, 10, 8, 4), flowers }
 }
 

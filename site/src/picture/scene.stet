@@ -4,6 +4,8 @@ import gpu
 import graphics { Frame, RenderPass }
 import shading { Camera2d, Quad, Vec2, black }
 import ../life/land { Land }
+import ../life/valley { Valley }
+import ./butterflies
 import ./ground
 import ./light { Light }
 import ./plants { Crown }
@@ -15,13 +17,15 @@ pub fn Scene.new(land: Land) -> Scene {
   Scene { crowns: gpu.Buffer.of(plants.crowns(land)), flowers: gpu.Buffer.of(land.flowers) }
 }
 
-pub fn Scene.draw(self, canvas: HTMLCanvasElement, camera: Camera2d, seconds: F32) {
+// The frame falls `ahead` seconds after the valley's last tick.
+pub fn Scene.draw(self, canvas: HTMLCanvasElement, camera: Camera2d, valley: Valley, ahead: F32) {
   frame = Frame.new(canvas)
-  light = Light(seconds, camera.size.y / F32(frame.height))
+  light = Light(valley.time.seconds() + ahead, camera.size.y / F32(frame.height))
   frame.render_to_screen(black, (edit pass) => {
     pass.camera = camera
     pass.fill(pixel => ground.color_at(pixel.position_2d(), light))
     @draw_plants(edit pass, light)
+    draw_butterflies(edit pass, valley, ahead, light)
   })
 }
 
@@ -43,5 +47,23 @@ fn Scene.draw_plants(self, edit pass: RenderPass, light: Light) {
     :alpha,
     crown => crown.quad(),
     (pixel, crown) => crown.color_at(pixel.position_2d(), light),
+  )
+}
+
+fn draw_butterflies(edit pass: RenderPass, valley: Valley, ahead: F32, light: Light) {
+  figures = gpu.Buffer.of(
+    valley.population.butterflies.map(one => butterflies.Figure(one.wings, one.body, ahead))
+  )
+  pass.draw_quads(
+    figures,
+    :alpha,
+    figure => figure.shadow_quad(light),
+    (pixel, _) => butterflies.shadow_color(pixel.uv, light),
+  )
+  pass.draw_quads(
+    figures,
+    :premultiplied,
+    figure => figure.quad(),
+    (pixel, figure) => figure.color_at(pixel.uv, light),
   )
 }

@@ -1,0 +1,22 @@
+// The valley that's being played, and the passing of its time.
+import ../life/clock { tick_seconds }
+import ../life/valley { Valley }
+
+pub var valley = Valley(chosen_seed())
+
+// The time that has passed since the last tick.
+pub var unspent_seconds: F32 = 0
+
+// Each visit has a new valley, unless the address ends in something like "?seed=7".
+fn chosen_seed() -> u32 {
+  asked = Window.address().cut_text("?seed=").1?.to_int()
+  u32.wrap(asked else Random.below(1_000_000))
+}
+
+pub fn pass_time(seconds: F32) {
+  @unspent_seconds += seconds
+  while @unspent_seconds >= tick_seconds {
+    @valley.step()
+    @unspent_seconds -= tick_seconds
+  }
+}
