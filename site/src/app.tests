@@ -13,7 +13,16 @@ fn open_valley() -> BrowserTab {
   tab.resize(960, 600)
   tab.visit("/?seed=1")
   wait(50ms)
+  tab.set_frame_rate(10)
   tab
+}
+
+// Drawing is slow without a real GPU, so only the last frames are drawn.
+fn skip(tab: BrowserTab, time: Duration) {
+  tab.set_gpu_drawing(false)
+  wait(time)
+  tab.set_gpu_drawing(true)
+  wait(200ms)
 }
 
 fn color_at(tab: BrowserTab, at: Vec2) -> TestColor {
@@ -37,6 +46,13 @@ test "a butterfly is drawn where it is, in its own colors" {
     color = color_at(tab, tiger.body.at + tiger.body.heading.perpendicular() * 0.3)
     expect color.b < 100 and color.r >= color.g
   }
+}
+
+test "the meadow darkens at night" {
+  tab = open_valley()
+  skip(tab, 32s)
+  meadow = color_at(tab, vec2(100, land.stream_y(100)))
+  expect meadow.g < 100 and meadow.b > meadow.g
 }
 
 test "a browser with no GPU is told why there's no valley" {

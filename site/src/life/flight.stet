@@ -4,10 +4,17 @@ import shading { Vec2, direction, sin, smoothstep, vec2 }
 import ./clock { tick_seconds }
 import ./dice { Dice }
 import ./garden { Garden }
+import ./roosts { Seat }
 
 const cruising_speed: F32 = 8
+const homing_speed: F32 = 12
 
-pub type Errand = drifting(ticks_left: Int) | seeking(flower: Int) | sipping(ticks_left: Int)
+pub type Errand =
+  | drifting(ticks_left: Int)
+  | seeking(flower: Int)
+  | sipping(ticks_left: Int)
+  | homing(Seat)
+  | sleeping(Seat)
 
 // `bush` is where it last slept, and `nectar` is what it has drunk since. `flutter` is an angle
 // that keeps turning, and times its swerves and its wingbeats.
@@ -29,7 +36,19 @@ pub fn Body.new(at: Vec2, bush: Int, edit dice: Dice) -> Body {
   Body { at, velocity, heading, flutter, errand: :drifting(10 + dice.below(30)), bush }
 }
 
-pub fn Body.is_perched(self) -> Bool { @errand is :sipping(_) }
+pub fn Body.is_perched(self) -> Bool { @errand is :sipping(_) | :sleeping(_) }
+
+pub fn Body.go_to_bed(edit self, seat: Seat) {
+  @bush = seat.bush
+  @errand = :homing(seat)
+}
+
+// Sleepers face outward, so a roost bursts like a firework at dawn.
+pub fn Body.wake(edit self, edit dice: Dice) {
+  @nectar = 0
+  @velocity = @heading * dice.between(2, 9)
+  @errand = :drifting(10 + dice.below(30))
+}
 
 pub fn Body.step(edit self, edit garden: Garden, edit dice: Dice) {
   @flutter += tick_seconds
@@ -41,15 +60,23 @@ pub fn Body.step(edit self, edit garden: Garden, edit dice: Dice) {
       @errand = :drifting(ticks_left - 1)
     }
     :sipping(ticks_left) => @errand = :sipping(ticks_left - 1)
-    :seeking(flower) => if @fly_to(garden.flowers[flower].at) {
+    :seeking(flower) => if @fly_to(garden.flowers[flower].at, cruising_speed) {
       @nectar += garden.drink(flower)
       @errand = :sipping(15 + dice.below(40))
     }
+    :homing(seat) => if @fly_to(seat.at, homing_speed) { @errand = :sleeping(seat) }
+    :sleeping(seat) => @settle_into(seat)
   }
 }
 
+fn Body.settle_into(edit self, seat: Seat) {
+  turn = @heading.cross(seat.facing).atan2(@heading.dot(seat.facing))
+  @heading = @heading.rotate(direction(turn * 0.15))
+  @at = @at.mix(seat.at, 0.15)
+}
+
 // Flies in swerves that straighten out near the goal, and returns true once it has landed there.
-fn Body.fly_to(edit self, goal: Vec2) -> Bool {
+fn Body.fly_to(edit self, goal: Vec2, top_speed: F32) -> Bool {
   distance = (goal - @at).length()
   if distance < 0.4 {
     @velocity = Vec2.zero()
@@ -57,7 +84,7 @@ fn Body.fly_to(edit self, goal: Vec2) -> Bool {
   }
 
   swerve = (sin(@flutter * 5) * 0.9 + sin(@flutter * 2) * 0.5) * smoothstep(1, 7, distance)
-  speed = min(cruising_speed, 1.5 + distance * 2.5)
+  speed = min(top_speed, 1.5 + distance * 3)
   wanted = (goal - @at).rotate(direction(swerve)) * (speed / distance)
   @velocity = @velocity.mix(wanted, 0.22)
   @heading = (@heading + @velocity * 0.05).normalize_or_zero()

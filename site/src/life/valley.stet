@@ -10,6 +10,7 @@ import ./flight { Body }
 import ./founders
 import ./garden { Garden }
 import ./land { Land }
+import ./roosts { Roosts }
 
 // The butterflies that the valley starts with belong to this cloud.
 const wild_cloud = 0
@@ -55,6 +56,17 @@ fn Valley.settle(edit self, taste: Taste, wings: Wings, center: Vec2, count: Int
 // Moves the valley on by one tick.
 pub fn Valley.step(edit self) {
   @time.tick += 1
+  if @time.since_dawn() == clock.dusk { @gather_at_roosts() }
+  if @time.since_dawn() == 0 { @greet_dawn() }
   @garden.refill(tick_seconds)
   @population.move_each((_, edit body) => body.step(edit @garden, edit @dice))
+}
+
+fn Valley.gather_at_roosts(edit self) {
+  var tonight = Roosts(@land.bushes)
+  @population.move_each((wings, edit body) => body.go_to_bed(tonight.take_seat(wings, body.at)))
+}
+
+fn Valley.greet_dawn(edit self) {
+  @population.move_each((_, edit body) => body.wake(edit @dice))
 }

@@ -3,7 +3,7 @@ import shading { Quad, Rgb, Rgba, Vec2, direction, fract, sin, smoothstep, srgb,
 import ../life/flight { Body }
 import ../rules/wings { Pigment, Wings }
 import ./light { Light }
-import ./wing_shape { Place }
+import ./wing_shape { Part, Place }
 
 const paints: List<Rgb> = Pigment.all.map(pigment => srgb(pigment.hex))
 const ink: Rgb = srgb(Pigment.ink.hex)
@@ -55,6 +55,15 @@ pub fn shadow_color(uv: Vec2, light: Light) -> Rgba {
   light.shade(smoothstep(0.52, 0.25, distance) * 0.8)
 }
 
+// The moonlight that a butterfly's wings cast on the ground, which adds up to a halo around a
+// roost.
+pub fn Figure.glow(self, uv: Vec2, light: Light) -> Rgba {
+  color = paint_of(@fore, :front_band) + paint_of(@fore, :back_tip) + paint_of(@hind, :back_tip)
+  color.with_alpha(smoothstep(0.5, 0, (uv - 0.5).length()).powi(2) * light.darkness * 0.075)
+}
+
+fn paint_of(panes: u32, part: Part) -> Rgb { paints[(panes >> (3 * Int(part))) & 7] }
+
 const samples = 5
 
 // From afar a pane is only a pixel or two wide, so each pixel is the mean of several samples.
@@ -66,7 +75,7 @@ pub fn Figure.color_at(self, uv: Vec2, light: Light) -> Rgba {
     sum += @sample(uv * 2 - 1 + direction(F32(k) * 1.2566 + 0.3) * pixel * 0.4)
   }
 
-  sum / F32(samples) * light.color.opaque()
+  sum / F32(samples) * light.on_wings().opaque()
 }
 
 fn Figure.sample(self, point: Vec2) -> Rgba {
@@ -74,8 +83,7 @@ fn Figure.sample(self, point: Vec2) -> Rgba {
   place = wing_shape.locate(point) else return transparent
   if place.out > wing_shape.tip_end { return rim_color(place).opaque() }
 
-  bits = if place.wing.first_pane == 0 { @fore } else { @hind }
-  paint = paints[(bits >> (3 * Int(place.part))) & 7]
+  paint = paint_of(if place.wing.first_pane == 0 { @fore } else { @hind }, place.part)
   to_edge = min(place.along, 1 - place.along) * point.length()
   to_vein = (fract(place.along * 6 + 0.5) - 0.5).abs() / 6 * point.length()
   vein: F32 = if to_vein < 0.005 and place.part != :eyespot { 0.45 } else { 0 }

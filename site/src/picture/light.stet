@@ -1,12 +1,36 @@
 // What every shader shares: the light, the time and the size of a pixel.
-import shading { Rgb, Rgba, Vec2, rgb, saturate, vec2, white }
+import shading { Rgb, Rgba, Vec2, rgb, saturate, smoothstep, vec2, white }
+import ../life/clock { Time }
+
+const twilight = rgb(1, 0.56, 0.42)
+const moonlight = rgb(0.035, 0.06, 0.17)
 
 // `shadow` leads from a thing that's one unit high to its shadow. `pixel` is in the meadow's units.
-pub data Light { color: Rgb, shadow: Vec2, seconds: F32, pixel: F32 }
+pub data Light { color: Rgb, darkness: F32, shadow: Vec2, seconds: F32, pixel: F32 }
 
-pub fn Light.new(seconds: F32, pixel: F32) -> Light {
-  Light { color: white, shadow: vec2(0.4, 0.5), seconds, pixel }
+// The frame falls `ahead` seconds after this time.
+pub fn Light.new(time: Time, ahead: F32, pixel: F32) -> Light {
+  darkness = time.darkness()
+  color =
+    white.mix(twilight, smoothstep(0, 0.35, darkness)).mix(moonlight, smoothstep(0.1, 1, darkness))
+
+  // Shadows swing from west to east with the sun, and back again by moonlight.
+  tick = F32(time.since_dawn())
+  swing = min(
+    tick / F32(clock.dusk),
+    (F32(clock.ticks_a_day) - tick) / F32(clock.ticks_a_day - clock.dusk),
+  )
+  Light {
+    color,
+    darkness,
+    shadow: vec2(swing * 1.4 - 0.7, 0.5),
+    seconds: time.seconds() + ahead,
+    pixel,
+  }
 }
+
+// Wings stay bright at night, so that the roosts can be told apart.
+pub fn Light.on_wings(self) -> Rgb { @color.mix(rgb(0.85, 0.88, 1), @darkness * 0.85) }
 
 // A shadow that covers this much of a pixel.
 pub fn Light.shade(self, cover: F32) -> Rgba {

@@ -20,7 +20,7 @@ pub fn Scene.new(land: Land) -> Scene {
 // The frame falls `ahead` seconds after the valley's last tick.
 pub fn Scene.draw(self, canvas: HTMLCanvasElement, camera: Camera2d, valley: Valley, ahead: F32) {
   frame = Frame.new(canvas)
-  light = Light(valley.time.seconds() + ahead, camera.size.y / F32(frame.height))
+  light = Light(valley.time, ahead, camera.size.y / F32(frame.height))
   frame.render_to_screen(black, (edit pass) => {
     pass.camera = camera
     pass.fill(pixel => ground.color_at(pixel.position_2d(), light))
@@ -60,6 +60,15 @@ fn draw_butterflies(edit pass: RenderPass, valley: Valley, ahead: F32, light: Li
     figure => figure.shadow_quad(light),
     (pixel, _) => butterflies.shadow_color(pixel.uv, light),
   )
+  if light.darkness > 0 {
+    pass.draw_quads(
+      figures,
+      :add,
+      figure => Quad.square(figure.at, 7),
+      (pixel, figure) => figure.glow(pixel.uv, light),
+    )
+  }
+
   pass.draw_quads(
     figures,
     :premultiplied,

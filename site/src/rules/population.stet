@@ -122,8 +122,8 @@ pub fn Population.bite<Body>(edit self, index: Size, edit mind: Mind, is_gentle:
 }
 
 // `move` isn't told a butterfly's taste, so the way that one flies can't give it away.
-pub fn Population.move_each<Body>(edit self, move: fn(Size, edit Body)) {
-  for index in 0..@butterflies.size { move(index, edit @butterflies[index].body) }
+pub fn Population.move_each<Body>(edit self, move: fn(Wings, edit Body)) {
+  for edit one in @butterflies { move(one.wings, edit one.body) }
 }
 
 // The sightings are in the butterflies' own order.
