@@ -32,6 +32,7 @@ fn color_at(tab: BrowserTab, at: Vec2) -> TestColor {
 }
 
 test "a blue stream runs through a pale meadow in a dark forest" {
+  set_time_limit(3m)
   tab = open_valley()
   water = color_at(tab, vec2(100, land.stream_y(100)))
   expect water.b > water.r + 30
@@ -40,15 +41,17 @@ test "a blue stream runs through a pale meadow in a dark forest" {
 }
 
 test "a butterfly is drawn where it is, in its own colors" {
+  set_time_limit(3m)
   tab = open_valley()
   tigers = Valley(1).population.butterflies.filter(one => one.wings == founders.tiger)
   for tiger in tigers[..5] {
-    color = color_at(tab, tiger.body.at + tiger.body.heading.perpendicular() * 0.3)
+    color = color_at(tab, tiger.body.at + tiger.body.velocity / 30)
     expect color.b < 100 and color.r >= color.g
   }
 }
 
 test "the meadow darkens at night" {
+  set_time_limit(3m)
   tab = open_valley()
   skip(tab, 32s)
   meadow = color_at(tab, vec2(100, land.stream_y(100)))

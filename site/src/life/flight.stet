@@ -1,7 +1,7 @@
 // How a butterfly spends its day. Nothing here knows its taste.
 import math { tau }
 import shading { Vec2, direction, sin, smoothstep, vec2 }
-import ./clock { tick_seconds }
+import ./clock { tick_seconds, ticks_a_day }
 import ./dice { Dice }
 import ./garden { Garden }
 import ./roosts { Seat }
@@ -17,7 +17,7 @@ pub type Errand =
   | sleeping(Seat)
 
 // `bush` is where it last slept, and `nectar` is what it has drunk since. `flutter` is an angle
-// that keeps turning, and times its swerves and its wingbeats.
+// that keeps turning, and times its swerves and its wingbeats. Ages are in ticks.
 pub data Body {
   at: Vec2,
   velocity: Vec2,
@@ -26,6 +26,8 @@ pub data Body {
   errand: Errand,
   bush: Int,
   nectar: F32 = 0,
+  age: Int = 0,
+  lifespan: Int,
 }
 
 // A butterfly that has just been let go, and tumbles outward before it looks for a flower.
@@ -33,8 +35,11 @@ pub fn Body.new(at: Vec2, bush: Int, edit dice: Dice) -> Body {
   heading = direction(dice.fraction() * tau)
   velocity = heading * dice.between(3, 16)
   flutter = dice.fraction() * tau
-  Body { at, velocity, heading, flutter, errand: :drifting(10 + dice.below(30)), bush }
+  lifespan = 2 * ticks_a_day + dice.below(3 * ticks_a_day)
+  Body { at, velocity, heading, flutter, errand: :drifting(10 + dice.below(30)), bush, lifespan }
 }
+
+pub fn Body.child(self, edit dice: Dice) -> Body { Body(@at, @bush, edit dice) }
 
 pub fn Body.is_perched(self) -> Bool { @errand is :sipping(_) | :sleeping(_) }
 
@@ -51,6 +56,7 @@ pub fn Body.wake(edit self, edit dice: Dice) {
 }
 
 pub fn Body.step(edit self, edit garden: Garden, edit dice: Dice) {
+  @age += 1
   @flutter += tick_seconds
   @at += @velocity * tick_seconds
   match @errand {

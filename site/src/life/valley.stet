@@ -4,6 +4,7 @@ import shading { Vec2, vec2 }
 import ../rules/mind { Taste }
 import ../rules/population { Population }
 import ../rules/wings { Wings }
+import ./breeding
 import ./clock { Time, tick_seconds }
 import ./dice { Dice }
 import ./flight { Body }
@@ -60,6 +61,7 @@ pub fn Valley.step(edit self) {
   if @time.since_dawn() == 0 { @greet_dawn() }
   @garden.refill(tick_seconds)
   @population.move_each((_, edit body) => body.step(edit @garden, edit @dice))
+  @bury_the_old()
 }
 
 fn Valley.gather_at_roosts(edit self) {
@@ -68,5 +70,13 @@ fn Valley.gather_at_roosts(edit self) {
 }
 
 fn Valley.greet_dawn(edit self) {
+  breeding.hatch_broods(edit @population, edit @dice)
   @population.move_each((_, edit body) => body.wake(edit @dice))
+}
+
+fn Valley.bury_the_old(edit self) {
+  while @population.butterflies.find_where(one => one.body.age >= one.body.lifespan)
+      is some(index) {
+    @population.die_of_age(index)
+  }
 }

@@ -32,3 +32,11 @@ test "by the end of the night, butterflies are asleep among their apparent kind"
 
   expect alone < everyone.size / 50
 }
+
+test "after five days the founders have all died, and their descendants fill the valley" {
+  var valley = Valley(1)
+  founder_count = valley.population.butterflies.size
+  run_for(edit valley, 5 * 36)
+  expect valley.population.butterflies.all(one => one.id >= founder_count)
+  expect valley.population.butterflies.size > founder_count / 2
+}

@@ -12,14 +12,25 @@ const chalk: Rgb = srgb(Pigment.chalk.hex)
 pub const half_span: F32 = 1.9
 
 // `fore` and `hind` hold three bits for each pane. `spread` is 1 when the wings lie flat.
-pub data Figure { at: Vec2, heading: Vec2, spread: F32, height: F32, fore: u32, hind: u32 }
+pub data Figure {
+  at: Vec2,
+  heading: Vec2,
+  size: F32,
+  spread: F32,
+  height: F32,
+  fore: u32,
+  hind: u32,
+}
 
-// The frame falls `ahead` seconds after the valley's last tick.
+// The frame falls `ahead` seconds after the valley's last tick. A butterfly unfurls when it's new,
+// and dwindles as it dies of old age.
 pub fn Figure.new(wings: Wings, body: Body, ahead: F32) -> Figure {
   flutter = body.flutter + ahead
   Figure {
     at: body.at + body.velocity * ahead,
     heading: body.heading,
+    size: half_span * smoothstep(-12, 20, F32(body.age))
+      * smoothstep(-5, 30, F32(body.lifespan - body.age)),
     spread: if body.is_perched() {
       0.9 + sin(flutter * 2) * 0.1
     } else {
@@ -40,8 +51,8 @@ fn packed(panes: [Pigment]) -> u32 {
 pub fn Figure.quad(self) -> Quad {
   Quad {
     center: @at,
-    across: @heading.perpendicular() * (half_span * @spread),
-    down: @heading * -half_span,
+    across: @heading.perpendicular() * (@size * @spread),
+    down: @heading * -@size,
   }
 }
 
@@ -59,7 +70,7 @@ pub fn shadow_color(uv: Vec2, light: Light) -> Rgba {
 // roost.
 pub fn Figure.glow(self, uv: Vec2, light: Light) -> Rgba {
   color = paint_of(@fore, :front_band) + paint_of(@fore, :back_tip) + paint_of(@hind, :back_tip)
-  color.with_alpha(smoothstep(0.5, 0, (uv - 0.5).length()).powi(2) * light.darkness * 0.075)
+  color.with_alpha(smoothstep(0.5, 0, (uv - 0.5).length()).powi(2) * light.darkness * 0.05)
 }
 
 fn paint_of(panes: u32, part: Part) -> Rgb { paints[(panes >> (3 * Int(part))) & 7] }
@@ -69,7 +80,7 @@ const samples = 5
 // From afar a pane is only a pixel or two wide, so each pixel is the mean of several samples.
 // The result is premultiplied.
 pub fn Figure.color_at(self, uv: Vec2, light: Light) -> Rgba {
-  pixel = vec2(1 / @spread, 1) * (light.pixel / half_span)
+  pixel = vec2(1 / @spread, 1) * (light.pixel / @size)
   var sum = transparent
   for k in 0..samples {
     sum += @sample(uv * 2 - 1 + direction(F32(k) * 1.2566 + 0.3) * pixel * 0.4)

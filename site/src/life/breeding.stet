@@ -1,0 +1,37 @@
+// Survivors turn the day's nectar into children, who hatch in the roost at dawn.
+import ../rules/mind { Taste }
+import ../rules/population { Mutation, Population }
+import ../rules/wings { Pigment, pane_count }
+import ./dice { Dice }
+import ./flight { Body }
+
+const largest_brood: F32 = 2
+const mutation_chance: F32 = 0.25
+
+// Poison is costly to make, which is why it pays to bluff.
+table nectar_for_a_child(taste: Taste) -> F32 {
+  :bitter => 2.4
+  :tasty  => 1.6
+}
+
+pub fn hatch_broods(edit population: Population<Body>, edit dice: Dice) {
+  parent_count = population.butterflies.size
+  for index in 0..parent_count {
+    parent = copy population.butterflies[index]
+    for _ in 0..brood_size(parent.body.nectar, parent.taste, edit dice) {
+      population.breed(index, mutation(edit dice), parent.body.child(edit dice))
+    }
+  }
+}
+
+// Nectar for half a child gives an even chance of one.
+fn brood_size(nectar: F32, taste: Taste, edit dice: Dice) -> Int {
+  (min(nectar / nectar_for_a_child(taste), largest_brood) + dice.fraction()).floor()
+    .to_int_clamped()
+}
+
+fn mutation(edit dice: Dice) -> Mutation? {
+  if not dice.chance(mutation_chance) { return none }
+  pane = dice.below(pane_count)
+  Mutation { pane, pigment: Pigment.all[dice.below(Pigment.all.size)] }
+}
