@@ -4,6 +4,7 @@ import shading { Vec2, vec2 }
 import ../rules/mind { Taste }
 import ../rules/population { Population }
 import ../rules/wings { Wings }
+import ./bird { Bird }
 import ./breeding
 import ./clock { Time, tick_seconds }
 import ./dice { Dice }
@@ -16,10 +17,13 @@ import ./roosts { Roosts }
 // The butterflies that the valley starts with belong to this cloud.
 const wild_cloud = 0
 
+const gentle_bite_chance: F32 = 0.6
+
 pub type Valley {
   pub readonly land: Land,
   pub readonly garden: Garden,
   pub readonly population: Population<Body> = Population(),
+  pub readonly birds: List<Bird>,
   pub readonly time: Time = Time {},
   dice: Dice,
 }
@@ -44,13 +48,15 @@ pub fn Valley.new(seed: u32) -> Valley {
 fn Valley.empty(seed: u32) -> Valley {
   var dice = Dice(seed)
   meadow = Land(edit dice)
-  Valley { garden: Garden(meadow), land: meadow, dice }
+  birds = meadow.trees.map(tree => Bird(tree, edit dice))
+  Valley { garden: Garden(meadow), land: meadow, birds, dice }
 }
 
 fn Valley.settle(edit self, taste: Taste, wings: Wings, center: Vec2, count: Int) {
   for _ in 0..count {
     at = land.inside(@dice.near(center, 33))
-    @population.release(taste, wings, wild_cloud, Body(at, @land.nearest_bush(at), edit @dice))
+    grown = Body { ..Body(at, @land.nearest_bush(at), edit @dice), age: clock.ticks_a_day }
+    @population.release(taste, wings, wild_cloud, grown)
   }
 }
 
@@ -61,6 +67,7 @@ pub fn Valley.step(edit self) {
   if @time.since_dawn() == 0 { @greet_dawn() }
   @garden.refill(tick_seconds)
   @population.move_each((_, edit body) => body.step(edit @garden, edit @dice))
+  @hunt()
   @bury_the_old()
 }
 
@@ -72,6 +79,17 @@ fn Valley.gather_at_roosts(edit self) {
 fn Valley.greet_dawn(edit self) {
   breeding.hatch_broods(edit @population, edit @dice)
   @population.move_each((_, edit body) => body.wake(edit @dice))
+}
+
+// If two birds snap at one butterfly in the same tick, the second may find that it's gone.
+fn Valley.hunt(edit self) {
+  sightings = @population.sightings(body => body.at)
+  for edit bird in @birds {
+    prey = bird.step(sightings, @time, edit @dice) else continue
+    index = @population.butterflies.find_where(one => one.id == prey) else continue
+    @population.bite(index, edit bird.mind, @dice.chance(gentle_bite_chance))
+    bird.start_tasting()
+  }
 }
 
 fn Valley.bury_the_old(edit self) {

@@ -40,3 +40,40 @@ test "after five days the founders have all died, and their descendants fill the
   expect valley.population.butterflies.all(one => one.id >= founder_count)
   expect valley.population.butterflies.size > founder_count / 2
 }
+
+// Every butterfly is a tiger, and the two tastes take turns in this order.
+fn tigers(seed: u32, first: Taste, second: Taste) -> Valley {
+  var valley = Valley.empty(seed)
+  for _ in 0..30 {
+    valley.settle(first, founders.tiger, land.size / 2, 1)
+    valley.settle(second, founders.tiger, land.size / 2, 1)
+  }
+
+  valley
+}
+
+test "swapping every taste changes nothing that a bird does, up to and including its first bite" {
+  seed: u32 = each(1, 2, 3, 4, 5)
+  var one = tigers(seed, :bitter, :tasty), other = tigers(seed, :tasty, :bitter)
+  while one.birds.all(bird => bird.mind.meals.is_empty()) {
+    one.step()
+    other.step()
+    expect one.birds.map(bird => (bird.at, bird.activity))
+      == other.birds.map(bird => (bird.at, bird.activity))
+  }
+}
+
+test "when several birds go for one butterfly, it's eaten once and only its eater learns" {
+  var valley = Valley.empty(1)
+  valley.settle(:tasty, founders.tiger, land.size / 2, 1)
+  var rival = Bird(valley.population.butterflies[0].body.at, edit valley.dice)
+  sightings = valley.population.sightings(body => body.at)
+  while rival.activity is not :chasing(_, _) {
+    _ = rival.step(sightings, valley.time, edit valley.dice)
+  }
+
+  valley.birds = [rival, rival, rival]
+  run_for(edit valley, 3)
+  expect valley.population.ledger(:tasty).eaten == 1
+  expect valley.birds.map(bird => bird.mind.meals.size) == [1, 0, 0]
+}

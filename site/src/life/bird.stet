@@ -1,0 +1,115 @@
+// How a bird patrols and hunts. It's shown Sightings and never Butterflies, so it can't see a
+// taste.
+import shading { Vec2, direction }
+import ../rules/mind { Mind }
+import ../rules/population { Sighting }
+import ./clock { Time, tick_seconds }
+import ./dice { Dice }
+import ./land
+
+pub const territory_radius: F32 = 22
+const sight_radius: F32 = 11
+const beak_reach: F32 = 2.4
+
+const gliding_speed: F32 = 10
+const diving_speed: F32 = 23
+
+// A bird looks about it, and feels a pang of hunger, once in this many ticks.
+const glance_ticks = 8
+const longest_chase = 60
+const mouthful_ticks = 36
+
+pub type Activity =
+  | patrolling(toward: Vec2)
+  | chasing(prey: Int, ticks_left: Int)
+  | tasting(ticks_left: Int)
+  | going_home
+  | nesting
+
+// `wingbeat` is an angle, which turns faster as the bird works harder.
+pub type Bird {
+  pub mind: Mind = Mind(),
+  pub readonly nest: Vec2,
+  pub readonly at: Vec2,
+  pub readonly heading: Vec2,
+  pub readonly speed: F32 = 0,
+  pub readonly wingbeat: F32 = 0,
+  pub readonly activity: Activity = :nesting,
+  until_glance: Int,
+}
+
+pub fn Bird.new(nest: Vec2, edit dice: Dice) -> Bird {
+  heading = direction(dice.between(-3, 3))
+  Bird { nest, at: nest, heading, until_glance: dice.below(glance_ticks) }
+}
+
+// Returns the id of the butterfly that the bird has just snapped at, if it has.
+pub fn Bird.step(edit self, sightings: [Sighting], time: Time, edit dice: Dice) -> Int? {
+  if time.is_night() and @activity is :patrolling(_) | :chasing(_, _) { @activity = :going_home }
+  match @activity {
+    :nesting => if not time.is_night() and dice.chance(0.04) { @patrol(edit dice) }
+    :going_home => @fly_home()
+    :patrolling(toward) => {
+      @fly(toward, gliding_speed, 0.08)
+      if (toward - @at).length() < 9 { @patrol(edit dice) }
+      @glance(sightings)
+    }
+    :chasing(_, 0) | :tasting(0) => @patrol(edit dice)
+    :chasing(prey, ticks_left) => return @chase(sightings, prey, ticks_left)
+    :tasting(ticks_left) => {
+      @fly(@nest, 3, 0.02)
+      @activity = :tasting(ticks_left - 1)
+    }
+  }
+
+  none
+}
+
+pub fn Bird.start_tasting(edit self) { @activity = :tasting(mouthful_ticks) }
+
+fn Bird.patrol(edit self, edit dice: Dice) {
+  @activity = :patrolling(land.inside(dice.near(@nest, territory_radius)))
+}
+
+// Goes after the nearest butterfly in sight that seems worth the risk.
+fn Bird.glance(edit self, sightings: [Sighting]) {
+  @until_glance -= 1
+  if @until_glance > 0 { return }
+  @until_glance = glance_ticks
+  @mind.grow_hungrier()
+
+  var nearest = sight_radius * sight_radius
+  for seen in sightings {
+    squared_distance = (seen.at - @at).length_squared()
+    if squared_distance < nearest and @mind.would_attack(seen.wings) {
+      nearest = squared_distance
+      @activity = :chasing(seen.id, longest_chase)
+    }
+  }
+}
+
+// The chase is over once the bird snaps, or if its prey has died in some other way.
+fn Bird.chase(edit self, sightings: [Sighting], prey: Int, ticks_left: Int) -> Int? {
+  @activity = :chasing(prey, 0)
+  seen = try sightings.first_where(one => one.id == prey)
+  @fly(seen.at, diving_speed, 0.3)
+  if (seen.at - @at).length() < beak_reach { return prey }
+
+  @activity = :chasing(prey, ticks_left - 1)
+  none
+}
+
+fn Bird.fly_home(edit self) {
+  distance = (@nest - @at).length()
+  @fly(@nest, min(distance * 2 + 1, 16), 0.25)
+  if distance < 0.8 { (@activity, @speed) = (:nesting, 0) }
+}
+
+// `agility` is the most that it turns in a tick, in radians.
+fn Bird.fly(edit self, goal: Vec2, speed: F32, agility: F32) {
+  turn = @heading.cross(goal - @at).atan2(@heading.dot(goal - @at))
+  @heading = @heading.rotate(direction(turn.clamp(-agility, agility))).normalize_or_zero()
+  @speed += (speed - @speed) * 0.16
+  @at += @heading * (@speed * tick_seconds)
+  @wingbeat += if @activity is :patrolling(_) { 0.2 } else { 0.6 }
+}

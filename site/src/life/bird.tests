@@ -1,0 +1,42 @@
+import shading { vec2 }
+import ../rules/mind { Meal }
+import ../rules/wings { Wings }
+
+const near_amber = Sighting { id: 1, wings: Wings.plain(:amber), at: vec2(52, 50) }
+const far_azure = Sighting { id: 2, wings: Wings.plain(:azure), at: vec2(56, 50) }
+
+// The first butterfly that a bird catches within this many seconds, after some bitter amber meals.
+fn first_catch(
+  bitter_meals: Int,
+  sightings: [Sighting],
+  seconds: Int,
+  time: Time = Time {},
+) -> Int? {
+  var dice = Dice(1), bird = Bird(vec2(50, 50), edit dice)
+  for _ in 0..bitter_meals {
+    bird.mind.learn(Meal { wings: near_amber.wings, taste: :bitter })
+  }
+
+  for _ in 0..seconds * clock.ticks_a_second {
+    if bird.step(sightings, time, edit dice) is some(id) { return id }
+  }
+
+  none
+}
+
+test "a naive bird takes the nearest butterfly" {
+  expect first_catch(0, [near_amber, far_azure], 6) == near_amber.id
+}
+
+test "a bird that has learned its lesson passes over those wings for others" {
+  expect first_catch(6, [near_amber, far_azure], 6) == far_azure.id
+}
+
+test "with nothing else to eat, it holds out for a while and then samples again" {
+  expect first_catch(6, [near_amber], 12) is none
+  expect first_catch(6, [near_amber], 40) == near_amber.id
+}
+
+test "no bird hunts at night" {
+  expect first_catch(0, [near_amber], 40, time: Time { tick: clock.dusk }) is none
+}
