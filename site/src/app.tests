@@ -50,6 +50,15 @@ test "a butterfly is drawn where it is, in its own colors" {
   }
 }
 
+test "a dark bird starts in each tree" {
+  set_time_limit(3m)
+  tab = open_valley()
+  for bird in Valley(1).birds[..3] {
+    color = color_at(tab, bird.nest)
+    expect color.r < 90 and color.b > color.g
+  }
+}
+
 test "the meadow darkens at night" {
   set_time_limit(3m)
   tab = open_valley()

@@ -1,7 +1,7 @@
 // The whole living valley. It knows nothing of the page or the GPU, and a seed decides all that
 // happens in it, apart from what the viewer releases.
 import shading { Vec2, vec2 }
-import ../rules/mind { Taste }
+import ../rules/mind { Meal, Taste }
 import ../rules/population { Population }
 import ../rules/wings { Wings }
 import ./bird { Bird }
@@ -19,11 +19,17 @@ const wild_cloud = 0
 
 const gentle_bite_chance: F32 = 0.6
 
+// A bite is kept for this long, so that it can be shown.
+pub const bite_ticks = 45
+
+pub data Bite { at: Vec2, meal: Meal, was_fatal: Bool, tick: Int }
+
 pub type Valley {
   pub readonly land: Land,
   pub readonly garden: Garden,
   pub readonly population: Population<Body> = Population(),
   pub readonly birds: List<Bird>,
+  pub readonly bites: List<Bite> = [],
   pub readonly time: Time = Time {},
   dice: Dice,
 }
@@ -83,11 +89,15 @@ fn Valley.greet_dawn(edit self) {
 
 // If two birds snap at one butterfly in the same tick, the second may find that it's gone.
 fn Valley.hunt(edit self) {
+  @bites.retain(bite => @time.tick - bite.tick < bite_ticks)
   sightings = @population.sightings(body => body.at)
   for edit bird in @birds {
     prey = bird.step(sightings, @time, edit @dice) else continue
     index = @population.butterflies.find_where(one => one.id == prey) else continue
-    @population.bite(index, edit bird.mind, @dice.chance(gentle_bite_chance))
+    caught = copy @population.butterflies[index]
+    was_fatal = @population.bite(index, edit bird.mind, @dice.chance(gentle_bite_chance))
+    meal = Meal { wings: caught.wings, taste: caught.taste }
+    @bites.push(Bite { at: caught.body.at, meal, was_fatal, tick: @time.tick })
     bird.start_tasting()
   }
 }

@@ -5,6 +5,8 @@ import graphics { Frame, RenderPass }
 import shading { Camera2d, Quad, Vec2, black }
 import ../life/land { Land }
 import ../life/valley { Valley }
+import ./birds
+import ./bites
 import ./butterflies
 import ./ground
 import ./light { Light }
@@ -26,6 +28,8 @@ pub fn Scene.draw(self, canvas: HTMLCanvasElement, camera: Camera2d, valley: Val
     pass.fill(pixel => ground.color_at(pixel.position_2d(), light))
     @draw_plants(edit pass, light)
     draw_butterflies(edit pass, valley, ahead, light)
+    draw_bites(edit pass, valley, ahead, light)
+    draw_birds(edit pass, valley, ahead, light)
   })
 }
 
@@ -72,6 +76,32 @@ fn draw_butterflies(edit pass: RenderPass, valley: Valley, ahead: F32, light: Li
   pass.draw_quads(
     figures,
     :premultiplied,
+    figure => figure.quad(),
+    (pixel, figure) => figure.color_at(pixel.uv, light),
+  )
+}
+
+fn draw_bites(edit pass: RenderPass, valley: Valley, ahead: F32, light: Light) {
+  motes = gpu.Buffer.of(valley.bites.flat_map(bite => bites.motes(bite, valley.time, ahead)))
+  pass.draw_quads(
+    motes,
+    :alpha,
+    mote => mote.quad(),
+    (pixel, mote) => mote.color_at(pixel.uv, light),
+  )
+}
+
+fn draw_birds(edit pass: RenderPass, valley: Valley, ahead: F32, light: Light) {
+  figures = gpu.Buffer.of(valley.birds.map(bird => birds.Figure(bird, ahead)))
+  pass.draw_quads(
+    figures,
+    :alpha,
+    figure => figure.shadow_quad(light),
+    (pixel, figure) => figure.shadow_color(pixel.uv, light),
+  )
+  pass.draw_quads(
+    figures,
+    :alpha,
     figure => figure.quad(),
     (pixel, figure) => figure.color_at(pixel.uv, light),
   )

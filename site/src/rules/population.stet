@@ -105,20 +105,27 @@ pub fn Population.die_of_age<Body>(edit self, index: Size) {
 }
 
 // A bird learns the true taste of what it bites. It swallows a tasty butterfly and spits out a
-// bitter one, which survives if the bite was gentle.
-pub fn Population.bite<Body>(edit self, index: Size, edit mind: Mind, is_gentle: Bool) {
+// bitter one, which survives if the bite was gentle. Returns whether the bite was fatal.
+pub fn Population.bite<Body>(
+  edit self,
+  index: Size,
+  edit mind: Mind,
+  is_gentle: Bool,
+) -> ignorable Bool {
   require index < @butterflies.size
   spec prey = old @butterflies[index]
   spec survives = prey.taste == :bitter and is_gentle
   claim mind.meals.last() == Meal { wings: prey.wings, taste: prey.taste }
   claim is_booked(old self, self, prey.taste, Ledger { eaten: if survives { 0 } else { 1 } })
+  claim result == not survives
   claim survives == any one in @butterflies { one.id == prey.id }
 
   taste = @butterflies[index].taste
   mind.learn(Meal { wings: @butterflies[index].wings, taste })
-  if taste == :bitter and is_gentle { return }
+  if taste == :bitter and is_gentle { return false }
   _ = @butterflies.remove(index)
   if taste == :bitter { @bitter.eaten += 1 } else { @tasty.eaten += 1 }
+  true
 }
 
 // `move` isn't told a butterfly's taste, so the way that one flies can't give it away.
