@@ -17,7 +17,7 @@ const diving_speed: F32 = 23
 // A bird looks about it, and feels a pang of hunger, once in this many ticks.
 const glance_ticks = 8
 const longest_chase = 60
-const mouthful_ticks = 36
+const mouthful_ticks = 18
 
 pub type Activity =
   | patrolling(toward: Vec2)

@@ -5,13 +5,14 @@ import ../rules/wings { Pigment, pane_count }
 import ./dice { Dice }
 import ./flight { Body }
 
-const largest_brood: F32 = 2
-const mutation_chance: F32 = 0.25
+// This is a mean: the best-fed butterflies have one child or two.
+const largest_brood: F32 = 1.5
+const mutation_chance: F32 = 0.1
 
 // Poison is costly to make, which is why it pays to bluff.
 table nectar_for_a_child(taste: Taste) -> F32 {
-  :bitter => 2.4
-  :tasty  => 1.6
+  :bitter => 3
+  :tasty  => 1.0
 }
 
 pub fn hatch_broods(edit population: Population<Body>, edit dice: Dice) {

@@ -16,9 +16,9 @@ fn after_breeding(nectar: F32) -> Population<Body> {
   population
 }
 
-test "a butterfly that found no nectar has no children, and a glutton has two" {
+test "a butterfly that found no nectar has no children, and a glutton has one or two" {
   expect after_breeding(0).butterflies.size == 400
-  expect after_breeding(100).butterflies.size == 1200
+  expect 970 < after_breeding(100).butterflies.size < 1030
 }
 
 test "tasty butterflies get more children from the same nectar" {
@@ -28,5 +28,5 @@ test "tasty butterflies get more children from the same nectar" {
 
 test "most children wear their parent's pattern, and some don't" {
   children = after_breeding(100).butterflies[400..]
-  expect 80 < children.count(child => child.wings != amber) < 320
+  expect 30 < children.count(child => child.wings != amber) < 80
 }

@@ -14,7 +14,7 @@ pub fn Land.new(edit dice: Dice) -> Land {
     for _ in 0..3 + dice.below(5) { flowers.push(ashore(dice.near(bed, 7.5))) }
   }
 
-  trees = scatter(edit dice, 6, 5, 9)
+  trees = scatter(edit dice, 7, 5, 8)
   flowers.retain(flower => trees.all(tree => (tree - flower).length() > 5))
   Land { trees, bushes: scatter(edit dice, 10, 8, 4), flowers }
 }

@@ -17,7 +17,10 @@ import ./roosts { Roosts }
 // The butterflies that the valley starts with belong to this cloud.
 const wild_cloud = 0
 
-const gentle_bite_chance: F32 = 0.6
+// Some of the founding fashions have impostors already, and one is close to being found out.
+const first_impostors = [0, 0, 70, 25, 0, 6]
+
+const gentle_bite_chance: F32 = 0.85
 
 // A bite is kept for this long, so that it can be shown.
 pub const bite_ticks = 45
@@ -39,12 +42,9 @@ pub fn Valley.new(seed: u32) -> Valley {
   var unplaced = copy founders.all
   for k in 0..founders.all.size {
     wings = unplaced.remove(valley.dice.below(unplaced.size))
-    valley.settle(
-      :bitter,
-      wings,
-      land.size * vec2(F32(k % 3) + 0.5, F32(k / 3) + 0.5) / vec2(3, 2),
-      130,
-    )
+    center = land.size * vec2(F32(k % 3) + 0.5, F32(k / 3) + 0.5) / vec2(3, 2)
+    valley.settle(:bitter, wings, center, 135 - first_impostors[k] / 2)
+    valley.settle(:tasty, wings, center, first_impostors[k])
   }
 
   valley

@@ -77,3 +77,41 @@ test "when several birds go for one butterfly, it's eaten once and only its eate
   expect valley.population.ledger(:tasty).eaten == 1
   expect valley.birds.map(bird => bird.mind.meals.size) == [1, 0, 0]
 }
+
+// How many of 30 tasty butterflies are eaten in a day among bitter tigers, which the birds know.
+fn eaten_among_tigers(seed: u32, wings: Wings) -> Int {
+  var valley = Valley.empty(seed)
+  for tree in copy valley.land.trees { valley.settle(:bitter, founders.tiger, tree, 20) }
+  run_for(edit valley, 72)
+  valley.settle(:tasty, wings, land.size / 2, 30)
+  run_for(edit valley, 27)
+  valley.population.ledger(:tasty).eaten
+}
+
+test "borrowed colors shelter a tasty butterfly, and colors of its own don't" {
+  seed: u32 = each(1, 2, 3)
+  expect eaten_among_tigers(seed, founders.tiger) <= 8
+  expect eaten_among_tigers(seed, Wings.plain(:azure)) >= 24
+}
+
+// How many meals the birds have had in two days, among 700 tigers of which some are tasty.
+fn meals_among_tigers(seed: u32, tasty_in_twenty: Int) -> Int {
+  var valley = Valley.empty(seed)
+  for tree in copy valley.land.trees {
+    valley.settle(:bitter, founders.tiger, tree, 20 - tasty_in_twenty)
+    valley.settle(:tasty, founders.tiger, tree, tasty_in_twenty)
+  }
+
+  var meals = 0
+  for _ in 0..2 * clock.ticks_a_day {
+    valley.step()
+    meals += valley.bites.count(bite => bite.tick == valley.time.tick)
+  }
+
+  meals
+}
+
+test "birds sample a pattern far more often once most of its wearers are impostors" {
+  seed: u32 = each(1, 2, 3)
+  expect meals_among_tigers(seed, 15) > 2 * meals_among_tigers(seed, 0)
+}

@@ -10,11 +10,8 @@ pub const starving = 1000
 
 pub type Hunger = Int where 0 <= it <= starving
 
-// A bitter meal makes this many times the impression that a tasty one does.
-const bitter_weight = 2
-
-// A bird gives any wings the benefit of the doubt, as if it had once enjoyed a pair just like them.
-const doubt = 100
+// A bird gives any wings the benefit of the doubt, which counts for a quarter of a tasty meal.
+const doubt = 25
 
 pub data Meal { wings: Wings, taste: Taste }
 
@@ -38,7 +35,7 @@ pub fn Mind.risk(self, wings: Wings) -> Int {
   claim (result > 0)
     == any meal in @meals { meal.taste == :bitter and likeness(meal.wings, wings) > 0 }
 
-  warning = bitter_weight * reminder(@meals, wings, :bitter)
+  warning = reminder(@meals, wings, :bitter)
   temptation = doubt + reminder(@meals, wings, :tasty)
   starving * warning / (warning + temptation)
 }
@@ -68,7 +65,7 @@ pub fn Mind.grow_hungrier(edit self) {
   claim @hunger > old @hunger or @hunger == starving
   claim @meals == old @meals
 
-  @hunger += (starving - @hunger).ceil_div(24)
+  @hunger += (starving - @hunger).ceil_div(14)
 }
 
 // Two birds with the same meals agree about the same markings, whoever is wearing them. If they're

@@ -23,19 +23,19 @@ test "a bird that has eaten nothing tries anything at its first pang" (wings: Wi
 test "one bitter meal makes its wings risky, and similar wings a little less so" {
   var mind = Mind()
   feed(edit mind, 1, amber, :bitter)
-  expect mind.risk(amber) == 666
-  expect mind.risk(amber.repainted(0, :ink).repainted(1, :ink).repainted(2, :ink)) == 473
+  expect mind.risk(amber) == 800
+  expect mind.risk(amber.repainted(0, :ink).repainted(1, :ink).repainted(2, :ink)) == 642
   expect mind.risk(azure) == 0
 }
 
 test "impostors wear a warning thin, so the bird samples it sooner" {
   var mind = Mind()
   feed(edit mind, 12, amber, :bitter)
-  expect mind.risk(amber) == 960
+  expect mind.risk(amber) == 979
   while_honest = patience(mind, amber)
 
   feed(edit mind, 9, amber, :tasty)
-  expect mind.risk(amber) == 375
+  expect mind.risk(amber) == 244
   expect patience(mind, amber) * 5 < while_honest
 }
 
@@ -43,7 +43,7 @@ test "a lesson is forgotten twelve meals later" {
   var mind = Mind()
   feed(edit mind, 1, amber, :bitter)
   feed(edit mind, 11, azure, :tasty)
-  expect mind.risk(amber) == 666
+  expect mind.risk(amber) == 800
   feed(edit mind, 1, azure, :tasty)
   expect mind.risk(amber) == 0
 }
