@@ -1,5 +1,6 @@
 // The warning patterns that a valley starts with.
 import ../rules/wings { Pigment, Wings }
+import ./dice { Dice }
 
 pub const tiger = painted((:amber, :amber, :ink, :chalk), (:amber, :amber, :amber, :ink))
 const postman = painted((:ink, :ruby, :ruby, :ink), (:ink, :chalk, :ruby, :chalk))
@@ -9,6 +10,21 @@ const emperor = painted((:chalk, :violet, :violet, :amber), (:violet, :ink, :vio
 const birdwing = painted((:jade, :chalk, :jade, :violet), (:ruby, :jade, :jade, :amber))
 
 pub const all: List<Wings> = [tiger, postman, morpho, wasp, emperor, birdwing]
+
+// A new pattern that's mostly of one color.
+pub fn invented(main: Pigment, edit dice: Dice) -> Wings {
+  trim: Pigment = if dice.chance(0.5) { :ink } else { :chalk }
+  accent = Pigment.all[dice.below(Pigment.all.size)]
+  layouts = [
+    (trim, main, main, accent),
+    (accent, main, main, trim),
+    (main, trim, main, accent),
+    (main, accent, main, trim),
+    (main, main, trim, main),
+  ]
+  fore = layouts[dice.below(layouts.size)]
+  painted(fore, layouts[dice.below(layouts.size)])
+}
 
 // The colors of a wing's root, band, tip and eyespot. The band and the tip have two panes each.
 type Colors = (Pigment, Pigment, Pigment, Pigment)

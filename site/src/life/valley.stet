@@ -12,6 +12,7 @@ import ./flight { Body }
 import ./founders
 import ./garden { Garden }
 import ./land { Land }
+import ./migrants { Flock }
 import ./roosts { Roosts }
 
 // The butterflies that the valley starts with belong to this cloud.
@@ -27,6 +28,14 @@ pub const bite_ticks = 45
 
 pub data Bite { at: Vec2, meal: Meal, was_fatal: Bool, tick: Int }
 
+// A flock that was released, by the viewer or by the wind.
+pub data Cloud { key id: Int, flock: Flock, time: Time, is_viewers: Bool }
+
+pub const cloud_size = 40
+
+// The viewer can't add to a crowd beyond this, which keeps the page quick.
+pub const most_butterflies = 2400
+
 pub type Valley {
   pub readonly land: Land,
   pub readonly garden: Garden,
@@ -34,6 +43,8 @@ pub type Valley {
   pub readonly birds: List<Bird>,
   pub readonly bites: List<Bite> = [],
   pub readonly time: Time = Time {},
+  pub readonly clouds: List<Cloud> = [],
+  roosts: Roosts,
   dice: Dice,
 }
 
@@ -55,7 +66,7 @@ fn Valley.empty(seed: u32) -> Valley {
   var dice = Dice(seed)
   meadow = Land(edit dice)
   birds = meadow.trees.map(tree => Bird(tree, edit dice))
-  Valley { garden: Garden(meadow), land: meadow, birds, dice }
+  Valley { garden: Garden(meadow), roosts: Roosts(meadow.bushes), land: meadow, birds, dice }
 }
 
 fn Valley.settle(edit self, taste: Taste, wings: Wings, center: Vec2, count: Int) {
@@ -66,11 +77,30 @@ fn Valley.settle(edit self, taste: Taste, wings: Wings, center: Vec2, count: Int
   }
 }
 
+// Lets the viewer's butterflies go. Returns false if the valley has no room for them.
+pub fn Valley.release(edit self, taste: Taste, wings: Wings, at: Vec2) -> Bool {
+  if @population.butterflies.size + cloud_size > most_butterflies { return false }
+  @add_cloud(Flock { taste, wings, at: land.inside(at, 3), size: cloud_size }, true)
+  true
+}
+
+fn Valley.add_cloud(edit self, flock: Flock, is_viewers: Bool) {
+  id = @clouds.size + 1
+  @clouds.push(Cloud { id, flock, time: @time, is_viewers })
+  for _ in 0..flock.size {
+    at = @dice.near(flock.at, 3)
+    var body = Body(at, @land.nearest_bush(at), edit @dice)
+    if @time.is_night() { body.go_to_bed(@roosts.take_seat(flock.wings, at)) }
+    @population.release(flock.taste, flock.wings, id, body)
+  }
+}
+
 // Moves the valley on by one tick.
 pub fn Valley.step(edit self) {
   @time.tick += 1
   if @time.since_dawn() == clock.dusk { @gather_at_roosts() }
   if @time.since_dawn() == 0 { @greet_dawn() }
+  if @time.since_dawn() == clock.dusk / 3 { @admit_migrants() }
   @garden.refill(tick_seconds)
   @population.move_each((_, edit body) => body.step(edit @garden, edit @dice))
   @hunt()
@@ -78,13 +108,23 @@ pub fn Valley.step(edit self) {
 }
 
 fn Valley.gather_at_roosts(edit self) {
-  var tonight = Roosts(@land.bushes)
-  @population.move_each((wings, edit body) => body.go_to_bed(tonight.take_seat(wings, body.at)))
+  @roosts = Roosts(@land.bushes)
+  @population.move_each((wings, edit body) => body.go_to_bed(@roosts.take_seat(wings, body.at)))
 }
 
 fn Valley.greet_dawn(edit self) {
   breeding.hatch_broods(edit @population, edit @dice)
   @population.move_each((_, edit body) => body.wake(edit @dice))
+}
+
+fn Valley.admit_migrants(edit self) {
+  arriving = match @time.day() % 9 {
+    3 | 7 => migrants.impostors(@population.butterflies, edit @dice)
+    0 => migrants.pioneers(@population.butterflies, @land.bushes, edit @dice)
+    else => none
+  }
+
+  if arriving is some(flock) { @add_cloud(flock, false) }
 }
 
 // If two birds snap at one butterfly in the same tick, the second may find that it's gone.

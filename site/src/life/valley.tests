@@ -115,3 +115,56 @@ test "birds sample a pattern far more often once most of its wearers are imposto
   seed: u32 = each(1, 2, 3)
   expect meals_among_tigers(seed, 15) > 2 * meals_among_tigers(seed, 0)
 }
+
+test "a release adds forty butterflies in the viewer's pattern, until the valley is full" {
+  var valley = Valley.empty(1)
+  for _ in 0..60 {
+    expect valley.release(:tasty, founders.tiger, vec2(-50, 900))
+  }
+
+  expect not valley.release(:tasty, founders.tiger, vec2(50, 50))
+  expect valley.population.alive(:tasty) == 2400 and valley.clouds.size == 60
+  expect valley.population.butterflies.all(
+    one => one.wings == founders.tiger and land.inside(one.body.at) == one.body.at
+  )
+}
+
+test "a cloud that's released after dark goes straight to roost" {
+  var valley = Valley(1)
+  run_for(edit valley, 28)
+  expect valley.release(:tasty, founders.tiger, vec2(100, 75))
+  run_for(edit valley, 7)
+  expect valley.population.butterflies.count(
+    one => one.cloud == 1 and one.body.errand is :sleeping(_)
+  ) == 40
+}
+
+// The books are proved to balance. This checks that their entries match who really came and went.
+test "at every tick, the books record just the butterflies that appeared and vanished" {
+  set_time_limit(3m)
+  taste = each(Taste.bitter, Taste.tasty)
+  var valley = Valley(2)
+  for _ in 0..3 * clock.ticks_a_day {
+    (before, was) = (ids_of(valley, taste), valley.population.ledger(taste))
+    valley.step()
+    (after, now) = (ids_of(valley, taste), valley.population.ledger(taste))
+    expect after.count(id => not before.has(id))
+      == now.released + now.born - was.released - was.born
+    expect before.count(id => not after.has(id))
+      == now.eaten + now.died_old - was.eaten - was.died_old
+  }
+}
+
+fn ids_of(valley: Valley, taste: Taste) -> Set<Int> {
+  Set.of(valley.population.butterflies.filter(one => one.taste == taste).map(one => one.id))
+}
+
+test "the wind brings settlers to an empty valley, and then impostors who look like them" {
+  var valley = Valley.empty(1)
+  run_for(edit valley, 12 * 36)
+  [settlers, strays] = valley.clouds else panic("there should be two clouds")
+  expect (settlers.flock.taste, strays.flock.taste) == (:bitter, :tasty)
+  expect look_alike(settlers.flock.wings, strays.flock.wings)
+  expect (valley.population.ledger(:bitter).released, valley.population.ledger(:tasty).released)
+    == (60, 16)
+}
