@@ -1,0 +1,110 @@
+// Sorts the butterflies into fashions, as a naturalist would. This only watches the valley: no bird
+// or butterfly knows which fashion anyone belongs to.
+import ../life/flight { Body }
+import ../life/valley { Valley }
+import ../rules/mind { starving }
+import ../rules/population { Butterfly }
+import ../rules/wings { Pigment, Wings, difference, look_alike, pane_count }
+
+pub const slot_count = 8
+
+// It takes more wearers to start a fashion than to keep one, so that fashions don't flicker.
+const wearers_to_start = 16
+const wearers_to_last = 6
+
+const nicknames = [
+  "heralds", "jesters", "admirals", "lancers", "hussars", "corsairs", "pipers", "regents",
+  "dandies", "sentinels", "pilgrims", "rogues", "minstrels",
+]
+
+// `wings` has its wearers' commonest color in each pane. `wariness` is the mean risk that they seem
+// to pose to the birds that nest nearest them, as a percentage. A fashion keeps its `slot` for as
+// long as it lasts, and then another may have it.
+pub data Fashion {
+  key id: Int,
+  slot: Int,
+  wings: Wings,
+  bitter: Int = 0,
+  tasty: Int = 0,
+  wariness: Int = 0,
+}
+
+pub fn Fashion.wearers(self) -> Int { @bitter + @tasty }
+
+pub fn Fashion.name(self) -> Text { "{keynote(@wings).label} {nicknames[@id % nicknames.size]}" }
+
+// The color that a pattern is known by. That's only ink or chalk if it has little else.
+pub fn keynote(wings: Wings) -> Pigment {
+  Pigment.all.max_by(
+    pigment => wings.panes.count(pane => pane == pigment)
+      * (if pigment is :ink | :chalk { 1 } else { 4 })
+  ) else :ink
+}
+
+pub type Fashions { pub readonly current: List<Fashion> = [], next_id: Int = 0 }
+
+pub fn Fashions.new(valley: Valley) -> Fashions {
+  var fashions = Fashions {}
+  fashions.review(valley)
+  fashions
+}
+
+// The slot of the fashion that's closest to these wings, if they'd pass for any.
+pub fn Fashions.slot_of(self, wings: Wings) -> Int? {
+  closest = try @current.min_by(fashion => difference(fashion.wings, wings))
+  if look_alike(closest.wings, wings) { closest.slot } else { none }
+}
+
+pub fn Fashions.review(edit self, valley: Valley) {
+  @notice_new(valley.population.butterflies)
+  var wearers = List.filled(slot_count, List<Butterfly<Body>>())
+  for one in valley.population.butterflies {
+    if @slot_of(one.wings) is some(slot) { wearers[slot].push(one) }
+  }
+
+  @current.retain(fashion => wearers[fashion.slot].size >= wearers_to_last)
+  for edit fashion in @current { fashion.follow(wearers[fashion.slot], valley) }
+  @merge_twins()
+}
+
+fn Fashions.notice_new(edit self, butterflies: [Butterfly<Body>]) {
+  var misfits = butterflies.filter(one => @slot_of(one.wings) is none).map(one => one.wings)
+  for slot in 0..slot_count {
+    if @current.any(fashion => fashion.slot == slot) { continue }
+    wings = misfits.first_where(one => has_following(one, misfits)) else return
+    @current.push(Fashion { id: @next_id, slot, wings })
+    @next_id += 1
+    misfits.retain(other => not look_alike(wings, other))
+  }
+}
+
+fn has_following(wings: Wings, crowd: [Wings]) -> Bool {
+  crowd.count(other => difference(wings, other) <= 3) >= wearers_to_start
+}
+
+fn Fashion.follow(edit self, wearers: [Butterfly<Body>], valley: Valley) {
+  for pane in 0..pane_count {
+    @wings.panes[pane] = Pigment.all.max_by(
+      pigment => wearers.count(one => one.wings.panes[pane] == pigment)
+    ) else :ink
+  }
+
+  @bitter = wearers.count(one => one.taste == :bitter)
+  @tasty = wearers.size - @bitter
+  @wariness = wearers.sum(one => local_risk(one, valley)) * 100 / (starving * wearers.size)
+}
+
+fn local_risk(one: Butterfly<Body>, valley: Valley) -> Int {
+  neighbor = valley.birds.min_by(bird => (bird.nest - one.body.at).length_squared()) else return 0
+  neighbor.mind.risk(one.wings)
+}
+
+// When two fashions have grown almost the same, the older one takes over both.
+fn Fashions.merge_twins(edit self) {
+  var kept = List<Fashion>()
+  for fashion in @current {
+    if kept.all(older => difference(older.wings, fashion.wings) > 2) { kept.push(fashion) }
+  }
+
+  @current = kept
+}
