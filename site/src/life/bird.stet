@@ -1,8 +1,9 @@
 // How a bird patrols and hunts. It's shown Sightings and never Butterflies, so it can't see a
 // taste.
 import shading { Vec2, direction }
-import ../rules/mind { Mind }
+import ../rules/mind { Mind, starving }
 import ../rules/population { Sighting }
+import ../rules/wings { Wings }
 import ./clock { Time, tick_seconds }
 import ./dice { Dice }
 import ./land
@@ -63,6 +64,12 @@ pub fn Bird.step(edit self, sightings: [Sighting], time: Time, edit dice: Dice) 
   }
 
   none
+}
+
+// The chance that it only nips at these wings. A bird is gentlest with what it fears most, which is
+// why even a bitter butterfly does well to look like its neighbors.
+pub fn Bird.caution(self, wings: Wings) -> F32 {
+  min(0.3 + F32(@mind.risk(wings)) / starving * 1.4, 0.85)
 }
 
 pub fn Bird.start_tasting(edit self) { @activity = :tasting(mouthful_ticks) }

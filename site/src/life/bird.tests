@@ -1,6 +1,5 @@
 import shading { vec2 }
 import ../rules/mind { Meal }
-import ../rules/wings { Wings }
 
 const near_amber = Sighting { id: 1, wings: Wings.plain(:amber), at: vec2(52, 50) }
 const far_azure = Sighting { id: 2, wings: Wings.plain(:azure), at: vec2(56, 50) }
@@ -39,4 +38,10 @@ test "with nothing else to eat, it holds out for a while and then samples again"
 
 test "no bird hunts at night" {
   expect first_catch(0, [near_amber], 40, time: Time { tick: clock.dusk }) is none
+}
+
+test "a bird bites more gently once it has learned to fear a pattern" {
+  var dice = Dice(1), bird = Bird(vec2(50, 50), edit dice)
+  bird.mind.learn(Meal { wings: near_amber.wings, taste: :bitter })
+  expect bird.caution(near_amber.wings) > 2 * bird.caution(far_azure.wings)
 }

@@ -4,7 +4,7 @@ import ./dice { Dice }
 import ./land { Land }
 
 // A butterfly feeds within this distance of the bush where it last slept.
-const foraging_range: F32 = 21
+const foraging_range: F32 = 25
 
 const refill_seconds: F32 = 25
 

@@ -17,12 +17,17 @@ pub fn impostors(residents: [Butterfly<Body>], edit dice: Dice) -> Flock? {
   Flock { taste: :tasty, wings: model.wings, at: model.body.at, size: 16 }
 }
 
-// Bitter settlers in the valley's rarest color, who come down where there's most room.
+// Bitter settlers in a color that has all but left the valley, who come down where there's most
+// room.
 pub fn pioneers(residents: [Butterfly<Body>], bushes: [Vec2], edit dice: Dice) -> Flock? {
   bright = Pigment.all.filter(pigment => pigment is not :ink | :chalk)
-  rarest = try bright.min_by(
-    pigment => residents.sum(one => one.wings.panes.count(pane => pane == pigment))
-  )
+  rarest = try bright.min_by(pigment => wearers(residents, pigment))
+  if wearers(residents, rarest) > 30 { return none }
+
   at = try bushes.min_by(bush => residents.count(one => (one.body.at - bush).length() < 25))
   Flock { taste: :bitter, wings: founders.invented(rarest, edit dice), at, size: 60 }
+}
+
+fn wearers(residents: [Butterfly<Body>], pigment: Pigment) -> Int {
+  residents.count(one => one.wings.panes.count(pane => pane == pigment) >= 5)
 }

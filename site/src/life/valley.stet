@@ -21,8 +21,6 @@ const wild_cloud = 0
 // Some of the founding fashions have impostors already, and one is close to being found out.
 const first_impostors = [0, 0, 70, 25, 0, 6]
 
-const gentle_bite_chance: F32 = 0.85
-
 // A bite is kept for this long, so that it can be shown.
 pub const bite_ticks = 45
 
@@ -120,7 +118,7 @@ fn Valley.greet_dawn(edit self) {
 fn Valley.admit_migrants(edit self) {
   arriving = match @time.day() % 9 {
     3 | 7 => migrants.impostors(@population.butterflies, edit @dice)
-    0 => migrants.pioneers(@population.butterflies, @land.bushes, edit @dice)
+    0 | 5 => migrants.pioneers(@population.butterflies, @land.bushes, edit @dice)
     else => none
   }
 
@@ -135,7 +133,8 @@ fn Valley.hunt(edit self) {
     prey = bird.step(sightings, @time, edit @dice) else continue
     index = @population.butterflies.find_where(one => one.id == prey) else continue
     caught = copy @population.butterflies[index]
-    was_fatal = @population.bite(index, edit bird.mind, @dice.chance(gentle_bite_chance))
+    is_gentle = @dice.chance(bird.caution(caught.wings))
+    was_fatal = @population.bite(index, edit bird.mind, is_gentle)
     meal = Meal { wings: caught.wings, taste: caught.taste }
     @bites.push(Bite { at: caught.body.at, meal, was_fatal, tick: @time.tick })
     bird.start_tasting()

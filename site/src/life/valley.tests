@@ -161,7 +161,7 @@ fn ids_of(valley: Valley, taste: Taste) -> Set<Int> {
 
 test "the wind brings settlers to an empty valley, and then impostors who look like them" {
   var valley = Valley.empty(1)
-  run_for(edit valley, 12 * 36)
+  run_for(edit valley, 7 * 36)
   [settlers, strays] = valley.clouds else panic("there should be two clouds")
   expect (settlers.flock.taste, strays.flock.taste) == (:bitter, :tasty)
   expect look_alike(settlers.flock.wings, strays.flock.wings)

@@ -1,4 +1,5 @@
 import shading { vec2 }
+import ../life/clock
 import ../life/founders
 
 test "a new valley has its six founding fashions, which no bird is wary of yet" {
@@ -22,11 +23,34 @@ test "a near copy joins a fashion, and a new pattern starts its own" {
 
 test "the birds are soon wary of an honest fashion, and less so of one that's full of impostors" {
   var valley = Valley(1)
-  for _ in 0..4000 { valley.step() }
+  while Fashions(valley).current.all(fashion => fashion.tasty < 2 * fashion.bitter) {
+    for _ in 0..clock.ticks_a_day { valley.step() }
+  }
+
   current = Fashions(valley).current
   honest = current.min_by(fashion => fashion.tasty) else panic("no fashions")
-  bluffing = current.max_by(fashion => fashion.tasty) else panic("no fashions")
+  bluffing =
+    current.max_by(fashion => 100 * fashion.tasty / fashion.wearers()) else panic("no fashions")
   expect honest.wariness > 75 and bluffing.wariness < honest.wariness - 15
+}
+
+test "left alone for sixty days, a valley keeps several fashions, while impostors boom and bust" {
+  set_time_limit(5m)
+  var valley = Valley(each(1, 2)), fashions = Fashions(valley), peak = 0, has_crashed = false
+  for _ in 0..60 {
+    for _ in 0..clock.ticks_a_day { valley.step() }
+    fashions.review(valley)
+    everyone = valley.population.butterflies.size
+    expect 300 < everyone < 2000
+    expect fashions.current.size >= 3
+    expect fashions.current.sum(fashion => fashion.wearers()) > everyone * 3 / 4
+
+    tasty = valley.population.alive(:tasty)
+    peak = max(peak, tasty)
+    if tasty < peak / 2 { has_crashed = true }
+  }
+
+  expect peak > 300 and has_crashed
 }
 
 expect founders.all.map(wings => keynote(wings)) == [:amber, :ruby, :azure, :lemon, :violet, :jade]
