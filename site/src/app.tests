@@ -1,9 +1,10 @@
-import shading { Vec2, vec2 }
+import shading { Vec2, direction, vec2 }
 import test_tabs { BrowserTab, TestColor, css, open_blank_tab, open_tab, wait }
 import ./life/land
 import ./life/founders
 import ./life/valley { Valley }
 import ./picture/lens { Lens }
+import ./rules/wings { Wings }
 
 with test_tabs
 
@@ -36,7 +37,7 @@ test "a blue stream runs through a pale meadow in a dark forest" {
   tab = open_valley()
   water = color_at(tab, vec2(100, land.stream_y(100)))
   expect water.b > water.r + 30
-  expect color_at(tab, vec2(100, 40)).g > 180
+  expect color_around(tab, vec2(100, 40)).g > 180
   expect color_at(tab, vec2(-25, 40)).g < 130
 }
 
@@ -57,6 +58,32 @@ test "a dark bird starts in each tree" {
     color = color_at(tab, bird.nest)
     expect color.r < 90 and color.b > color.g
   }
+}
+
+// The mean color of a few places around this one, since a plant or a butterfly may cover any of
+// them.
+fn color_around(tab: BrowserTab, at: Vec2) -> TestColor {
+  colors = List.filled_by(12, k => color_at(tab, at + direction(F32(k) * 2.4) * F32(k)))
+  TestColor {
+    r: colors.sum(color => color.r) / 12,
+    g: colors.sum(color => color.g) / 12,
+    b: colors.sum(color => color.b) / 12,
+  }
+}
+
+fn heartland(wings: Wings) -> Vec2 {
+  places =
+    Valley(1).population.butterflies.filter(one => one.wings == wings).map(one => one.body.at)
+  vec2(places.sum(at => at.x), places.sum(at => at.y)) / F32(places.size)
+}
+
+test "each fashion dyes the ground that it holds" {
+  set_time_limit(3m)
+  tab = open_valley()
+  amber = color_around(tab, heartland(founders.tiger))
+  azure = color_around(tab, heartland(founders.morpho))
+  expect amber.r > amber.g + 15 and amber.g > amber.b + 15
+  expect azure.b > azure.r + 25
 }
 
 test "the meadow darkens at night" {

@@ -4,7 +4,7 @@ import ./dice { Dice }
 
 pub const tiger = painted((:amber, :amber, :ink, :chalk), (:amber, :amber, :amber, :ink))
 const postman = painted((:ink, :ruby, :ruby, :ink), (:ink, :chalk, :ruby, :chalk))
-const morpho = painted((:azure, :azure, :azure, :lemon), (:chalk, :azure, :ink, :azure))
+pub const morpho = painted((:azure, :azure, :azure, :lemon), (:chalk, :azure, :ink, :azure))
 const wasp = painted((:lemon, :ink, :lemon, :ruby), (:lemon, :lemon, :lemon, :ruby))
 const emperor = painted((:chalk, :violet, :violet, :amber), (:violet, :ink, :violet, :lemon))
 const birdwing = painted((:jade, :chalk, :jade, :violet), (:ruby, :jade, :jade, :amber))

@@ -11,10 +11,11 @@ pub data Land { trees: List<Vec2>, bushes: List<Vec2>, flowers: List<Vec2> }
 pub fn Land.new(edit dice: Dice) -> Land {
   var flowers = List<Vec2>()
   for bed in scatter(edit dice, 14, 10, 5) {
-    for _ in 0..3 + dice.below(5) { flowers.push(ashore(dice.near(bed, 7.5))) }
+    for _ in 0..4 + dice.below(4) { flowers.push(dice.near(bed, 7.5)) }
   }
 
   trees = scatter(edit dice, 7, 5, 8)
+  flowers.retain(flower => depth_in_forest(flower) < -2 and distance_to_water(flower) > 2.1)
   flowers.retain(flower => trees.all(tree => (tree - flower).length() > 5))
   Land { trees, bushes: scatter(edit dice, 10, 8, 4), flowers }
 }

@@ -1,8 +1,10 @@
 // The valley that's being played, and the passing of its time.
 import ../life/clock { tick_seconds }
 import ../life/valley { Valley }
+import ../survey/survey { Survey }
 
 pub var valley = Valley(chosen_seed())
+pub var survey = Survey(@valley)
 
 // The time that has passed since the last tick.
 pub var unspent_seconds: F32 = 0
@@ -17,6 +19,7 @@ pub fn pass_time(seconds: F32) {
   @unspent_seconds += seconds
   while @unspent_seconds >= tick_seconds {
     @valley.step()
+    @survey.follow(@valley)
     @unspent_seconds -= tick_seconds
   }
 }

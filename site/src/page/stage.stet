@@ -37,7 +37,7 @@ task play {
     last_frame = now
     graphics.resize_to_display(canvas)
     camera = Lens().camera(vec2(F32(canvas.width), F32(canvas.height)))
-    scene.draw(canvas, camera, game.valley, game.unspent_seconds)
+    scene.draw(canvas, camera, game.valley, game.survey, game.unspent_seconds)
   }
 }
 

@@ -1,6 +1,7 @@
 // The ground, which is painted like a watercolor: pale grass, a stream and the forest floor.
 import shading { Rgb, Vec2, floor, noise, sin, smoothstep, srgb, vec2 }
 import ../life/land
+import ./cloth { Cloth }
 import ./light { Light, cover }
 
 const straw: Rgb = srgb(0xeeeac6)
@@ -11,12 +12,12 @@ const deeps: Rgb = srgb(0x62b5c9)
 const foam: Rgb = srgb(0xf6fdf6)
 const forest_floor: Rgb = srgb(0x1d4640)
 
-pub fn color_at(at: Vec2, light: Light) -> Rgb {
+pub fn color_at(at: Vec2, quilt: Cloth, light: Light) -> Rgb {
   blotches = noise(at * 0.06) * 0.6 + noise(at * 0.23) * 0.28 + noise(at * 1.1) * 0.12
   grass = straw.mix(clover, smoothstep(0.3, 0.75, blotches)).mix(reeds, tuft(at, light) * 0.55)
   outside = land.depth_in_forest(at)
-  dry = grass
-    .mix(reeds, smoothstep(-5, 8, outside + blotches * 6))
+  dry = quilt.dyed(grass, at, light)
+    .mix(reeds, smoothstep(-1, 8, outside + blotches * 6))
     .mix(forest_floor, smoothstep(2, 11, outside))
   with_stream(dry, at, blotches, light) * light.color
 }

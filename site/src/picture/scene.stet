@@ -5,9 +5,11 @@ import graphics { Frame, RenderPass }
 import shading { Camera2d, Quad, Vec2, black }
 import ../life/land { Land }
 import ../life/valley { Valley }
+import ../survey/survey { Survey }
 import ./birds
 import ./bites
 import ./butterflies
+import ./cloth { Cloth }
 import ./ground
 import ./light { Light }
 import ./plants { Crown }
@@ -20,12 +22,20 @@ pub fn Scene.new(land: Land) -> Scene {
 }
 
 // The frame falls `ahead` seconds after the valley's last tick.
-pub fn Scene.draw(self, canvas: HTMLCanvasElement, camera: Camera2d, valley: Valley, ahead: F32) {
+pub fn Scene.draw(
+  self,
+  canvas: HTMLCanvasElement,
+  camera: Camera2d,
+  valley: Valley,
+  survey: Survey,
+  ahead: F32,
+) {
   frame = Frame.new(canvas)
   light = Light(valley.time, ahead, camera.size.y / F32(frame.height))
+  quilt = Cloth(survey)
   frame.render_to_screen(black, (edit pass) => {
     pass.camera = camera
-    pass.fill(pixel => ground.color_at(pixel.position_2d(), light))
+    pass.fill(pixel => ground.color_at(pixel.position_2d(), quilt, light))
     @draw_plants(edit pass, light)
     draw_butterflies(edit pass, valley, ahead, light)
     draw_bites(edit pass, valley, ahead, light)
