@@ -1,6 +1,11 @@
 // The page.
+import widgets/tooltips
 import ./page/stage { Stage }
+import ./page/time_bar { TimeBar }
 
 view Page() {
-  <main><Stage/></main>
+  <main class="dark">
+    <Stage><TimeBar/></Stage>
+    <tooltips.Tooltips/>
+  </main>
 }

@@ -1,97 +1,134 @@
 import shading { Vec2, direction, vec2 }
-import test_tabs { BrowserTab, TestColor, css, open_blank_tab, open_tab, wait }
-import ./life/land
+import test_tabs { open_tab, wait }
+import ./helpers { Viewer, is_close }
 import ./life/founders
+import ./life/land
 import ./life/valley { Valley }
-import ./picture/lens { Lens }
+import ./picture/butterflies
+import ./picture/wing_shape { forewing, hindwing }
+import ./rules/mind { Taste }
 import ./rules/wings { Wings }
 
 with test_tabs
 
-fn open_valley() -> BrowserTab {
-  tab = open_blank_tab()
-  tab.add_gpu()
-  tab.resize(960, 600)
-  tab.visit("/?seed=1")
-  wait(50ms)
-  tab.set_frame_rate(10)
-  tab
+fn crowd_at(valley: Valley, at: Vec2, radius: F32) -> Int {
+  valley.population.butterflies.count(one => (one.body.at - at).length() < radius)
+    + valley.birds.count(bird => (bird.at - at).length() < radius + 4)
 }
 
-// Drawing is slow without a real GPU, so only the last frames are drawn.
-fn skip(tab: BrowserTab, time: Duration) {
-  tab.set_gpu_drawing(false)
-  wait(time)
-  tab.set_gpu_drawing(true)
-  wait(200ms)
-}
+fn is_central(at: Vec2) -> Bool { land.depth_in_forest(at) < -15 }
 
-fn color_at(tab: BrowserTab, at: Vec2) -> TestColor {
-  camera = Lens().camera(vec2(960, 600))
-  pixel = (at - camera.top_left) / camera.size * vec2(960, 600)
-  tab.color_at(css("canvas"), F64(pixel.x), F64(pixel.y))
-}
-
-test "a blue stream runs through a pale meadow in a dark forest" {
-  set_time_limit(3m)
-  tab = open_valley()
-  water = color_at(tab, vec2(100, land.stream_y(100)))
-  expect water.b > water.r + 30
-  expect color_around(tab, vec2(100, 40)).g > 180
-  expect color_at(tab, vec2(-25, 40)).g < 130
-}
-
-test "a butterfly is drawn where it is, in its own colors" {
-  set_time_limit(3m)
-  tab = open_valley()
-  tigers = Valley(1).population.butterflies.filter(one => one.wings == founders.tiger)
-  for tiger in tigers[..5] {
-    color = color_at(tab, tiger.body.at + tiger.body.velocity / 30)
-    expect color.b < 100 and color.r >= color.g
-  }
-}
-
-test "a dark bird starts in each tree" {
-  set_time_limit(3m)
-  tab = open_valley()
-  for bird in Valley(1).birds[..3] {
-    color = color_at(tab, bird.nest)
-    expect color.r < 90 and color.b > color.g
-  }
-}
-
-// The mean color of a few places around this one, since a plant or a butterfly may cover any of
-// them.
-fn color_around(tab: BrowserTab, at: Vec2) -> TestColor {
-  colors = List.filled_by(12, k => color_at(tab, at + direction(F32(k) * 2.4) * F32(k)))
-  TestColor {
-    r: colors.sum(color => color.r) / 12,
-    g: colors.sum(color => color.g) / 12,
-    b: colors.sum(color => color.b) / 12,
-  }
-}
-
-fn heartland(wings: Wings) -> Vec2 {
-  places =
-    Valley(1).population.butterflies.filter(one => one.wings == wings).map(one => one.body.at)
+fn heartland(valley: Valley, wings: Wings) -> Vec2 {
+  places = valley.population.butterflies.filter(one => one.wings == wings).map(one => one.body.at)
   vec2(places.sum(at => at.x), places.sum(at => at.y)) / F32(places.size)
 }
 
-test "each fashion dyes the ground that it holds" {
-  set_time_limit(3m)
-  tab = open_valley()
-  amber = color_around(tab, heartland(founders.tiger))
-  azure = color_around(tab, heartland(founders.morpho))
+test "the first screen has a stream, a forest, a bird in each tree and a patch for each fashion" {
+  set_time_limit(5m)
+  viewer = Viewer()
+  viewer.look()
+  water = viewer.color_at(vec2(100, land.stream_y(100)))
+  expect water.b > water.r + 30
+  expect viewer.color_around(vec2(100, 40)).g > 180
+  expect viewer.color_at(vec2(-5, 154)).r < 130
+
+  for bird in viewer.twin.birds {
+    color = viewer.color_at(bird.nest)
+    expect color.r < 90 and color.b > color.g
+  }
+
+  amber = viewer.color_around(heartland(viewer.twin, founders.tiger))
+  azure = viewer.color_around(heartland(viewer.twin, founders.morpho))
   expect amber.r > amber.g + 15 and amber.g > amber.b + 15
   expect azure.b > azure.r + 25
 }
 
-test "the meadow darkens at night" {
-  set_time_limit(3m)
-  tab = open_valley()
-  skip(tab, 32s)
-  meadow = color_at(tab, vec2(100, land.stream_y(100)))
-  expect meadow.g < 100 and meadow.b > meadow.g
+test "close up, every pane of a butterfly has the color that it really wears" {
+  set_time_limit(5m)
+  var viewer = Viewer()
+  viewer.play(5s)
+  loner = copy viewer.twin.population.butterflies.first_where(
+    one => one.body.is_perched()
+      and is_central(one.body.at)
+      and crowd_at(viewer.twin, one.body.at, 5) == 1
+  ) else panic("no loner")
+  viewer.zoom_in(loner.body.at)
+  viewer.look()
+
+  spread = butterflies.Figure(loner.wings, loner.body, 0).spread
+  for wing in [forewing, hindwing] {
+    middles = [
+      wing.point(0.42, 0.29), wing.point(0.25, 0.5), wing.point(0.75, 0.5), wing.point(0.25, 0.8),
+      wing.point(0.75, 0.8), wing.eyespot(),
+    ]
+    for part, point in middles {
+      offset =
+        loner.body.heading.perpendicular() * (point.x * spread) - loner.body.heading * point.y
+      color = viewer.color_at(loner.body.at + offset * butterflies.half_span)
+      expect is_close(color, loner.wings.panes[Int(wing.first_pane) + part].hex)
+    }
+  }
+}
+
+test "close up, a flower has a golden eye" {
+  set_time_limit(5m)
+  var viewer = Viewer()
+  flower = copy viewer.twin.land.flowers.first_where(
+    at => is_central(at)
+      and crowd_at(viewer.twin, at, 6) == 0
+      and viewer.twin.land.bushes.all(bush => (bush - at).length() > 5)
+  ) else panic("no flower is in the open")
+  viewer.zoom_in(flower)
+  viewer.look()
+  expect is_close(viewer.color_at(flower), 0xf2c14b)
+}
+
+test "birds are drawn where they fly, and a bite leaves a ring in the color of its taste" {
+  set_time_limit(5m)
+  var viewer = Viewer()
+  (taste, hex) = each((Taste.bitter, u32(0x6cc214)), (Taste.tasty, u32(0xff4f8b)))
+  viewer.play(8s)
+  while fresh_bite(viewer.twin, taste) is none { viewer.play(500ms) }
+  at = fresh_bite(viewer.twin, taste) else return
+  viewer.look()
+  expect List
+    .filled_by(60, k => at + direction(F32(k)) * (2 + F32(k) * 0.04))
+    .any(place => is_close(viewer.color_at(place), hex))
+
+  for bird in viewer.twin.birds.filter(one => one.activity is :patrolling(_))[..5] {
+    color = viewer.color_at(bird.at)
+    expect color.r < 90 and color.b > color.g
+  }
+}
+
+fn fresh_bite(valley: Valley, taste: Taste) -> Vec2? {
+  valley.bites.first_where(
+    bite => bite.meal.taste == taste and 3 <= valley.time.tick - bite.tick <= 6
+  )?.at
+}
+
+test "at night the stream is dark, and a roost shines in its sleepers' color" {
+  set_time_limit(5m)
+  var viewer = Viewer()
+  viewer.play(32s)
+  viewer.look()
+  water = viewer.color_at(vec2(-3, land.stream_y(-3)))
+  expect water.g < 100 and water.b > water.g
+
+  tigers = viewer.twin.population.butterflies.filter(one => one.wings == founders.tiger)
+  colors =
+    tigers[..12].map(one => viewer.color_at(one.body.at + one.body.heading.perpendicular() * 0.7))
+  expect colors.sum(color => color.r) > 12 * 130 and colors.sum(color => color.b) < 12 * 80
+}
+
+test "time passes at thirty ticks a second, five times as fast, or not at all" {
+  set_time_limit(5m)
+  viewer = Viewer()
+  for (pace, ticks) in [("Pause", 0), ("Play", 60), ("Fast forward", 360)] {
+    viewer.tab.click(pace)
+    wait(2s)
+    expect viewer.shown_tick() is some(shown) and (shown - ticks).abs() <= ticks / 10
+  }
 }
 
 test "a browser with no GPU is told why there's no valley" {

@@ -3,6 +3,13 @@ import ../life/clock { tick_seconds }
 import ../life/valley { Valley }
 import ../survey/survey { Survey }
 
+pub table Pace | label: Str     | speed: F32 {
+  paused       | "Pause"        | 0
+  normal       | "Play"         | 1
+  fast         | "Fast forward" | 5
+}
+
+pub var pace = Pace.normal
 pub var valley = Valley(chosen_seed())
 pub var survey = Survey(@valley)
 
@@ -15,8 +22,13 @@ fn chosen_seed() -> u32 {
   u32.wrap(asked else Random.below(1_000_000))
 }
 
+pub fn set_pace(chosen: Pace) {
+  @pace = chosen
+  @unspent_seconds = 0
+}
+
 pub fn pass_time(seconds: F32) {
-  @unspent_seconds += seconds
+  @unspent_seconds += seconds * @pace.speed
   while @unspent_seconds >= tick_seconds {
     @valley.step()
     @survey.follow(@valley)

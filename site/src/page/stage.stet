@@ -2,12 +2,15 @@
 import browser
 import gpu
 import graphics
-import shading { vec2 }
-import ../picture/lens { Lens }
+import shading { Vec2, vec2 }
+import extra/gestures
+import extra/zoomable/buttons
+import ../picture/lens { Lens, closest_zoom }
 import ../picture/scene { Scene }
 import ./game
 
 var screen: HTMLCanvasElement? = none
+var lens = Lens()
 var has_gpu: Bool? = none
 
 // A browser may take its GPU away, as after a long sleep, and then have none for a while. The
@@ -36,12 +39,57 @@ task play {
     game.pass_time(F32(min(now - last_frame, 100.0) / 1000.0))
     last_frame = now
     graphics.resize_to_display(canvas)
-    camera = Lens().camera(vec2(F32(canvas.width), F32(canvas.height)))
+    camera = @lens.camera(vec2(F32(canvas.width), F32(canvas.height)))
     scene.draw(canvas, camera, game.valley, game.survey, game.unspent_seconds)
   }
 }
 
-pub view Stage() {
-  <canvas role="img" aria-label="The valley" on.mount={@screen = element}></canvas>
-  if @has_gpu == false { <p>"This page needs WebGPU."</p> }
+// In the page's pixels, as events give them.
+fn canvas_size() -> Vec2 {
+  canvas = @screen else return vec2(1, 1)
+  vec2(F32(max(canvas.client_width, 1)), F32(max(canvas.client_height, 1)))
+}
+
+fn follow(motion: gestures.Motion) {
+  to = vec2(F32(motion.x), F32(motion.y))
+  @lens.drag(to - vec2(F32(motion.dx), F32(motion.dy)), to, F32(motion.scale), canvas_size())
+}
+
+fn zoom_by(scale: F64) {
+  size = canvas_size()
+  @lens.drag(size / 2, size / 2, F32(scale), size)
+}
+
+fn press_key(event: KeyEvent) {
+  size = canvas_size()
+  motion = gestures.key(event, F64(size.x), F64(size.y)) else return
+  event.prevent_default()
+  follow(motion)
+}
+
+// The children float over the canvas.
+pub view Stage(children: view()) {
+  var pointers = gestures.Pointers()
+
+  <div class="stage">
+    <canvas
+      role="img"
+      aria-label="The valley"
+      tabindex="0"
+      on.mount={@screen = element}
+      on.keydown={press_key(event)}
+      on.pointerdown={if event.button == 0 { @pointers.press(event) }}
+      on.pointermove={if @pointers.move(event) is some(motion) { follow(motion) }}
+      on.pointerup={@pointers.lift(event)}
+      on.pointercancel={@pointers.cancel(event)}
+      on.wheel.prevent={follow(gestures.wheel(event, always_zooms: true))}
+    ></canvas>
+    if @has_gpu == false { <p class="no-gpu">"This page needs WebGPU."</p> }
+    <buttons.Buttons
+      can_zoom_in={@lens.zoom < closest_zoom}
+      can_zoom_out={@lens.zoom > 1}
+      on.zoom={zoom_by(value)}
+    />
+    children()
+  </div>
 }

@@ -1,0 +1,88 @@
+// For tests that look at the picture. A seed decides everything in a valley, so a test can run a
+// twin of the page's own, and learn from it where each thing ought to be drawn.
+import shading { Vec2, direction, vec2 }
+import test_tabs { BrowserTab, TestColor, css, open_blank_tab, wait }
+import ./life/clock
+import ./life/valley { Valley }
+import ./picture/lens { Lens, closest_zoom }
+
+pub data Viewer { tab: BrowserTab, canvas: Vec2, twin: Valley, lens: Lens = Lens() }
+
+// Opens the page, paused. Drawing is slow without a real GPU, so it's off except in `look`.
+pub fn Viewer.new() -> Viewer {
+  tab = open_blank_tab()
+  tab.add_gpu()
+  tab.resize(1100, 640)
+  tab.set_gpu_drawing(false)
+  tab.set_frame_rate(10)
+  tab.visit("/?seed=1")
+  tab.click("Pause")
+  wait(300ms)
+  box = tab.bounding_box(css("canvas"))
+  Viewer { tab, canvas: vec2(F32(box.width), F32(box.height)), twin: Valley(1) }
+}
+
+// Lets about this much of the valley's time pass, and brings the twin up to the page's clock.
+pub fn Viewer.play(edit self, time: Duration) {
+  @tab.click("Fast forward")
+  wait(time / 5)
+  @tab.click("Pause")
+  tick = @shown_tick() else panic("the page shows no time")
+  while @twin.time.tick < tick { @twin.step() }
+}
+
+pub fn Viewer.shown_tick(self) -> Int? {
+  day = try @tab.texts(css(".time-bar strong"))[0].strip_prefix("Day ")?.to_int()
+  since_dawn = try @tab.attribute(css(".time-bar progress"), "value")?.to_int()
+  (day - 1) * clock.ticks_a_day + since_dawn
+}
+
+pub fn Viewer.look(self) {
+  @tab.set_gpu_drawing(true)
+  wait(200ms)
+  @tab.set_gpu_drawing(false)
+}
+
+fn Viewer.pixel_of(self, at: Vec2) -> Vec2 {
+  camera = @lens.camera(@canvas)
+  ((at - camera.top_left) / camera.size * @canvas).map(x => x.floor())
+}
+
+pub fn Viewer.point_at(self, at: Vec2) {
+  @tab.point_at(css("canvas"), F64(@pixel_of(at).x), F64(@pixel_of(at).y))
+}
+
+// Zooms all the way in, and drags this place to the middle.
+pub fn Viewer.zoom_in(edit self, at: Vec2) {
+  middle = (@canvas / 2).map(x => x.floor())
+  for _ in 0..3 { @tab.click("Zoom in") }
+  @lens.drag(middle, middle, closest_zoom, @canvas)
+
+  pull = ((middle - @pixel_of(at)) / 10).map(x => x.floor())
+  for _ in 0..10 {
+    @tab.point_at(css("canvas"), F64(middle.x), F64(middle.y))
+    @tab.pointer_down()
+    @tab.point_at(css("canvas"), F64(middle.x + pull.x), F64(middle.y + pull.y))
+    @tab.pointer_up()
+    @lens.drag(middle, middle + pull, 1, @canvas)
+  }
+}
+
+pub fn Viewer.color_at(self, at: Vec2) -> TestColor {
+  @tab.color_at(css("canvas"), F64(@pixel_of(at).x), F64(@pixel_of(at).y))
+}
+
+// The mean of a few places around this one, since a plant or a butterfly may cover any of them.
+pub fn Viewer.color_around(self, at: Vec2) -> TestColor {
+  colors = List.filled_by(12, k => @color_at(at + direction(F32(k) * 2.4) * F32(k)))
+  TestColor {
+    r: colors.sum(color => color.r) / 12,
+    g: colors.sum(color => color.g) / 12,
+    b: colors.sum(color => color.b) / 12,
+  }
+}
+
+pub fn is_close(color: TestColor, hex: u32) -> Bool {
+  (r, g, b) = (Int(hex >> 16), Int((hex >> 8) & 255), Int(hex & 255))
+  max((color.r - r).abs(), max((color.g - g).abs(), (color.b - b).abs())) < 40
+}
