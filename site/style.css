@@ -14,11 +14,17 @@
   --border: #2d4f49;
   --foreground: #f6f1dd;
   --muted-foreground: #a9c2b4;
+  --paper: #f6efd8;
+  --ink: #26202b;
   --font-size: 14px;
   --font-heading: "Iowan Old Style", "Palatino Linotype", Palatino, Georgia, serif;
 }
 
-main { display: grid; height: 100dvh; }
+main { display: grid; grid-template-columns: 340px 1fr; height: 100dvh; }
+aside { display: flex; flex-direction: column; gap: 12px; padding: 14px; overflow-y: auto; }
+aside > * { flex: none; }
+aside h1 { margin-bottom: 4px; font-size: 22px; font-weight: 600; }
+aside p { margin: 0; }
 
 .stage { position: relative; min-width: 0; overflow: hidden; }
 .stage canvas { position: absolute; inset: 0; width: 100%; height: 100%; touch-action: none; outline-offset: -3px; }
@@ -30,3 +36,22 @@ main { display: grid; height: 100dvh; }
 .time-bar { top: 10px; left: 10px; display: flex; align-items: center; gap: 10px; padding: 4px 4px 4px 12px; }
 .time-bar strong { min-width: 3.2em; font-variant-numeric: tabular-nums; }
 .time-bar progress { width: 56px; }
+
+.rim { fill: var(--ink); stroke: var(--ink); stroke-width: 3; stroke-linejoin: round; }
+.feelers { fill: none; stroke: var(--ink); stroke-width: 2; stroke-linecap: round; }
+.specimen { flex: none; width: 48px; height: 40px; padding: 3px; border-radius: 8px; background: var(--paper); }
+
+.easel { position: relative; display: flex; align-items: center; gap: 8px; padding: 10px 12px 10px 6px; border-radius: 14px; background: var(--paper); color: var(--ink); }
+.easel .fill { position: absolute; left: 10px; bottom: 8px; width: auto; padding: 4px; color: inherit; }
+.paintable { flex: 1; min-width: 0; max-height: 190px; cursor: crosshair; user-select: none; }
+.paintable path[fill] { stroke: #4b4252; stroke-width: 1.2; stroke-linejoin: round; outline: none; transition: fill 0.15s; }
+.paintable path[fill]:is(:hover, :focus-visible) { stroke: white; stroke-width: 2.5; }
+.pigments { display: grid; grid-template-columns: repeat(2, 30px); gap: 10px; }
+.pigments button { width: 30px; height: 30px; min-height: 0; padding: 0; border-radius: 50%; box-shadow: 0 0 0 1px #0004; }
+.pigments button[aria-pressed="true"] { box-shadow: 0 0 0 2px var(--paper), 0 0 0 4px var(--ink); }
+.pigments svg { display: block; width: 100%; height: 100%; }
+
+@media (max-width: 720px) {
+  main { grid-template: 54dvh 1fr / minmax(0, 1fr); }
+  aside { order: 1; }
+}

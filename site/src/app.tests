@@ -18,6 +18,20 @@ fn crowd_at(valley: Valley, at: Vec2, radius: F32) -> Int {
 
 fn is_central(at: Vec2) -> Bool { land.depth_in_forest(at) < -15 }
 
+// The nearest place that has no creature, plant or water within three units of it.
+fn clearing_near(valley: Valley, center: Vec2) -> Vec2 {
+  spiral = List.filled_by(4000, k => center + direction(F32(k) * 2.4) * (F32(k).sqrt() * 0.6))
+  spiral.first_where(at => is_clear(valley, at)) else panic("there's no clearing")
+}
+
+fn is_clear(valley: Valley, at: Vec2) -> Bool {
+  crowd_at(valley, at, 4) == 0
+    and land.distance_to_water(at) > 4
+    and valley.land.flowers.all(flower => (flower - at).length() > 3)
+    and valley.land.bushes.all(bush => (bush - at).length() > 5)
+    and valley.land.trees.all(tree => (tree - at).length() > 9)
+}
+
 fn heartland(valley: Valley, wings: Wings) -> Vec2 {
   places = valley.population.butterflies.filter(one => one.wings == wings).map(one => one.body.at)
   vec2(places.sum(at => at.x), places.sum(at => at.y)) / F32(places.size)
@@ -29,7 +43,7 @@ test "the first screen has a stream, a forest, a bird in each tree and a patch f
   viewer.look()
   water = viewer.color_at(vec2(100, land.stream_y(100)))
   expect water.b > water.r + 30
-  expect viewer.color_around(vec2(100, 40)).g > 180
+  expect viewer.color_at(clearing_near(viewer.twin, vec2(100, 40))).g > 180
   expect viewer.color_at(vec2(-5, 154)).r < 130
 
   for bird in viewer.twin.birds {
