@@ -26,7 +26,8 @@ aside > * { flex: none; }
 aside h1 { margin-bottom: 4px; font-size: 22px; font-weight: 600; }
 aside p { margin: 0; }
 
-.stage { position: relative; min-width: 0; overflow: hidden; }
+.field { display: grid; grid-template: minmax(0, 1fr) auto / minmax(0, 1fr); min-width: 0; }
+.stage { border-radius: 0 0 0 16px; position: relative; min-width: 0; overflow: hidden; }
 .stage canvas { position: absolute; inset: 0; width: 100%; height: 100%; touch-action: none; outline-offset: -3px; }
 .stage .no-gpu { position: absolute; inset: 45% 1rem auto; text-align: center; }
 
@@ -36,6 +37,11 @@ aside p { margin: 0; }
 .time-bar { top: 10px; left: 10px; display: flex; align-items: center; gap: 10px; padding: 4px 4px 4px 12px; }
 .time-bar strong { min-width: 3.2em; font-variant-numeric: tabular-nums; }
 .time-bar progress { width: 56px; }
+
+.toolbar { display: flex; align-items: center; gap: 4px 16px; height: 56px; padding: 6px 12px 6px 0; }
+.toolbar .segmented { flex: none; }
+.toolbar button[aria-pressed="true"] { background: var(--paper); color: var(--ink); }
+.hint { margin: 0; line-height: 1.25; }
 
 .rim { fill: var(--ink); stroke: var(--ink); stroke-width: 3; stroke-linejoin: round; }
 .feelers { fill: none; stroke: var(--ink); stroke-width: 2; stroke-linecap: round; }
@@ -51,7 +57,15 @@ aside p { margin: 0; }
 .pigments button[aria-pressed="true"] { box-shadow: 0 0 0 2px var(--paper), 0 0 0 4px var(--ink); }
 .pigments svg { display: block; width: 100%; height: 100%; }
 
+@media (max-width: 1180px) {
+  .toolbar { flex-direction: column; height: 72px; padding: 6px; text-align: center; }
+}
+
 @media (max-width: 720px) {
-  main { grid-template: 54dvh 1fr / minmax(0, 1fr); }
+  main { grid-template: 58dvh minmax(0, 1fr) / minmax(0, 1fr); }
   aside { order: 1; }
+  .stage { border-radius: 0; }
+  .toolbar { font-size: 12px; }
+  .toolbar button { padding-inline: 8px; font-size: inherit; }
+  .toolbar svg { display: none; }
 }

@@ -1,8 +1,11 @@
 // The page.
+import widgets/toasts
 import widgets/tooltips
 import ./page/easel { Easel }
+import ./page/hand
 import ./page/stage { Stage }
 import ./page/time_bar { TimeBar }
+import ./page/toolbar { Toolbar }
 
 view Page() {
   <main class="dark">
@@ -14,8 +17,21 @@ view Page() {
         </p>
       </header>
       <Easel/>
+      <label>
+        <input
+          type="checkbox"
+          role="switch"
+          checked={hand.shows_impostors}
+          on.change={hand.show_impostors(checked)}
+        />
+        "Unmask the tasty ones"
+      </label>
     </aside>
-    <Stage><TimeBar/></Stage>
+    <div class="field">
+      <Stage><TimeBar/></Stage>
+      <Toolbar/>
+    </div>
+    <toasts.ToastList/>
     <tooltips.Tooltips/>
   </main>
 }

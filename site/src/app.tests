@@ -90,6 +90,7 @@ test "close up, a flower has a golden eye" {
   flower = copy viewer.twin.land.flowers.first_where(
     at => is_central(at)
       and crowd_at(viewer.twin, at, 6) == 0
+      and viewer.twin.land.flowers.count(other => (other - at).length() < 2) == 1
       and viewer.twin.land.bushes.all(bush => (bush - at).length() > 5)
   ) else panic("no flower is in the open")
   viewer.zoom_in(flower)
@@ -109,7 +110,9 @@ test "birds are drawn where they fly, and a bite leaves a ring in the color of i
     .filled_by(60, k => at + direction(F32(k)) * (2 + F32(k) * 0.04))
     .any(place => is_close(viewer.color_at(place), hex))
 
-  for bird in viewer.twin.birds.filter(one => one.activity is :patrolling(_))[..5] {
+  for bird in viewer.twin.birds.filter(one => one.activity is :patrolling(_)) {
+    is_covered = viewer.twin.birds.count(other => (other.at - bird.at).length() < 6) > 1
+    if is_covered { continue }
     color = viewer.color_at(bird.at)
     expect color.r < 90 and color.b > color.g
   }

@@ -52,6 +52,12 @@ pub fn Viewer.point_at(self, at: Vec2) {
   @tab.point_at(css("canvas"), F64(@pixel_of(at).x), F64(@pixel_of(at).y))
 }
 
+pub fn Viewer.tap(self, at: Vec2) {
+  @point_at(at)
+  @tab.pointer_down()
+  @tab.pointer_up()
+}
+
 // Zooms all the way in, and drags this place to the middle.
 pub fn Viewer.zoom_in(edit self, at: Vec2) {
   middle = (@canvas / 2).map(x => x.floor())
@@ -62,6 +68,9 @@ pub fn Viewer.zoom_in(edit self, at: Vec2) {
   for _ in 0..10 {
     @tab.point_at(css("canvas"), F64(middle.x), F64(middle.y))
     @tab.pointer_down()
+
+    // Without a detour, a short drag would count as a tap.
+    @tab.point_at(css("canvas"), F64(middle.x + 20), F64(middle.y))
     @tab.point_at(css("canvas"), F64(middle.x + pull.x), F64(middle.y + pull.y))
     @tab.pointer_up()
     @lens.drag(middle, middle + pull, 1, @canvas)

@@ -69,7 +69,7 @@ pub fn Bird.step(edit self, sightings: [Sighting], time: Time, edit dice: Dice) 
 // The chance that it only nips at these wings. A bird is gentlest with what it fears most, which is
 // why even a bitter butterfly does well to look like its neighbors.
 pub fn Bird.caution(self, wings: Wings) -> F32 {
-  min(0.3 + F32(@mind.risk(wings)) / starving * 1.4, 0.85)
+  min(0.45 + F32(@mind.risk(wings)) / starving * 1.4, 0.85)
 }
 
 pub fn Bird.start_tasting(edit self) { @activity = :tasting(mouthful_ticks) }

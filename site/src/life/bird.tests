@@ -43,5 +43,5 @@ test "no bird hunts at night" {
 test "a bird bites more gently once it has learned to fear a pattern" {
   var dice = Dice(1), bird = Bird(vec2(50, 50), edit dice)
   bird.mind.learn(Meal { wings: near_amber.wings, taste: :bitter })
-  expect bird.caution(near_amber.wings) > 2 * bird.caution(far_azure.wings)
+  expect bird.caution(near_amber.wings) == 0.85 and bird.caution(far_azure.wings) == 0.45
 }

@@ -6,7 +6,7 @@ import ./land { Land }
 // A butterfly feeds within this distance of the bush where it last slept.
 const foraging_range: F32 = 25
 
-const refill_seconds: F32 = 25
+const refill_seconds: F32 = 22
 
 // `nectar` runs from 0 to 1.
 pub data Flower { at: Vec2, nectar: F32 }

@@ -1,6 +1,7 @@
 // The whole living valley. It knows nothing of the page or the GPU, and a seed decides all that
 // happens in it, apart from what the viewer releases.
-import shading { Vec2, vec2 }
+import math { tau }
+import shading { Vec2, direction }
 import ../rules/mind { Meal, Taste }
 import ../rules/population { Population }
 import ../rules/wings { Wings }
@@ -49,14 +50,22 @@ pub type Valley {
 pub fn Valley.new(seed: u32) -> Valley {
   var valley = Valley.empty(seed)
   var unplaced = copy founders.all
+  turn = valley.dice.fraction()
   for k in 0..founders.all.size {
     wings = unplaced.remove(valley.dice.below(unplaced.size))
-    center = land.size * vec2(F32(k % 3) + 0.5, F32(k / 3) + 0.5) / vec2(3, 2)
+    center = homeland(k, turn)
     valley.settle(:bitter, wings, center, 135 - first_impostors[k] / 2)
     valley.settle(:tasty, wings, center, first_impostors[k])
   }
 
   valley
+}
+
+// The first fashion starts in the middle, and the other five in a ring around it.
+fn homeland(fashion: Int, turn: F32) -> Vec2 {
+  if fashion == 0 { return land.size / 2 }
+  outward = direction((turn + F32(fashion) / 5) * tau)
+  land.inside(land.size / 2 + outward * land.size * 0.42, 27)
 }
 
 // A valley that has no butterflies yet.
@@ -91,6 +100,12 @@ fn Valley.add_cloud(edit self, flock: Flock, is_viewers: Bool) {
     if @time.is_night() { body.go_to_bed(@roosts.take_seat(flock.wings, at)) }
     @population.release(flock.taste, flock.wings, id, body)
   }
+}
+
+// How risky these wings look to the bird whose nest is nearest.
+pub fn Valley.local_risk(self, wings: Wings, at: Vec2) -> Int {
+  neighbor = @birds.min_by(bird => (bird.nest - at).length_squared()) else return 0
+  neighbor.mind.risk(wings)
 }
 
 // Moves the valley on by one tick.

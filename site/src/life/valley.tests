@@ -1,3 +1,4 @@
+import shading { vec2 }
 import ../rules/wings { look_alike }
 
 pub fn run_for(edit valley: Valley, seconds: Int) {

@@ -1,6 +1,9 @@
 // The valley that's being played, and the passing of its time.
+import shading { Vec2 }
 import ../life/clock { tick_seconds }
 import ../life/valley { Valley }
+import ../rules/mind { Taste }
+import ../rules/wings { Wings }
 import ../survey/survey { Survey }
 
 pub table Pace | label: Str     | speed: F32 {
@@ -26,6 +29,8 @@ pub fn set_pace(chosen: Pace) {
   @pace = chosen
   @unspent_seconds = 0
 }
+
+pub fn release(taste: Taste, wings: Wings, at: Vec2) -> Bool { @valley.release(taste, wings, at) }
 
 pub fn pass_time(seconds: F32) {
   @unspent_seconds += seconds * @pace.speed

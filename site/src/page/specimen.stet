@@ -35,7 +35,7 @@ fn sector(wing: Wing, front: F32, back: F32, inner: F32, outer: F32) -> Text {
   steps = List.filled_by(25, k => front + (back - front) * F32(k) / 24)
   corners = steps.map(along => wing.point(along, outer))
     + steps.reversed().map(along => wing.point(along, inner))
-  "M" + corners.map(at => "{(at.x * 100).to_fixed(1)} {(at.y * 100).to_fixed(1)}").join("L") + "Z"
+  "M" + corners.map(at => "{(at.x * 100).to_fixed(2)} {(at.y * 100).to_fixed(2)}").join("L") + "Z"
 }
 
 pub fn css_color(pigment: Pigment) -> colors.Color {

@@ -6,8 +6,9 @@ import shading { Vec2, vec2 }
 import extra/gestures
 import extra/zoomable/buttons
 import ../picture/lens { Lens, closest_zoom }
-import ../picture/scene { Scene }
+import ../picture/scene { Scene, Shot }
 import ./game
+import ./hand
 
 var screen: HTMLCanvasElement? = none
 var lens = Lens()
@@ -40,7 +41,8 @@ task play {
     last_frame = now
     graphics.resize_to_display(canvas)
     camera = @lens.camera(vec2(F32(canvas.width), F32(canvas.height)))
-    scene.draw(canvas, camera, game.valley, game.survey, game.unspent_seconds)
+    shot = Shot { camera, attention: hand.attention, ahead: game.unspent_seconds }
+    scene.draw(canvas, game.valley, game.survey, shot)
   }
 }
 
@@ -48,6 +50,10 @@ task play {
 fn canvas_size() -> Vec2 {
   canvas = @screen else return vec2(1, 1)
   vec2(F32(max(canvas.client_width, 1)), F32(max(canvas.client_height, 1)))
+}
+
+fn place_of(event: PointerEvent) -> Vec2 {
+  @lens.place_at(vec2(F32(event.x), F32(event.y)), canvas_size())
 }
 
 fn follow(motion: gestures.Motion) {
@@ -62,6 +68,7 @@ fn zoom_by(scale: F64) {
 
 fn press_key(event: KeyEvent) {
   size = canvas_size()
+  if event.key == "Enter" { hand.tap(@lens.place_at(size / 2, size)) }
   motion = gestures.key(event, F64(size.x), F64(size.y)) else return
   event.prevent_default()
   follow(motion)
@@ -74,13 +81,17 @@ pub view Stage(children: view()) {
   <div class="stage">
     <canvas
       role="img"
-      aria-label="The valley"
+      aria-label="The valley. Plus and minus zoom, the arrows pan, and Enter uses your tool in the middle."
       tabindex="0"
       on.mount={@screen = element}
       on.keydown={press_key(event)}
       on.pointerdown={if event.button == 0 { @pointers.press(event) }}
-      on.pointermove={if @pointers.move(event) is some(motion) { follow(motion) }}
-      on.pointerup={@pointers.lift(event)}
+      on.pointermove={
+        if @pointers.move(event) is some(motion) { follow(motion) }
+        hand.hover(if event.touch { none } else { place_of(event) })
+      }
+      on.pointerleave={hand.hover(none)}
+      on.pointerup={if @pointers.lift(event) { hand.tap(place_of(event)) }}
       on.pointercancel={@pointers.cancel(event)}
       on.wheel.prevent={follow(gestures.wheel(event, always_zooms: true))}
     ></canvas>

@@ -29,7 +29,7 @@ pub fn Figure.new(wings: Wings, body: Body, ahead: F32) -> Figure {
   Figure {
     at: body.at + body.velocity * ahead,
     heading: body.heading,
-    size: half_span * smoothstep(-12, 20, F32(body.age))
+    size: half_span * smoothstep(-25, 20, F32(body.age))
       * smoothstep(-5, 30, F32(body.lifespan - body.age)),
     spread: if body.is_perched() {
       0.9 + sin(flutter * 2) * 0.1

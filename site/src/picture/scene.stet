@@ -12,6 +12,7 @@ import ./butterflies
 import ./cloth { Cloth }
 import ./ground
 import ./light { Light }
+import ./markers { Attention }
 import ./plants { Crown }
 
 // What never moves is sent to the GPU only once.
@@ -21,25 +22,21 @@ pub fn Scene.new(land: Land) -> Scene {
   Scene { crowns: gpu.Buffer.of(plants.crowns(land)), flowers: gpu.Buffer.of(land.flowers) }
 }
 
-// The frame falls `ahead` seconds after the valley's last tick.
-pub fn Scene.draw(
-  self,
-  canvas: HTMLCanvasElement,
-  camera: Camera2d,
-  valley: Valley,
-  survey: Survey,
-  ahead: F32,
-) {
+// What one frame shows. It falls `ahead` seconds after the valley's last tick.
+pub data Shot { camera: Camera2d, attention: Attention, ahead: F32 }
+
+pub fn Scene.draw(self, canvas: HTMLCanvasElement, valley: Valley, survey: Survey, shot: Shot) {
   frame = Frame.new(canvas)
-  light = Light(valley.time, ahead, camera.size.y / F32(frame.height))
+  light = Light(valley.time, shot.ahead, shot.camera.size.y / F32(frame.height))
   quilt = Cloth(survey)
   frame.render_to_screen(black, (edit pass) => {
-    pass.camera = camera
+    pass.camera = shot.camera
     pass.fill(pixel => ground.color_at(pixel.position_2d(), quilt, light))
     @draw_plants(edit pass, light)
-    draw_butterflies(edit pass, valley, ahead, light)
-    draw_bites(edit pass, valley, ahead, light)
-    draw_birds(edit pass, valley, ahead, light)
+    draw_markers(edit pass, valley, shot, light)
+    draw_butterflies(edit pass, valley, shot.ahead, light)
+    draw_bites(edit pass, valley, shot.ahead, light)
+    draw_birds(edit pass, valley, shot.ahead, light)
   })
 }
 
@@ -61,6 +58,16 @@ fn Scene.draw_plants(self, edit pass: RenderPass, light: Light) {
     :alpha,
     crown => crown.quad(),
     (pixel, crown) => crown.color_at(pixel.position_2d(), light),
+  )
+}
+
+fn draw_markers(edit pass: RenderPass, valley: Valley, shot: Shot, light: Light) {
+  rings = gpu.Buffer.of(markers.all(valley, shot.attention, shot.ahead))
+  pass.draw_quads(
+    rings,
+    :alpha,
+    ring => ring.quad(),
+    (pixel, ring) => ring.color_at(pixel.position_2d(), light),
   )
 }
 

@@ -91,12 +91,8 @@ fn Fashion.follow(edit self, wearers: [Butterfly<Body>], valley: Valley) {
 
   @bitter = wearers.count(one => one.taste == :bitter)
   @tasty = wearers.size - @bitter
-  @wariness = wearers.sum(one => local_risk(one, valley)) * 100 / (starving * wearers.size)
-}
-
-fn local_risk(one: Butterfly<Body>, valley: Valley) -> Int {
-  neighbor = valley.birds.min_by(bird => (bird.nest - one.body.at).length_squared()) else return 0
-  neighbor.mind.risk(one.wings)
+  @wariness =
+    wearers.sum(one => valley.local_risk(one.wings, one.body.at)) * 100 / (starving * wearers.size)
 }
 
 // When two fashions have grown almost the same, the older one takes over both.

@@ -1,0 +1,53 @@
+// The tool in the viewer's hand, and what a tap on the valley does with it.
+import shading { Vec2 }
+import widgets/toasts
+import ../picture/markers { Attention }
+import ../rules/mind { Taste }
+import ./easel
+import ./game
+
+pub table Tool | label: Str       | reach: F32 | hint: Str {
+  tasty        | "Release tasty"  | 8          | "Tap the valley to release 40 tasty butterflies in your pattern."
+  bitter       | "Release bitter" | 8          | "Tap the valley to release 40 bitter butterflies, and start a fashion."
+  borrow       | "Borrow wings"   | 3          | "Tap a butterfly to copy its pattern to your easel."
+}
+
+pub var tool = Tool.tasty
+pub var pointer: Vec2? = none
+pub var marked_cloud: Int? = none
+pub var shows_impostors = false
+
+pub live attention = Attention {
+  aim: @pointer.map(at => (at, @tool.reach)),
+  cloud: @marked_cloud,
+  shows_impostors: @shows_impostors,
+}
+
+pub fn pick_up(chosen: Tool) { @tool = chosen }
+
+pub fn hover(at: Vec2?) { @pointer = at }
+
+pub fn show_impostors(shows: Bool) { @shows_impostors = shows }
+
+pub fn tap(at: Vec2) {
+  match @tool {
+    :tasty => release(:tasty, at)
+    :bitter => release(:bitter, at)
+    :borrow => borrow(at)
+  }
+}
+
+fn release(taste: Taste, at: Vec2) {
+  if game.release(taste, easel.pattern, at) {
+    @marked_cloud = game.valley.clouds.last()?.id
+  } else {
+    toasts.show("The valley is full. Give the birds a moment.")
+  }
+}
+
+fn borrow(at: Vec2) {
+  nearest =
+    game.valley.population.butterflies.min_by(one => (one.body.at - at).length()) else return
+  easel.borrow(nearest.wings)
+  @tool = :tasty
+}

@@ -1,0 +1,67 @@
+import shading { direction, vec2 }
+import test_tabs { css }
+import ../helpers { Viewer, is_close }
+import ../life/founders
+
+with test_tabs
+
+// How many of forty places within this radius have about this color.
+fn count_color(viewer: Viewer, center: Vec2, radius: F32, hex: u32) -> Int {
+  places =
+    List.filled_by(40, k => center + direction(F32(k) * 2.4) * ((F32(k) / 40).sqrt() * radius))
+  places.count(at => is_close(viewer.color_at(at), hex))
+}
+
+test "a tap releases the painted pattern under the pointer, ringed in white, and a drag doesn't" {
+  set_time_limit(5m)
+  var viewer = Viewer()
+  at = vec2(70, 60)
+  viewer.tab.click("Ink")
+  viewer.tab.click("Fill every pane")
+  viewer.zoom_in(at)
+  viewer.look()
+  expect count_color(viewer, at, 3, 0x26202b) < 10
+
+  viewer.tap(at)
+  viewer.look()
+  expect count_color(viewer, at, 3, 0x26202b) > 15
+  expect count_color(viewer, at, 5, 0xffffff) > 8
+}
+
+test "borrowing copies the tapped butterfly to the easel, ready to release" {
+  set_time_limit(5m)
+  viewer = Viewer()
+  morpho = viewer.twin.population.butterflies.first_where(one => one.wings == founders.morpho)
+    else panic("no morpho")
+  viewer.tab.click("Borrow wings")
+  expect viewer.tab.texts(css(".hint")) == ["Tap a butterfly to copy its pattern to your easel."]
+  viewer.tap(morpho.body.at)
+  expect viewer.tab.attribute("Forewing root", "fill") == "#1f9bffff"
+  expect viewer.tab.attribute("Release tasty", "aria-pressed") == "true"
+}
+
+test "the hint tells how wary the local bird is of the pattern on the easel" {
+  set_time_limit(5m)
+  var viewer = Viewer()
+  viewer.play(20s)
+  pattern = founders.tiger.repainted(11, :azure)
+  wariest = viewer.twin.birds.max_by(bird => bird.mind.risk(pattern)) else panic("no birds")
+  percent = wariest.mind.risk(pattern) / 10
+  viewer.point_at(wariest.nest)
+  expect percent > 50
+  expect viewer.tab.texts(css(".hint strong")) == ["{percent}% wary"]
+}
+
+test "unmasking rings the tasty butterflies in pink" {
+  set_time_limit(5m)
+  var viewer = Viewer()
+  taste = each(Taste.bitter, Taste.tasty)
+  at = viewer.twin.population.butterflies.first_where(one => one.taste == taste)?.body.at
+    else panic("none found")
+  viewer.tab.click("Unmask the tasty ones")
+  viewer.zoom_in(at)
+  viewer.tab.hover("Pause")
+  viewer.look()
+  ring = List.filled_by(12, k => viewer.color_at(at + direction(F32(k)) * 2.3))
+  expect (ring.count(color => is_close(color, 0xff6a9a)) > 3) == (taste == :tasty)
+}

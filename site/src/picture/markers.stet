@@ -1,0 +1,58 @@
+// Rings on the ground that point things out to the viewer.
+import shading { Quad, Rgb, Rgba, Vec2, smoothstep, srgb, white }
+import ../life/clock { tick_seconds }
+import ../life/valley { Valley }
+import ./bites { taste_color }
+import ./light { Light, cover }
+
+const charcoal: Rgb = srgb(0x26202b)
+
+// What the viewer is attending to. `aim` is the place and the reach of the tool in their hand.
+pub data Attention { aim: (Vec2, F32)?, cloud: Int?, shows_impostors: Bool }
+
+pub data Marker { at: Vec2, radius: F32, edge: Rgba, inside: Rgba }
+
+// The frame falls `ahead` seconds after the valley's last tick.
+pub fn all(valley: Valley, attention: Attention, ahead: F32) -> List<Marker> {
+  var markers = release_ripples(valley, ahead)
+  for one in valley.population.butterflies {
+    at = one.body.at + one.body.velocity * ahead
+    if attention.cloud == one.cloud {
+      markers.push(halo(at, white))
+    } else if attention.shows_impostors and one.taste == :tasty {
+      markers.push(halo(at, taste_color(:tasty)))
+    }
+  }
+
+  if attention.aim is some((at, radius)) { markers.push(hoop(at, radius, charcoal, 0.8)) }
+
+  markers
+}
+
+fn halo(at: Vec2, color: Rgb) -> Marker {
+  Marker { at, radius: 2.7, edge: (color * 0.2).with_alpha(0.8), inside: color.with_alpha(0.9) }
+}
+
+// A circle that's only faintly filled.
+fn hoop(at: Vec2, radius: F32, color: Rgb, opacity: F32) -> Marker {
+  Marker { at, radius, edge: color.with_alpha(opacity), inside: color.with_alpha(opacity * 0.15) }
+}
+
+// A ripple spreads from each new cloud for two seconds.
+fn release_ripples(valley: Valley, ahead: F32) -> List<Marker> {
+  valley.clouds.filter_map(cloud => {
+    progress = (F32(valley.time.tick - cloud.time.tick) * tick_seconds + ahead) / 2
+    if progress >= 1 { return none }
+    radius = 20 - (1 - progress).powi(3) * 16
+    hoop(cloud.flock.at, radius, taste_color(cloud.flock.taste), smoothstep(1, 0.2, progress))
+  })
+}
+
+pub fn Marker.quad(self) -> Quad { Quad.square(@at, @radius + 1) }
+
+pub fn Marker.color_at(self, at: Vec2, light: Light) -> Rgba {
+  distance = (at - @at).length() - @radius
+  inside = @inside.rgb().with_alpha(@inside.a * (1 - light.darkness * 0.75))
+  color = @edge.mix(inside, cover(distance + 0.1 + light.pixel * 0.7, light.pixel))
+  color.rgb().with_alpha(color.a * cover(distance, light.pixel))
+}
