@@ -43,6 +43,9 @@ aside p { margin: 0; }
 .toolbar button[aria-pressed="true"] { background: var(--paper); color: var(--ink); }
 .hint { margin: 0; line-height: 1.25; }
 
+/* With layers of their own, the wings aren't painted again each time that a number changes. */
+.time-bar, .specimen, .paintable { will-change: transform; }
+
 .rim { fill: var(--ink); stroke: var(--ink); stroke-width: 3; stroke-linejoin: round; }
 .feelers { fill: none; stroke: var(--ink); stroke-width: 2; stroke-linecap: round; }
 .specimen { flex: none; width: 48px; height: 40px; padding: 3px; border-radius: 8px; background: var(--paper); }
@@ -56,6 +59,23 @@ aside p { margin: 0; }
 .pigments button { width: 30px; height: 30px; min-height: 0; padding: 0; border-radius: 50%; box-shadow: 0 0 0 1px #0004; }
 .pigments button[aria-pressed="true"] { box-shadow: 0 0 0 2px var(--paper), 0 0 0 4px var(--ink); }
 .pigments svg { display: block; width: 100%; height: 100%; }
+
+.bitter { color: #a3dc55; }
+.tasty { color: #ff8db4; }
+
+aside > .notebook { flex: 1 0 auto; }
+.notebook [role="tabpanel"] { margin: 0; padding: 6px 0 0; }
+.entries { margin: 0 -6px; padding: 0; list-style: none; }
+.entries li { margin: 0; }
+.entry { display: flex; align-items: center; gap: 10px; width: 100%; padding: 4px 6px; border-radius: 10px; line-height: 1.25; }
+.entry:is(:hover, [aria-pressed="true"]) { background: var(--secondary); }
+.entry small { color: var(--muted-foreground); font-size: 12px; }
+.entry .words { display: grid; flex: 1; gap: 2px; }
+.entry .figure { display: grid; width: 44px; text-align: right; font-variant-numeric: tabular-nums; }
+.shares { display: flex; height: 4px; }
+.shares span { border-radius: 2px; background: currentColor; transition: width 0.6s; }
+.history { display: block; width: 100%; margin: 6px 0; }
+.history path { fill: currentColor; fill-opacity: 0.15; stroke: currentColor; stroke-width: 1.5; stroke-linejoin: round; }
 
 @media (max-width: 1180px) {
   .toolbar { flex-direction: column; height: 72px; padding: 6px; text-align: center; }

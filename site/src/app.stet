@@ -3,6 +3,7 @@ import widgets/toasts
 import widgets/tooltips
 import ./page/easel { Easel }
 import ./page/hand
+import ./page/notebook { Notebook }
 import ./page/stage { Stage }
 import ./page/time_bar { TimeBar }
 import ./page/toolbar { Toolbar }
@@ -17,6 +18,7 @@ view Page() {
         </p>
       </header>
       <Easel/>
+      <Notebook/>
       <label>
         <input
           type="checkbox"

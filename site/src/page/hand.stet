@@ -29,6 +29,10 @@ pub fn hover(at: Vec2?) { @pointer = at }
 
 pub fn show_impostors(shows: Bool) { @shows_impostors = shows }
 
+pub fn toggle_mark(cloud: Int) {
+  @marked_cloud = if @marked_cloud == cloud { none } else { cloud }
+}
+
 pub fn tap(at: Vec2) {
   match @tool {
     :tasty => release(:tasty, at)

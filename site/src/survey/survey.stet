@@ -1,18 +1,38 @@
 // All that's worked out about the valley for the viewer's sake.
-import ../life/clock { ticks_a_second }
+import ../life/clock { ticks_a_day, ticks_a_second }
 import ../life/valley { Valley }
 import ./fashions { Fashions }
 import ./patchwork { Patchwork }
 
-pub type Survey { pub readonly fashions: Fashions, pub readonly patchwork: Patchwork }
+// There are six counts a day, and those of the last thirty days are kept.
+const ticks_between_counts = ticks_a_day / 6
+const kept_counts = 6 * 30
+
+pub data Headcount { bitter: Int, tasty: Int }
+
+pub type Survey {
+  pub readonly history: List<Headcount>,
+  pub readonly fashions: Fashions,
+  pub readonly patchwork: Patchwork,
+}
 
 pub fn Survey.new(valley: Valley) -> Survey {
   first_fashions = Fashions(valley)
-  Survey { patchwork: Patchwork(valley, first_fashions), fashions: first_fashions }
+  Survey {
+    history: [count_heads(valley)],
+    patchwork: Patchwork(valley, first_fashions),
+    fashions: first_fashions,
+  }
 }
 
 // Call this after each of the valley's ticks.
 pub fn Survey.follow(edit self, valley: Valley) {
   if valley.time.tick % ticks_a_second == 0 { @fashions.review(valley) }
   @patchwork.follow(valley, @fashions)
+  if valley.time.tick % ticks_between_counts == 0 { @history.push(count_heads(valley)) }
+  if @history.size > kept_counts { _ = @history.remove(0) }
+}
+
+fn count_heads(valley: Valley) -> Headcount {
+  Headcount { bitter: valley.population.alive(:bitter), tasty: valley.population.alive(:tasty) }
 }

@@ -1,0 +1,56 @@
+import test_tabs { css }
+import ../rules/mind { Taste }
+import ../helpers { Viewer }
+import ../life/founders
+import ../survey/fashions { Fashions }
+
+with test_tabs
+
+test "each fashion is listed with its wearers, and a click borrows its pattern" {
+  set_time_limit(5m)
+  viewer = Viewer()
+  current = Fashions(viewer.twin).current
+  expect viewer.tab.texts(css(".entry .words > strong")) == current.map(fashion => fashion.name())
+  expect viewer.tab.texts(css(".entry .words > small"))[1..4]
+    == ["135 bitter, 0 tasty", "100 bitter, 70 tasty", "123 bitter, 25 tasty"]
+  expect viewer.tab.texts(css(".entry .figure strong")) == List.filled(6, "0%")
+
+  morphos =
+    current.first_where(fashion => fashion.wings == founders.morpho) else panic("no morphos")
+  viewer.tab.click("Borrow from the {morphos.name()}")
+  expect viewer.tab.attribute("Forewing root", "fill") == "#1f9bffff"
+}
+
+test "the viewer's clouds and the census show what really became of each release" {
+  set_time_limit(5m)
+  var viewer = Viewer()
+  viewer.tab.click("Your clouds")
+  expect viewer.tab.is_visible("Tap the valley to release your first cloud.")
+
+  // Enter releases at the very middle, where the twin can do exactly the same.
+  for (tool, taste) in [("Release tasty", Taste.tasty), ("Release bitter", Taste.bitter)] {
+    viewer.tab.click(tool)
+    viewer.tab.press_in(css("canvas"), "enter")
+    expect viewer.twin.release(
+      taste,
+      founders.tiger.repainted(11, :azure),
+      viewer.lens.place_at(viewer.canvas / 2, viewer.canvas),
+    )
+  }
+
+  viewer.play(45s)
+  population = viewer.twin.population
+  expect viewer.tab.texts(css(".entry .words > strong")) == ["40 bitter", "40 tasty"]
+  expect viewer.tab.texts(css(".entry .figure strong"))
+    == [2, 1].map(cloud => "{population.butterflies.count(one => one.cloud == cloud)}")
+
+  viewer.tab.click("Census")
+  (bitter, tasty) = (population.ledger(:bitter), population.ledger(:tasty))
+  expect viewer.tab.texts(css("tbody tr")) == [
+    "Released 800 141",
+    "+ Born {bitter.born} {tasty.born}",
+    "− Killed by birds {bitter.eaten} {tasty.eaten}",
+    "− Died of age {bitter.died_old} {tasty.died_old}",
+    "= Alive {population.alive(:bitter)} {population.alive(:tasty)}",
+  ]
+}
