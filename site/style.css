@@ -44,7 +44,7 @@ aside p { margin: 0; }
 .hint { margin: 0; line-height: 1.25; }
 
 /* With layers of their own, the wings aren't painted again each time that a number changes. */
-.time-bar, .specimen, .paintable { will-change: transform; }
+.overlay, .specimen, .paintable { will-change: transform; }
 
 .rim { fill: var(--ink); stroke: var(--ink); stroke-width: 3; stroke-linejoin: round; }
 .feelers { fill: none; stroke: var(--ink); stroke-width: 2; stroke-linecap: round; }
@@ -77,6 +77,16 @@ aside > .notebook { flex: 1 0 auto; }
 .history { display: block; width: 100%; margin: 6px 0; }
 .history path { fill: currentColor; fill-opacity: 0.15; stroke: currentColor; stroke-width: 1.5; stroke-linejoin: round; }
 
+.bird-card { top: 10px; right: 10px; display: grid; gap: 6px; width: 290px; padding: 6px 12px 12px; font-size: 13px; }
+.bird-card header { display: flex; align-items: center; justify-content: space-between; }
+.bird-card p { margin: 0; }
+.gauge { grid-template-columns: 9.6em 1fr 2.6em; align-items: center; font-weight: normal; }
+.gauge progress { width: 100%; }
+.gauge span { text-align: right; font-variant-numeric: tabular-nums; }
+.meals { display: grid; grid-template-columns: repeat(6, 1fr); gap: 4px; margin: 0; padding: 0; list-style: none; }
+.meals li { margin: 0; }
+.meals .specimen { display: block; width: 100%; height: auto; background: color-mix(in srgb, currentColor 75%, white); }
+
 @media (max-width: 1180px) {
   .toolbar { flex-direction: column; height: 72px; padding: 6px; text-align: center; }
 }
@@ -85,6 +95,7 @@ aside > .notebook { flex: 1 0 auto; }
   main { grid-template: 58dvh minmax(0, 1fr) / minmax(0, 1fr); }
   aside { order: 1; }
   .stage { border-radius: 0; }
+  .bird-card { position: fixed; inset: auto 8px 8px; z-index: 1; width: auto; background: var(--card); }
   .toolbar { font-size: 12px; }
   .toolbar button { padding-inline: 8px; font-size: inherit; }
   .toolbar svg { display: none; }

@@ -1,6 +1,7 @@
 // The page.
 import widgets/toasts
 import widgets/tooltips
+import ./page/bird_card { BirdCard }
 import ./page/easel { Easel }
 import ./page/hand
 import ./page/notebook { Notebook }
@@ -30,7 +31,10 @@ view Page() {
       </label>
     </aside>
     <div class="field">
-      <Stage><TimeBar/></Stage>
+      <Stage>
+        <TimeBar/>
+        if hand.watched_bird is some(index) { <BirdCard index={index}/> }
+      </Stage>
       <Toolbar/>
     </div>
     <toasts.ToastList/>

@@ -8,8 +8,8 @@ import ./clock { Time, tick_seconds }
 import ./dice { Dice }
 import ./land
 
-pub const territory_radius: F32 = 22
-const sight_radius: F32 = 11
+const territory_radius: F32 = 22
+pub const sight_radius: F32 = 11
 const beak_reach: F32 = 2.4
 
 const gliding_speed: F32 = 10

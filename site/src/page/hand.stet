@@ -10,16 +10,19 @@ pub table Tool | label: Str       | reach: F32 | hint: Str {
   tasty        | "Release tasty"  | 8          | "Tap the valley to release 40 tasty butterflies in your pattern."
   bitter       | "Release bitter" | 8          | "Tap the valley to release 40 bitter butterflies, and start a fashion."
   borrow       | "Borrow wings"   | 3          | "Tap a butterfly to copy its pattern to your easel."
+  watch | "Watch a bird" | 5 | "Tap a bird to see what it has learned. Zoom in to follow it."
 }
 
 pub var tool = Tool.tasty
 pub var pointer: Vec2? = none
 pub var marked_cloud: Int? = none
+pub var watched_bird: Int? = none
 pub var shows_impostors = false
 
 pub live attention = Attention {
   aim: @pointer.map(at => (at, @tool.reach)),
   cloud: @marked_cloud,
+  bird: @watched_bird,
   shows_impostors: @shows_impostors,
 }
 
@@ -33,11 +36,14 @@ pub fn toggle_mark(cloud: Int) {
   @marked_cloud = if @marked_cloud == cloud { none } else { cloud }
 }
 
+pub fn stop_watching() { @watched_bird = none }
+
 pub fn tap(at: Vec2) {
   match @tool {
     :tasty => release(:tasty, at)
     :bitter => release(:bitter, at)
     :borrow => borrow(at)
+    :watch => watch(at)
   }
 }
 
@@ -54,4 +60,9 @@ fn borrow(at: Vec2) {
     game.valley.population.butterflies.min_by(one => (one.body.at - at).length()) else return
   easel.borrow(nearest.wings)
   @tool = :tasty
+}
+
+fn watch(at: Vec2) {
+  distances = game.valley.birds.map(bird => (bird.at - at).length())
+  @watched_bird = distances.find(distances.min() else return)
 }

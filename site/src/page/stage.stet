@@ -37,8 +37,11 @@ task play {
     now = await Window.next_frame()
 
     // A hidden tab gets no frames, so the gap is limited.
-    game.pass_time(F32(min(now - last_frame, 100.0) / 1000.0))
+    seconds = F32(min(now - last_frame, 100.0) / 1000.0)
     last_frame = now
+    game.pass_time(seconds)
+    follow_watched_bird(seconds * game.pace.speed)
+
     graphics.resize_to_display(canvas)
     camera = @lens.camera(vec2(F32(canvas.width), F32(canvas.height)))
     shot = Shot { camera, attention: hand.attention, ahead: game.unspent_seconds }
@@ -59,6 +62,11 @@ fn place_of(event: PointerEvent) -> Vec2 {
 fn follow(motion: gestures.Motion) {
   to = vec2(F32(motion.x), F32(motion.y))
   @lens.drag(to - vec2(F32(motion.dx), F32(motion.dy)), to, F32(motion.scale), canvas_size())
+}
+
+fn follow_watched_bird(seconds: F32) {
+  index = hand.watched_bird else return
+  @lens.drift_toward(game.valley.birds[index].at, seconds * 1.5, canvas_size())
 }
 
 fn zoom_by(scale: F64) {

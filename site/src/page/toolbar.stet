@@ -14,6 +14,7 @@ pub view Toolbar() {
       <ToolButton tool={:tasty}><Icon name={icons.candy}/></ToolButton>
       <ToolButton tool={:bitter}><Icon name={icons.skull}/></ToolButton>
       <ToolButton tool={:borrow}><Icon name={icons.pipette}/></ToolButton>
+      <ToolButton tool={:watch}><Icon name={icons.binoculars}/></ToolButton>
     </div>
     <p class="hint">
       if hand.tool is :tasty | :bitter and @wariness is some(percent) {

@@ -32,6 +32,11 @@ pub fn Lens.drag(edit self, from: Vec2, to: Vec2, scale: F32, canvas: Vec2) {
   @look_at(@center + held - @place_at(to, canvas), canvas)
 }
 
+// Moves this share of the way toward a place.
+pub fn Lens.drift_toward(edit self, place: Vec2, share: F32, canvas: Vec2) {
+  @look_at(@center.mix(place, share), canvas)
+}
+
 // The view stays inside what shows at a zoom of 1, and its center stays in the meadow.
 fn Lens.look_at(edit self, place: Vec2, canvas: Vec2) {
   leeway = (@camera(canvas).size * (@zoom - 1)).min(land.size) / 2

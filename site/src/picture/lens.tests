@@ -25,3 +25,11 @@ test "what's under the pointer stays there, but the meadow can't be dragged out 
   lens.drag(pointer, pointer + 90000, 1, canvas)
   expect land.depth_in_forest(lens.place_at(canvas / 2, canvas)) < 0
 }
+
+test "a close view drifts after what it follows, and the whole view stays put" {
+  (canvas, bird) = (vec2(800, 600), vec2(60, 50))
+  (zoom, expected) = each((F32(1), land.size / 2), (F32(4), bird))
+  var lens = Lens { zoom }
+  for _ in 0..40 { lens.drift_toward(bird, 0.3, canvas) }
+  expect (lens.place_at(canvas / 2, canvas) - expected).length() < 0.01
+}

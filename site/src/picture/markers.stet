@@ -1,14 +1,17 @@
 // Rings on the ground that point things out to the viewer.
 import shading { Quad, Rgb, Rgba, Vec2, smoothstep, srgb, white }
+import ../life/bird { sight_radius }
 import ../life/clock { tick_seconds }
 import ../life/valley { Valley }
+import ./birds
 import ./bites { taste_color }
 import ./light { Light, cover }
 
+const navy: Rgb = srgb(0x1c3a8a)
 const charcoal: Rgb = srgb(0x26202b)
 
 // What the viewer is attending to. `aim` is the place and the reach of the tool in their hand.
-pub data Attention { aim: (Vec2, F32)?, cloud: Int?, shows_impostors: Bool }
+pub data Attention { aim: (Vec2, F32)?, cloud: Int?, bird: Int?, shows_impostors: Bool }
 
 pub data Marker { at: Vec2, radius: F32, edge: Rgba, inside: Rgba }
 
@@ -22,6 +25,10 @@ pub fn all(valley: Valley, attention: Attention, ahead: F32) -> List<Marker> {
     } else if attention.shows_impostors and one.taste == :tasty {
       markers.push(halo(at, taste_color(:tasty)))
     }
+  }
+
+  if attention.bird is some(index) {
+    markers.push(hoop(birds.Figure(valley.birds[index], ahead).at, sight_radius, navy, 1))
   }
 
   if attention.aim is some((at, radius)) { markers.push(hoop(at, radius, charcoal, 0.8)) }
