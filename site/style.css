@@ -34,6 +34,8 @@ aside p { margin: 0; }
 /* These float over the valley. */
 .overlay { position: absolute; border-radius: 12px; background: #102724ee; box-shadow: 0 2px 12px #0004; }
 
+.toasts { --toasts-inset: auto auto 80px 352px; }
+
 .time-bar { top: 10px; left: 10px; display: flex; align-items: center; gap: 10px; padding: 4px 4px 4px 12px; }
 .time-bar strong { min-width: 3.2em; font-variant-numeric: tabular-nums; }
 .time-bar progress { width: 56px; }
@@ -95,6 +97,7 @@ aside > .notebook { flex: 1 0 auto; }
   main { grid-template: 58dvh minmax(0, 1fr) / minmax(0, 1fr); }
   aside { order: 1; }
   .stage { border-radius: 0; }
+  .toasts { --toasts-inset: auto 8px 8px 8px; }
   .bird-card { position: fixed; inset: auto 8px 8px; z-index: 1; width: auto; background: var(--card); }
   .toolbar { font-size: 12px; }
   .toolbar button { padding-inline: 8px; font-size: inherit; }

@@ -148,6 +148,16 @@ test "time passes at thirty ticks a second, five times as fast, or not at all" {
   }
 }
 
+test "news is shown as it happens" {
+  set_time_limit(5m)
+  var viewer = Viewer()
+  viewer.tab.click("Chalk")
+  viewer.tab.click("Fill every pane")
+  viewer.tap(vec2(100, 75))
+  viewer.play(2s)
+  expect viewer.tab.is_visible("The birds have seen through the Chalk pipers.")
+}
+
 test "a browser with no GPU is told why there's no valley" {
   expect open_tab("/").is_visible("This page needs WebGPU.")
 }

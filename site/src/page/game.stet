@@ -1,5 +1,6 @@
 // The valley that's being played, and the passing of its time.
 import shading { Vec2 }
+import widgets/toasts
 import ../life/clock { tick_seconds }
 import ../life/valley { Valley }
 import ../rules/mind { Taste }
@@ -36,7 +37,7 @@ pub fn pass_time(seconds: F32) {
   @unspent_seconds += seconds * @pace.speed
   while @unspent_seconds >= tick_seconds {
     @valley.step()
-    @survey.follow(@valley)
+    for news in @survey.follow(@valley) { toasts.show(news) }
     @unspent_seconds -= tick_seconds
   }
 }

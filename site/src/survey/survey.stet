@@ -1,6 +1,7 @@
 // All that's worked out about the valley for the viewer's sake.
 import ../life/clock { ticks_a_day, ticks_a_second }
 import ../life/valley { Valley }
+import ./chronicle { Chronicle }
 import ./fashions { Fashions }
 import ./patchwork { Patchwork }
 
@@ -14,6 +15,7 @@ pub type Survey {
   pub readonly history: List<Headcount>,
   pub readonly fashions: Fashions,
   pub readonly patchwork: Patchwork,
+  chronicle: Chronicle = Chronicle(),
 }
 
 pub fn Survey.new(valley: Valley) -> Survey {
@@ -25,12 +27,16 @@ pub fn Survey.new(valley: Valley) -> Survey {
   }
 }
 
-// Call this after each of the valley's ticks.
-pub fn Survey.follow(edit self, valley: Valley) {
-  if valley.time.tick % ticks_a_second == 0 { @fashions.review(valley) }
+// Call this after each of the valley's ticks. It returns any news.
+pub fn Survey.follow(edit self, valley: Valley) -> List<Text> {
   @patchwork.follow(valley, @fashions)
   if valley.time.tick % ticks_between_counts == 0 { @history.push(count_heads(valley)) }
   if @history.size > kept_counts { _ = @history.remove(0) }
+  if valley.time.tick % ticks_a_second != 0 { return [] }
+
+  @fashions.review(valley)
+  fashion_news = @chronicle.fashion_news(@fashions.current)
+  fashion_news + @chronicle.cloud_news(valley)
 }
 
 fn count_heads(valley: Valley) -> Headcount {
