@@ -24,7 +24,11 @@ main { display: grid; grid-template-columns: 340px 1fr; height: 100dvh; }
 aside { display: flex; flex-direction: column; gap: 12px; padding: 14px; overflow-y: auto; }
 aside > * { flex: none; }
 aside h1 { margin-bottom: 4px; font-size: 22px; font-weight: 600; }
-aside p { margin: 0; }
+aside > header { display: grid; grid-template-columns: 1fr auto; }
+aside > header > p { grid-column: 1 / -1; margin: 0; }
+
+.guide { width: 36rem; }
+.guide :is(p, ul) { margin: 6px 0 16px; }
 
 .field { display: grid; grid-template: minmax(0, 1fr) auto / minmax(0, 1fr); min-width: 0; }
 .stage { border-radius: 0 0 0 16px; position: relative; min-width: 0; overflow: hidden; }

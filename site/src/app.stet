@@ -1,8 +1,9 @@
-// The page.
+// The page: the easel and the notebook down one side, and the valley beside them.
 import widgets/toasts
 import widgets/tooltips
 import ./page/bird_card { BirdCard }
 import ./page/easel { Easel }
+import ./page/guide { GuideButton }
 import ./page/hand
 import ./page/notebook { Notebook }
 import ./page/stage { Stage }
@@ -14,6 +15,7 @@ view Page() {
     <aside>
       <header>
         <h1>"Borrowed Warning Colors"</h1>
+        <GuideButton/>
         <p class="muted">
           "Birds shun wings that once tasted bitter. Paint a bluff, release it, and see how long it lasts."
         </p>

@@ -158,6 +158,14 @@ test "news is shown as it happens" {
   expect viewer.tab.is_visible("The birds have seen through the Chalk pipers.")
 }
 
+test "the field guide opens and closes" {
+  tab = open_tab("/")
+  tab.click("Field guide")
+  expect tab.is_visible("Things to try")
+  tab.click("Back to the valley")
+  expect not tab.is_visible("Things to try")
+}
+
 test "a browser with no GPU is told why there's no valley" {
   expect open_tab("/").is_visible("This page needs WebGPU.")
 }

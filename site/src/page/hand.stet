@@ -10,7 +10,7 @@ pub table Tool | label: Str       | reach: F32 | hint: Str {
   tasty        | "Release tasty"  | 8          | "Tap the valley to release 40 tasty butterflies in your pattern."
   bitter       | "Release bitter" | 8          | "Tap the valley to release 40 bitter butterflies, and start a fashion."
   borrow       | "Borrow wings"   | 3          | "Tap a butterfly to copy its pattern to your easel."
-  watch | "Watch a bird" | 5 | "Tap a bird to see what it has learned. Zoom in to follow it."
+  watch        | "Watch a bird"   | 5          | "Tap a bird to see what it has learned. Zoom in to follow it."
 }
 
 pub var tool = Tool.tasty
