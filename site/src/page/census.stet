@@ -9,9 +9,23 @@ data Entry { label: Text, bitter: Int, tasty: Int }
 Entry is fields.Fields
 
 const columns = [
-  data_table.column("label", "So far", sortable: false),
-  data_table.column("bitter", "Bitter", sortable: false, numeric: true, cell_class: "bitter"),
-  data_table.column("tasty", "Tasty", sortable: false, numeric: true, cell_class: "tasty"),
+  data_table.column("label", "So far", sortable: false, width: 150),
+  data_table.column(
+    "bitter",
+    "Bitter",
+    sortable: false,
+    width: 80,
+    numeric: true,
+    cell_class: "bitter",
+  ),
+  data_table.column(
+    "tasty",
+    "Tasty",
+    sortable: false,
+    width: 80,
+    numeric: true,
+    cell_class: "tasty",
+  ),
 ]
 
 // The last entry is a count of the living, and isn't worked out from the others.

@@ -45,6 +45,7 @@ test "the viewer's clouds and the census show what really became of each release
     == [2, 1].map(cloud => "{population.butterflies.count(one => one.cloud == cloud)}")
 
   viewer.tab.click("Census")
+  expect viewer.tab.bounding_boxes(css("td")).all(cell => cell.x + cell.width <= 340.0)
   (bitter, tasty) = (population.ledger(:bitter), population.ledger(:tasty))
   expect viewer.tab.texts(css("tbody tr")) == [
     "Released 800 141",

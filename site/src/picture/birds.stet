@@ -13,7 +13,8 @@ const queasy: Rgb = srgb(0x9be02a)
 
 pub const half_span: F32 = 4.8
 
-// `spread` is 1 when the wings are stretched out, and `nausea` is 1 just after a bitter bite.
+// `spread` is 1 when the wings are stretched out and 0 when they're folded, and `nausea` is 1 just
+// after a bitter bite.
 pub data Figure { at: Vec2, heading: Vec2, spread: F32, nausea: F32, height: F32 }
 
 // The frame falls `ahead` seconds after the valley's last tick.
@@ -29,7 +30,7 @@ pub fn Figure.new(bird: Bird, ahead: F32) -> Figure {
     at: bird.at + bird.heading * (bird.speed * ahead),
     heading: bird.heading.rotate(shudder),
     spread: match bird.activity {
-      :nesting => 0.22
+      :nesting => 0
       :chasing(_, _) => 0.55 + sin(bird.wingbeat) * 0.15
       else => 0.85 + sin(bird.wingbeat) * 0.13
     },
@@ -54,7 +55,7 @@ pub fn Figure.color_at(self, uv: Vec2, light: Light) -> Rgba {
   (point, pixel) = (mirrored(uv), light.pixel / half_span)
   distance = @outline(point)
   feathers = smoothstep(-0.02, -0.12, @wing(point))
-    * (0.45 + fract(point.x / @spread * 9 - point.y * 3) * 0.3)
+    * (0.45 + fract(point.x / max(@spread, 0.4) * 9 - point.y * 3) * 0.3)
   back = sheen
     .mix(slate, point.x * 5)
     .mix(cream, cover((point.y - 0.24 - point.x * 0.5).abs() - 0.06, pixel))
@@ -65,7 +66,7 @@ pub fn Figure.color_at(self, uv: Vec2, light: Light) -> Rgba {
     .mix(queasy, @nausea * smoothstep(0.7, 0.2, (point - vec2(0, -0.35)).length()))
 
   // A pale edge sets the bird off from the trees and the crowd below it.
-  color = cream.mix(plumage, cover(distance, pixel))
+  color = cream.mix(plumage, max(cover(distance, pixel), light.darkness * 0.85))
   (color * light.color.mix(light.on_wings(), 0.3)).with_alpha(cover(distance - 0.022, pixel))
 }
 
@@ -87,6 +88,10 @@ fn trunk(point: Vec2) -> F32 {
 
 // A sickle, which sweeps farther back as it folds.
 fn Figure.wing(self, point: Vec2) -> F32 {
+  if @spread == 0 {
+    return taper(point, vec2(0.08, -0.08), vec2(0.1, 0.55), 0.13, 0.01)
+  }
+
   out = min(point.x / @spread, 1)
   middle = -0.04 - out * 0.5 + out * out * (1.7 - @spread * 1.05)
   half_width =

@@ -34,9 +34,9 @@ pub fn Cloth.dyed(self, grass: Rgb, at: Vec2, light: Light) -> Rgb {
 
   // The dye pools along a frontier, and wherever the grass is darker.
   depth = 0.3 + smoothstep(0.45, 0, patch.lead) * 0.22 + (1 - grass.r) * 0.4
-  wash = linen.mix(patch.dye, depth * (1 - worn * 0.7))
+  wash = linen.mix(patch.dye, depth * (1 - worn * 0.58) * (1 - light.darkness * 0.6))
 
-  seam = cover(patch.lead - 0.04, light.pixel * 0.14)
+  seam = cover(patch.lead - 0.03, light.pixel * 0.14)
   grass.mix(wash.mix(white, seam * 0.9), smoothstep(4, -4, land.depth_in_forest(at)))
 }
 

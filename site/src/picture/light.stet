@@ -3,7 +3,7 @@ import shading { Rgb, Rgba, Vec2, rgb, saturate, smoothstep, vec2, white }
 import ../life/clock { Time }
 
 const twilight = rgb(1, 0.56, 0.42)
-const moonlight = rgb(0.035, 0.06, 0.17)
+const moonlight = rgb(0.018, 0.036, 0.125)
 
 // `shadow` leads from a thing that's one unit high to its shadow. `pixel` is in the meadow's units.
 pub data Light { color: Rgb, darkness: F32, shadow: Vec2, seconds: F32, pixel: F32 }

@@ -59,7 +59,7 @@ pub fn Marker.quad(self) -> Quad { Quad.square(@at, @radius + 1) }
 
 pub fn Marker.color_at(self, at: Vec2, light: Light) -> Rgba {
   distance = (at - @at).length() - @radius
-  inside = @inside.rgb().with_alpha(@inside.a * (1 - light.darkness * 0.75))
+  inside = @inside.rgb().with_alpha(@inside.a * (1 - light.darkness * 0.97))
   color = @edge.mix(inside, cover(distance + 0.1 + light.pixel * 0.7, light.pixel))
   color.rgb().with_alpha(color.a * cover(distance, light.pixel))
 }
