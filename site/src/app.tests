@@ -5,6 +5,8 @@ import ./life/founders
 import ./life/land
 import ./life/valley { Valley }
 import ./picture/butterflies
+import ./picture/fireflies
+import ./picture/light { Light }
 import ./picture/wing_shape { forewing, hindwing }
 import ./rules/mind { Taste }
 import ./rules/wings { Wings }
@@ -124,13 +126,18 @@ fn fresh_bite(valley: Valley, taste: Taste) -> Vec2? {
   )?.at
 }
 
-test "at night the stream is dark, and a roost shines in its sleepers' color" {
+test "at night the stream is dark, fireflies are out, and a roost shines in its sleepers' color" {
   set_time_limit(5m)
   var viewer = Viewer()
   viewer.play(32s)
   viewer.look()
   water = viewer.color_at(vec2(-3, land.stream_y(-3)))
   expect water.g < 100 and water.b > water.g
+
+  lit = fireflies.swarm(Light(viewer.twin.time, 0, 1)).filter(
+    fly => fly.brightness > 0.95 and is_central(fly.at) and crowd_at(viewer.twin, fly.at, 3) == 0
+  )
+  expect lit.size > 3 and lit.all(fly => viewer.color_at(fly.at).g > 180)
 
   tigers = viewer.twin.population.butterflies.filter(one => one.wings == founders.tiger)
   colors =

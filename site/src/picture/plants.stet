@@ -72,5 +72,6 @@ pub fn flower_color(flower: Vec2, at: Vec2, light: Light) -> Rgba {
   petals = cover(head.length() - petal_length, light.pixel)
   petal_color = daisy.mix(campion, smoothstep(0.5, 0.6, noise(flower * 0.06)))
   color = bush_green.mix(petal_color, petals).mix(pollen, cover(head.length() - 0.24, light.pixel))
-  (color * light.color).with_alpha(max(leaves * 0.85, petals))
+  lit = color * light.color.mix(light.on_wings(), petals * 0.14)
+  lit.with_alpha(max(leaves * 0.85, petals))
 }

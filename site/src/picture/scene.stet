@@ -10,6 +10,7 @@ import ./birds
 import ./bites
 import ./butterflies
 import ./cloth { Cloth }
+import ./fireflies
 import ./ground
 import ./light { Light }
 import ./markers { Attention }
@@ -33,6 +34,7 @@ pub fn Scene.draw(self, canvas: HTMLCanvasElement, valley: Valley, survey: Surve
     pass.camera = shot.camera
     pass.fill(pixel => ground.color_at(pixel.position_2d(), quilt, light))
     @draw_plants(edit pass, light)
+    if light.darkness > 0 { draw_fireflies(edit pass, light) }
     draw_markers(edit pass, valley, shot, light)
     draw_butterflies(edit pass, valley, shot.ahead, light)
     draw_bites(edit pass, valley, shot.ahead, light)
@@ -59,6 +61,11 @@ fn Scene.draw_plants(self, edit pass: RenderPass, light: Light) {
     crown => crown.quad(),
     (pixel, crown) => crown.color_at(pixel.position_2d(), light),
   )
+}
+
+fn draw_fireflies(edit pass: RenderPass, light: Light) {
+  swarm = gpu.Buffer.of(fireflies.swarm(light))
+  pass.draw_quads(swarm, :add, fly => fly.quad(), (pixel, fly) => fly.color_at(pixel.uv))
 }
 
 fn draw_markers(edit pass: RenderPass, valley: Valley, shot: Shot, light: Light) {
