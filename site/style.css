@@ -2,29 +2,26 @@
 
 @palette { color: #f0b429; gray: neutral }
 
-:root { color-scheme: dark; --font-size: 14px; }
-
-/* The page is always the color of the forest, so that the meadow is the brightest thing on it. */
-main {
-  --background: #102724;
-  --popover: #17332f;
-  --card: #17332f;
-  --muted: #1b3a35;
-  --secondary: #21443e;
-  --accent: #284e47;
-  --border: #2d4f49;
-  --foreground: #f6f1dd;
-  --muted-foreground: #a9c2b4;
+/* The page is always the color of the forest, so that the meadow is the brightest thing on it.
+   The light colors are for paper. */
+:root {
+  color-scheme: dark;
+  --background: light-dark(#ffffff, #102724);
+  --popover: light-dark(#ffffff, #17332f);
+  --card: light-dark(#ffffff, #17332f);
+  --muted: light-dark(#f5f5f5, #1b3a35);
+  --secondary: light-dark(#f0f0f0, #1e3f39);
+  --accent: light-dark(#ebebeb, #234640);
+  --border: light-dark(#dddddd, #2d4f49);
+  --foreground: light-dark(#102724, #f6f1dd);
+  --muted-foreground: light-dark(#2d4f49, #a9c2b4);
   --paper: #f6efd8;
   --ink: #26202b;
+  --font-size: 14px;
   --font-heading: "Iowan Old Style", "Palatino Linotype", Palatino, Georgia, serif;
-
-  display: grid;
-  grid-template-columns: 340px 1fr;
-  height: 100dvh;
-  background: var(--background);
-  color: var(--foreground);
 }
+
+main { display: grid; grid-template-columns: 340px 1fr; height: 100dvh; }
 
 aside { display: flex; flex-direction: column; gap: 12px; padding: 14px; overflow-y: auto; }
 aside > * { flex: none; }
@@ -92,6 +89,7 @@ aside > .notebook { flex: 1 0 auto; }
 .bird-card header { display: flex; align-items: center; justify-content: space-between; }
 .bird-card p { margin: 0; }
 .gauge { display: grid; gap: 6px; grid-template-columns: 9.6em 1fr 2.6em; align-items: center; font-weight: normal; }
+.gauge > * { grid-column: auto; }
 .gauge progress { width: 100%; }
 .gauge span { text-align: right; font-variant-numeric: tabular-nums; }
 .meals { display: grid; grid-template-columns: repeat(6, 1fr); gap: 4px; margin: 0; padding: 0; list-style: none; }
