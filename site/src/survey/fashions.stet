@@ -69,17 +69,30 @@ pub fn Fashions.review(edit self, valley: Valley) {
 
 fn Fashions.notice_new(edit self, butterflies: [Butterfly<Body>]) {
   var misfits = butterflies.filter(one => @slot_of(one.wings) is none).map(one => one.wings)
-  for slot in 0..slot_count {
-    if @current.any(fashion => fashion.slot == slot) { continue }
-    wings = misfits.first_where(one => has_following(one, misfits)) else return
+  while misfits.find_where(one => following(one, misfits) >= wearers_to_start) is some(index) {
+    wings = copy misfits[index]
+    slot = @make_room(following(wings, misfits)) else return
     @current.push(Fashion { id: @next_id, slot, wings })
     @next_id += 1
     misfits.retain(other => not look_alike(wings, other))
   }
 }
 
-fn has_following(wings: Wings, crowd: [Wings]) -> Bool {
-  crowd.count(other => difference(wings, other) <= 3) >= wearers_to_start
+fn following(wings: Wings, crowd: [Wings]) -> Int {
+  crowd.count(other => difference(wings, other) <= 3)
+}
+
+// Finds a slot for a newcomer with this many wearers. If they're all taken, it displaces a fashion
+// that's clearly smaller, though not another newcomer, whose wearers haven't been counted yet.
+fn Fashions.make_room(edit self, wearers: Int) -> Int? {
+  for slot in 0..slot_count {
+    if @current.all(fashion => fashion.slot != slot) { return slot }
+  }
+
+  smallest = copy (try @current.min_by(fashion => fashion.wearers()))
+  if not (0 < smallest.wearers() < wearers * 3 / 4) { return none }
+  @current.retain(fashion => fashion.id != smallest.id)
+  smallest.slot
 }
 
 fn Fashion.follow(edit self, wearers: [Butterfly<Body>], valley: Valley) {

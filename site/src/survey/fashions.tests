@@ -21,6 +21,19 @@ test "a near copy joins a fashion, and a new pattern starts its own" {
   expect fashions.current[6].name() == "Chalk pipers" and fashions.current[6].tasty == 40
 }
 
+test "when every slot is taken, a newcomer displaces only a much smaller fashion" {
+  var valley = Valley(1), fashions = Fashions(valley)
+  for pigment in [Pigment.chalk, Pigment.ink, Pigment.ruby] {
+    expect valley.release(:bitter, Wings.plain(pigment), vec2(50, 50))
+    fashions.review(valley)
+  }
+
+  expect fashions.slot_of(Wings.plain(:ruby)) is none
+  expect valley.release(:bitter, Wings.plain(:ruby), vec2(50, 50))
+  fashions.review(valley)
+  expect fashions.slot_of(Wings.plain(:ruby)) == 6 and fashions.current.size == slot_count
+}
+
 test "the birds are soon wary of an honest fashion, and less so of one that's full of impostors" {
   var valley = Valley(1)
   while Fashions(valley).current.all(fashion => fashion.tasty < 2 * fashion.bitter) {
