@@ -21,10 +21,12 @@ pub fn Garden.new(land: Land) -> Garden {
   }
 }
 
+// A bush in a bare corner still has the nearest flower.
 fn flowers_near(land: Land, bush: Vec2) -> List<Int> {
+  nearest = land.flowers.map(at => (at - bush).length()).min() else 0
   var near = List<Int>()
   for flower, at in land.flowers {
-    if (at - bush).length() < foraging_range { near.push(flower) }
+    if (at - bush).length() <= max(foraging_range, nearest) { near.push(flower) }
   }
 
   near
