@@ -10,9 +10,10 @@
   --popover: light-dark(#ffffff, #17332f);
   --card: light-dark(#ffffff, #17332f);
   --muted: light-dark(#f5f5f5, #1b3a35);
-  --secondary: light-dark(#f0f0f0, #1e3f39);
-  --accent: light-dark(#ebebeb, #234640);
+  --secondary: light-dark(#f0f0f0, #1d3d37);
+  --accent: light-dark(#ebebeb, #1f413b);
   --border: light-dark(#dddddd, #2d4f49);
+  --input: light-dark(#2d4f49, #7f9a8f);
   --foreground: light-dark(#102724, #f6f1dd);
   --muted-foreground: light-dark(#2d4f49, #a9c2b4);
   --paper: #f6efd8;
@@ -23,7 +24,7 @@
 
 main { display: grid; grid-template-columns: 340px 1fr; height: 100dvh; }
 
-aside { display: flex; flex-direction: column; gap: 12px; padding: 14px; overflow-y: auto; }
+aside { contain: strict; display: flex; flex-direction: column; gap: 12px; padding: 14px; overflow-y: auto; }
 aside > * { flex: none; }
 aside h1 { margin-bottom: 4px; font-size: 22px; font-weight: 600; }
 aside > header { display: grid; grid-template-columns: 1fr auto; }
@@ -33,7 +34,7 @@ aside > header > p { grid-column: 1 / -1; margin: 0; }
 .guide :is(p, ul) { margin: 6px 0 16px; }
 
 .field { display: grid; grid-template: minmax(0, 1fr) auto / minmax(0, 1fr); min-width: 0; }
-.stage { border-radius: 0 0 0 16px; position: relative; min-width: 0; overflow: hidden; }
+.stage { contain: strict; border-radius: 0 0 0 16px; position: relative; min-width: 0; overflow: hidden; }
 .stage canvas { position: absolute; inset: 0; width: 100%; height: 100%; touch-action: none; outline-offset: -3px; }
 .stage .no-gpu { position: absolute; inset: 45% 1rem auto; text-align: center; }
 
@@ -81,7 +82,7 @@ aside > .notebook { flex: 1 0 auto; }
 .entry .words { display: grid; flex: 1; gap: 2px; }
 .entry .figure { display: grid; width: 44px; text-align: right; font-variant-numeric: tabular-nums; }
 .shares { display: flex; height: 4px; }
-.shares span { border-radius: 2px; background: currentColor; transition: width 0.6s; }
+.shares span { border-radius: 2px; background: currentColor; }
 .history { display: block; width: 100%; margin: 6px 0; }
 .history path { fill: currentColor; fill-opacity: 0.15; stroke: currentColor; stroke-width: 1.5; stroke-linejoin: round; }
 
