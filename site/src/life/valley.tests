@@ -75,7 +75,7 @@ test "when several birds go for one butterfly, it's eaten once and only its eate
 
   valley.birds = [rival, rival, rival]
   run_for(edit valley, 3)
-  expect valley.population.ledger(:tasty).eaten == 1
+  expect valley.population.ledger(:tasty).killed == 1
   expect valley.birds.map(bird => bird.mind.meals.size) == [1, 0, 0]
 }
 
@@ -86,7 +86,7 @@ fn eaten_among_tigers(seed: u32, wings: Wings) -> Int {
   run_for(edit valley, 72)
   valley.settle(:tasty, wings, land.size / 2, 30)
   run_for(edit valley, 27)
-  valley.population.ledger(:tasty).eaten
+  valley.population.ledger(:tasty).killed
 }
 
 test "borrowed colors shelter a tasty butterfly, and colors of its own don't" {
@@ -152,7 +152,7 @@ test "at every tick, the books record just the butterflies that appeared and van
     expect after.count(id => not before.has(id))
       == now.released + now.born - was.released - was.born
     expect before.count(id => not after.has(id))
-      == now.eaten + now.died_old - was.eaten - was.died_old
+      == now.killed + now.died_old - was.killed - was.died_old
   }
 }
 

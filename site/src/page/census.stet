@@ -35,7 +35,7 @@ fn entries() -> List<Entry> {
   [
     Entry { label: "Released", bitter: bitter.released, tasty: tasty.released },
     Entry { label: "+ Born", bitter: bitter.born, tasty: tasty.born },
-    Entry { label: "− Killed by birds", bitter: bitter.eaten, tasty: tasty.eaten },
+    Entry { label: "− Killed by birds", bitter: bitter.killed, tasty: tasty.killed },
     Entry { label: "− Died of age", bitter: bitter.died_old, tasty: tasty.died_old },
     Entry { label: "= Alive", bitter: population.alive(:bitter), tasty: population.alive(:tasty) },
   ]

@@ -50,7 +50,7 @@ test "the viewer's clouds and the census show what really became of each release
   expect viewer.tab.texts(css("tbody tr")) == [
     "Released 800 141",
     "+ Born {bitter.born} {tasty.born}",
-    "− Killed by birds {bitter.eaten} {tasty.eaten}",
+    "− Killed by birds {bitter.killed} {tasty.killed}",
     "− Died of age {bitter.died_old} {tasty.died_old}",
     "= Alive {population.alive(:bitter)} {population.alive(:tasty)}",
   ]

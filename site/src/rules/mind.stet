@@ -45,6 +45,9 @@ pub fn Mind.would_attack(self, wings: Wings) -> Bool {
   claim if @hunger == starving { result }
   claim if @hunger == 0 { not result }
 
+  // No fear is inborn: a hungry bird that remembers nothing bitter will try anything.
+  claim if @hunger > 0 and @meals.all(meal => meal.taste == :tasty) { result }
+
   @hunger > @risk(wings)
 }
 

@@ -11,7 +11,7 @@ pub data Butterfly<Body> { id: Int, taste: Taste, wings: Wings, cloud: Int, body
 // A butterfly as others see it. The id lets a bird keep its eye on one.
 pub data Sighting { id: Int, wings: Wings, at: Vec2 }
 
-pub data Ledger { released: Int = 0, born: Int = 0, eaten: Int = 0, died_old: Int = 0 }
+pub data Ledger { released: Int = 0, born: Int = 0, killed: Int = 0, died_old: Int = 0 }
 
 pub type Population<Body> {
   pub readonly butterflies: List<Butterfly<Body>> = [],
@@ -29,7 +29,7 @@ pub type Population<Body> {
   }
 
 spec fn balance(ledger: Ledger) -> Int {
-  ledger.released + ledger.born - ledger.eaten - ledger.died_old
+  ledger.released + ledger.born - ledger.killed - ledger.died_old
 }
 
 // The books have gained this entry for one taste, and nothing else in them has changed.
@@ -43,7 +43,7 @@ spec fn is_booked<Body>(
   other: Taste = if taste == :bitter { :tasty } else { :bitter }
   now.released == was.released + entry.released
     and now.born == was.born + entry.born
-    and now.eaten == was.eaten + entry.eaten
+    and now.killed == was.killed + entry.killed
     and now.died_old == was.died_old + entry.died_old
     and after.ledger(other) == before.ledger(other)
 }
@@ -116,7 +116,7 @@ pub fn Population.bite<Body>(
   spec prey = old @butterflies[index]
   spec survives = prey.taste == :bitter and is_gentle
   claim mind.meals.last() == Meal { wings: prey.wings, taste: prey.taste }
-  claim is_booked(old self, self, prey.taste, Ledger { eaten: if survives { 0 } else { 1 } })
+  claim is_booked(old self, self, prey.taste, Ledger { killed: if survives { 0 } else { 1 } })
   claim result == not survives
   claim survives == any one in @butterflies { one.id == prey.id }
 
@@ -124,17 +124,24 @@ pub fn Population.bite<Body>(
   mind.learn(Meal { wings: @butterflies[index].wings, taste })
   if taste == :bitter and is_gentle { return false }
   _ = @butterflies.remove(index)
-  if taste == :bitter { @bitter.eaten += 1 } else { @tasty.eaten += 1 }
+  if taste == :bitter { @bitter.killed += 1 } else { @tasty.killed += 1 }
   true
 }
 
 // `move` isn't told a butterfly's taste, so the way that one flies can't give it away.
 pub fn Population.move_each<Body>(edit self, move: fn(Wings, edit Body)) {
+  claim is_booked(old self, self, :bitter, Ledger {})
+
   for edit one in @butterflies { move(one.wings, edit one.body) }
 }
 
 // The sightings are in the butterflies' own order.
 pub fn Population.sightings<Body>(self, place: pure fn(Body) -> Vec2) -> List<Sighting> {
+  claim result.size == @butterflies.size
+  claim every index, one in @butterflies {
+    result[index].id == one.id and result[index].wings == one.wings
+  }
+
   @butterflies.map(one => Sighting { id: one.id, wings: one.wings, at: place(one.body) })
 }
 

@@ -16,7 +16,7 @@ test "releases, births and deaths are booked under the right taste" {
   population.bite(2, edit mind, false)
   population.die_of_age(0)
   expect population.ledger(:bitter) == Ledger { released: 2, died_old: 1 }
-  expect population.ledger(:tasty) == Ledger { released: 1, born: 2, eaten: 1 }
+  expect population.ledger(:tasty) == Ledger { released: 1, born: 2, killed: 1 }
   expect population.butterflies.map(one => one.id) == [1, 3, 4]
 }
 
