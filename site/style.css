@@ -9,9 +9,9 @@
   --background: light-dark(#ffffff, #102724);
   --popover: light-dark(#ffffff, #17332f);
   --card: light-dark(#ffffff, #17332f);
-  --muted: light-dark(#f5f5f5, #1b3a35);
-  --secondary: light-dark(#f0f0f0, #1d3d37);
-  --accent: light-dark(#ebebeb, #1f413b);
+  --muted: light-dark(#f5f5f5, #16322e);
+  --secondary: light-dark(#f0f0f0, #16332f);
+  --accent: light-dark(#ebebeb, #173430);
   --border: light-dark(#dddddd, #2d4f49);
   --input: light-dark(#2d4f49, #7f9a8f);
   --foreground: light-dark(#102724, #f6f1dd);
@@ -77,7 +77,7 @@ aside > .notebook { flex: 1 0 auto; }
 .entries { margin: 0 -6px; padding: 0; list-style: none; }
 .entries li { margin: 0; }
 .entry { display: flex; align-items: center; gap: 10px; width: 100%; padding: 4px 6px; border-radius: 10px; line-height: 1.25; }
-.entry:is(:hover, [aria-pressed="true"]) { background: var(--secondary); }
+.entry:is(:hover, [aria-pressed="true"]) { background: #ffffff14; }
 .entry small { color: var(--muted-foreground); font-size: 12px; }
 .entry .words { display: grid; flex: 1; gap: 2px; }
 .entry .figure { display: grid; width: 44px; text-align: right; font-variant-numeric: tabular-nums; }

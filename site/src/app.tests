@@ -10,6 +10,7 @@ import ./picture/light { Light }
 import ./picture/wing_shape { forewing, hindwing }
 import ./rules/mind { Taste }
 import ./rules/wings { Wings }
+import ./survey/fashions { Fashions }
 
 with test_tabs
 
@@ -39,7 +40,7 @@ fn heartland(valley: Valley, wings: Wings) -> Vec2 {
   vec2(places.sum(at => at.x), places.sum(at => at.y)) / F32(places.size)
 }
 
-test "the first screen has a stream, a forest, a bird in each tree and a patch for each fashion" {
+test "the first screen has a stream, a forest, plants, birds and a patch for each fashion" {
   set_time_limit(5m)
   viewer = Viewer()
   viewer.look()
@@ -51,6 +52,12 @@ test "the first screen has a stream, a forest, a bird in each tree and a patch f
   for bird in viewer.twin.birds {
     color = viewer.color_at(bird.nest)
     expect color.r < 90 and color.b > color.g
+  }
+
+  for plant in viewer.twin.land.trees + viewer.twin.land.bushes {
+    rim = List.filled_by(8, k => viewer.color_at(plant + direction(F32(k) * 0.8) * 1.4))
+    is_hidden = viewer.twin.population.butterflies.any(one => (one.body.at - plant).length() < 4)
+    expect is_hidden or rim.any(color => color.g > color.r + 15 and color.g > color.b + 25)
   }
 
   amber = viewer.color_around(heartland(viewer.twin, founders.tiger))
@@ -98,6 +105,24 @@ test "close up, a flower has a golden eye" {
   viewer.zoom_in(flower)
   viewer.look()
   expect is_close(viewer.color_at(flower), 0xf2c14b)
+}
+
+// The range of brightness along a line across the stripes. The extremes are left out, since the
+// line may cross a blade of grass.
+fn contrast(viewer: Viewer, center: Vec2) -> Int {
+  colors = List.filled_by(24, k => viewer.color_at(center + (F32(k) - 12) / 8))
+  levels = colors.map(color => color.r + color.g + color.b).sorted()
+  levels[19] - levels[4]
+}
+
+test "a patch is striped if it's full of impostors, and plain if it has none" {
+  set_time_limit(5m)
+  var viewer = Viewer()
+  fashion = copy Fashions(viewer.twin).current[each(1, 2)]
+  at = clearing_near(viewer.twin, heartland(viewer.twin, fashion.wings))
+  viewer.zoom_in(at)
+  viewer.look()
+  expect (contrast(viewer, at) > 18) == (fashion.tasty > 0)
 }
 
 test "birds are drawn where they fly, and a bite leaves a ring in the color of its taste" {
@@ -153,6 +178,18 @@ test "time passes at thirty ticks a second, five times as fast, or not at all" {
     wait(2s)
     expect viewer.shown_tick() is some(shown) and (shown - ticks).abs() <= ticks / 10
   }
+}
+
+test "after the GPU is lost, the same valley goes on from where it was" {
+  set_time_limit(5m)
+  var viewer = Viewer()
+  viewer.play(5s)
+  viewer.tab.lose_gpu()
+  wait(10s)
+  viewer.look()
+  expect viewer.shown_tick() == viewer.twin.time.tick
+  azure = viewer.color_around(heartland(viewer.twin, founders.morpho))
+  expect azure.b > azure.r + 25
 }
 
 test "news is shown as it happens" {

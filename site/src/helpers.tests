@@ -75,6 +75,9 @@ pub fn Viewer.zoom_in(edit self, at: Vec2) {
     @tab.pointer_up()
     @lens.drag(middle, middle + pull, 1, @canvas)
   }
+
+  // A pointer that stayed on the canvas would draw its hoop there.
+  @tab.hover("Pause")
 }
 
 pub fn Viewer.color_at(self, at: Vec2) -> TestColor {

@@ -60,7 +60,6 @@ test "unmasking rings the tasty butterflies in pink" {
     else panic("none found")
   viewer.tab.click("Unmask the tasty ones")
   viewer.zoom_in(at)
-  viewer.tab.hover("Pause")
   viewer.look()
   ring = List.filled_by(12, k => viewer.color_at(at + direction(F32(k)) * 2.3))
   expect (ring.count(color => is_close(color, 0xff6a9a)) > 3) == (taste == :tasty)

@@ -22,5 +22,7 @@ pub fn Firefly.quad(self) -> Quad { Quad.square(@at, 2) }
 
 pub fn Firefly.color_at(self, uv: Vec2) -> Rgba {
   distance = (uv - 0.5).length()
-  glow.with_alpha((smoothstep(0.16, 0.06, distance) + smoothstep(0.5, 0, distance).powi(3) * 0.15) * @brightness)
+  glow.with_alpha(
+    (smoothstep(0.16, 0.06, distance) + smoothstep(0.5, 0, distance).powi(3) * 0.15) * @brightness
+  )
 }
