@@ -21,7 +21,6 @@ view Page() {
         </p>
       </header>
       <Easel/>
-      <Notebook/>
       <label>
         <input
           type="checkbox"
@@ -31,6 +30,7 @@ view Page() {
         />
         "Unmask the tasty ones"
       </label>
+      <Notebook/>
     </aside>
     <div class="field">
       <Stage>

@@ -21,6 +21,7 @@ test "a watched bird is circled, and its card shows its own hunger, fear and mea
 
   viewer.tab.click("Watch a bird")
   viewer.tap(watched.at)
+  viewer.tab.hover("Pause")
   viewer.look()
   expect circle.sum(at => viewer.color_at(at).r) < unmarked - 30 * 25
 

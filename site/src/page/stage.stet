@@ -12,6 +12,10 @@ import ./hand
 
 var screen: HTMLCanvasElement? = none
 var lens = Lens()
+
+// The pixel that a mouse is resting on. The valley can move under it, so `aim` runs at each frame.
+var mouse: Vec2? = none
+
 var has_gpu: Bool? = none
 
 // A browser may take its GPU away, as after a long sleep, and then have none for a while. The
@@ -41,6 +45,7 @@ task play {
     last_frame = now
     game.pass_time(seconds)
     follow_watched_bird(seconds * game.pace.speed)
+    aim()
 
     graphics.resize_to_display(canvas)
     camera = @lens.camera(vec2(F32(canvas.width), F32(canvas.height)))
@@ -55,8 +60,11 @@ fn canvas_size() -> Vec2 {
   vec2(F32(max(canvas.client_width, 1)), F32(max(canvas.client_height, 1)))
 }
 
-fn place_of(event: PointerEvent) -> Vec2 {
-  @lens.place_at(vec2(F32(event.x), F32(event.y)), canvas_size())
+fn pixel_of(event: PointerEvent) -> Vec2 { vec2(F32(event.x), F32(event.y)) }
+
+fn aim() {
+  size = canvas_size()
+  hand.hover(@mouse.map(pixel => @lens.place_at(pixel, size)))
 }
 
 fn follow(motion: gestures.Motion) {
@@ -96,10 +104,11 @@ pub view Stage(children: view()) {
       on.pointerdown={if event.button == 0 { @pointers.press(event) }}
       on.pointermove={
         if @pointers.move(event) is some(motion) { follow(motion) }
-        hand.hover(if event.touch { none } else { place_of(event) })
+        @mouse = if event.touch { none } else { pixel_of(event) }
+        aim()
       }
-      on.pointerleave={hand.hover(none)}
-      on.pointerup={if @pointers.lift(event) { hand.tap(place_of(event)) }}
+      on.pointerleave={@mouse = none; aim()}
+      on.pointerup={if @pointers.lift(event) { hand.tap(@lens.place_at(pixel_of(event), canvas_size())) }}
       on.pointercancel={@pointers.cancel(event)}
       on.wheel.prevent={follow(gestures.wheel(event, always_zooms: true))}
     ></canvas>
