@@ -107,8 +107,13 @@ pub view Stage(children: view()) {
         @mouse = if event.touch { none } else { pixel_of(event) }
         aim()
       }
-      on.pointerleave={@mouse = none; aim()}
-      on.pointerup={if @pointers.lift(event) { hand.tap(@lens.place_at(pixel_of(event), canvas_size())) }}
+      on.pointerleave={
+        @mouse = none
+        aim()
+      }
+      on.pointerup={
+        if @pointers.lift(event) { hand.tap(@lens.place_at(pixel_of(event), canvas_size())) }
+      }
       on.pointercancel={@pointers.cancel(event)}
       on.wheel.prevent={follow(gestures.wheel(event, always_zooms: true))}
     ></canvas>
