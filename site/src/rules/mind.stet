@@ -51,11 +51,15 @@ pub fn Mind.would_attack(self, wings: Wings) -> Bool {
   @hunger > @risk(wings)
 }
 
-// Any bite takes the bird's hunger away, since a tasty one fills it and a bitter one sickens it.
+// The meal is remembered once, and the only one that's lost is the oldest of a full memory. Any
+// bite takes the bird's hunger away, since a tasty one fills it and a bitter one sickens it.
+pub spec fn has_learned(before: Mind, after: Mind, meal: Meal) -> Bool {
+  forgotten = if before.meals.size == remembered_meals { 1 } else { 0 }
+  after.meals == before.meals[forgotten..] + [meal] and after.hunger == 0
+}
+
 pub fn Mind.learn(edit self, meal: Meal) {
-  spec forgotten = if old @meals.size == remembered_meals { 1 } else { 0 }
-  claim @meals == (old @meals)[forgotten..] + [meal]
-  claim @hunger == 0
+  claim has_learned(old self, self, meal)
 
   if @meals.size == remembered_meals { _ = @meals.remove(0) }
   @meals.push(meal)
@@ -79,10 +83,70 @@ pub proof fn identical_wings_look_equally_risky(one: Mind, other: Mind, a: Wings
   claim if one.hunger == other.hunger { one.would_attack(a) == other.would_attack(b) }
 }
 
-// Apart from what it pushes out of memory, a bitter meal makes no wings look safer, and a tasty
-// one makes none look riskier.
+// While there's room to remember it, a bitter meal makes no wings look safer, and a tasty one makes
+// none look riskier.
 pub proof fn meals_teach_the_right_lesson(before: Mind, after: Mind, meal: Meal, seen: Wings) {
   require after.meals == before.meals + [meal]
   claim if meal.taste == :bitter { after.risk(seen) >= before.risk(seen) }
   claim if meal.taste == :tasty { after.risk(seen) <= before.risk(seen) }
+
+  risk_follows_reminders(before, after, seen)
+  risk_follows_reminders(after, before, seen)
+}
+
+// So it is with a full memory, unless the meal pushes out one that had the same taste and was more
+// like the wings in question. That can't be so of the wings that were just bitten.
+pub proof fn a_full_memory_learns_the_right_lesson(
+  before: Mind,
+  after: Mind,
+  meal: Meal,
+  seen: Wings,
+) {
+  require before.meals.size == remembered_meals and has_learned(before, after, meal)
+
+  spec oldest = before.meals[0]
+  spec loses_a_closer_lesson =
+    oldest.taste == meal.taste and likeness(oldest.wings, seen) > likeness(meal.wings, seen)
+  claim if meal.taste == :bitter and not loses_a_closer_lesson {
+    after.risk(seen) >= before.risk(seen)
+  }
+
+  claim if meal.taste == :tasty and not loses_a_closer_lesson {
+    after.risk(seen) <= before.risk(seen)
+  }
+
+  claim if seen == meal.wings { not loses_a_closer_lesson }
+
+  prove before.meals == [oldest] + before.meals[1..]
+  risk_follows_reminders(before, after, seen)
+  risk_follows_reminders(after, before, seen)
+}
+
+proof fn risk_follows_reminders(bold: Mind, wary: Mind, seen: Wings) {
+  claim if reminder(bold.meals, seen, :bitter) <= reminder(wary.meals, seen, :bitter)
+      and reminder(bold.meals, seen, :tasty) >= reminder(wary.meals, seen, :tasty) {
+    bold.risk(seen) <= wary.risk(seen)
+  }
+
+  share_grows(
+    reminder(bold.meals, seen, :bitter),
+    doubt + reminder(bold.meals, seen, :tasty),
+    reminder(wary.meals, seen, :bitter),
+    doubt + reminder(wary.meals, seen, :tasty),
+  )
+}
+
+proof fn share_grows(part: Int, rest: Int, larger_part: Int, smaller_rest: Int) {
+  claim if 0 <= part <= larger_part and 0 < smaller_rest <= rest {
+    starving * part / (part + rest) <= starving * larger_part / (larger_part + smaller_rest)
+  }
+
+  if 0 <= part <= larger_part and 0 < smaller_rest <= rest {
+    share = starving * part / (part + rest)
+    prove 0 <= share <= starving
+    prove share * rest <= (starving - share) * part
+    prove share * smaller_rest <= share * rest
+    prove (starving - share) * part <= (starving - share) * larger_part
+    prove share * (larger_part + smaller_rest) <= starving * larger_part
+  }
 }

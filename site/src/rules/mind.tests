@@ -47,3 +47,14 @@ test "a lesson is forgotten twelve meals later" {
   feed(edit mind, 1, azure, :tasty)
   expect mind.risk(amber) == 0
 }
+
+test "a bird whose memory is full goes on learning from each meal" {
+  var mind = Mind()
+  feed(edit mind, 12, amber, :tasty)
+  feed(edit mind, 1, amber, :bitter)
+  expect mind.risk(amber) == 81
+  feed(edit mind, 11, amber, :bitter)
+  expect mind.risk(amber) == 979
+  feed(edit mind, 1, amber, :tasty)
+  expect mind.risk(amber) == 897
+}
