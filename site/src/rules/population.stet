@@ -1,12 +1,17 @@
 // The living butterflies, and the books that account for them. Other modules can only change a
 // Population through these methods, so the books balance whatever they do.
 import shading { Vec2 }
-import ./mind { Meal, Mind, Taste }
+import ./mind { Meal, Mind, Taste, has_learned }
 import ./wings { Pane, Pigment, Wings, difference }
 
 // Each release starts a new `cloud`, which its descendants belong to as well. The `body` is
 // whatever a butterfly needs to move about, and these rules don't look inside it.
 pub data Butterfly<Body> { id: Int, taste: Taste, wings: Wings, cloud: Int, body: Body }
+
+// Only a butterfly's body may change in its lifetime.
+pub spec fn is_same_butterfly<Body>(a: Butterfly<Body>, b: Butterfly<Body>) -> Bool {
+  a.id == b.id and a.taste == b.taste and a.wings == b.wings and a.cloud == b.cloud
+}
 
 // A butterfly as others see it. The id lets a bird keep its eye on one.
 pub data Sighting { id: Int, wings: Wings, at: Vec2 }
@@ -17,7 +22,7 @@ pub type Population<Body> {
   pub readonly butterflies: List<Butterfly<Body>> = [],
   bitter: Ledger = Ledger {},
   tasty: Ledger = Ledger {},
-  next_id: Int = 0,
+  pub readonly next_id: Int = 0,
 }
   // Each population is exactly its releases and births minus its deaths.
   claim @butterflies.count(one => one.taste == :bitter) == balance(@bitter)
@@ -33,7 +38,7 @@ spec fn balance(ledger: Ledger) -> Int {
 }
 
 // The books have gained this entry for one taste, and nothing else in them has changed.
-spec fn is_booked<Body>(
+pub spec fn is_booked<Body>(
   before: Population<Body>,
   after: Population<Body>,
   taste: Taste,
@@ -68,7 +73,8 @@ pub fn Population.release<Body>(
   take body: Body,
 ) {
   claim is_booked(old self, self, taste, Ledger { released: 1 })
-  claim @butterflies.last() is some(new) and new.taste == taste and new.wings == wings
+  spec new = Butterfly { id: old @next_id, taste, wings, cloud, body: old body }
+  claim identical(@butterflies, old @butterflies + [new]) and @next_id == old @next_id + 1
 
   @butterflies.push(Butterfly { id: @next_id, taste, wings, cloud, body })
   @next_id += 1
@@ -77,14 +83,19 @@ pub fn Population.release<Body>(
 
 pub data Mutation { pane: Pane, pigment: Pigment }
 
-// A child has its parent's taste, and wings that differ from its parent's in at most one pane.
+// A child has its parent's taste and cloud, and wings that differ in at most one pane.
 pub fn Population.breed<Body>(edit self, parent: Size, mutation: Mutation?, take body: Body) {
   require parent < @butterflies.size
   spec mother = old @butterflies[parent]
   claim is_booked(old self, self, mother.taste, Ledger { born: 1 })
   claim @butterflies.last() is some(child)
+    and identical(@butterflies, old @butterflies + [child])
+    and child.id == old @next_id
     and child.taste == mother.taste
+    and child.cloud == mother.cloud
     and difference(mother.wings, child.wings) <= 1
+    and identical(child.body, old body)
+  claim @next_id == old @next_id + 1
 
   (taste, cloud) = (@butterflies[parent].taste, @butterflies[parent].cloud)
   var wings = @butterflies[parent].wings
@@ -94,11 +105,23 @@ pub fn Population.breed<Body>(edit self, parent: Size, mutation: Mutation?, take
   if taste == :bitter { @bitter.born += 1 } else { @tasty.born += 1 }
 }
 
+// The butterfly at this index has gone, and all the others are just as they were.
+spec fn has_lost_only<Body>(
+  before: Population<Body>,
+  after: Population<Body>,
+  index: Size,
+) -> Bool {
+  index < before.butterflies.size
+    and identical(after.butterflies, before.butterflies[..index] + before.butterflies[index + 1..])
+    and after.next_id == before.next_id
+}
+
 pub fn Population.die_of_age<Body>(edit self, index: Size) {
   require index < @butterflies.size
   spec dead = old @butterflies[index]
   claim is_booked(old self, self, dead.taste, Ledger { died_old: 1 })
   claim every one in @butterflies { one.id != dead.id }
+  claim has_lost_only(old self, self, index)
 
   taste = @butterflies.remove(index).taste
   if taste == :bitter { @bitter.died_old += 1 } else { @tasty.died_old += 1 }
@@ -115,10 +138,11 @@ pub fn Population.bite<Body>(
   require index < @butterflies.size
   spec prey = old @butterflies[index]
   spec survives = prey.taste == :bitter and is_gentle
-  claim mind.meals.last() == Meal { wings: prey.wings, taste: prey.taste }
+  claim has_learned(old mind, mind, Meal { wings: prey.wings, taste: prey.taste })
   claim is_booked(old self, self, prey.taste, Ledger { killed: if survives { 0 } else { 1 } })
   claim result == not survives
   claim survives == any one in @butterflies { one.id == prey.id }
+  claim if survives { identical(self, old self) } else { has_lost_only(old self, self, index) }
 
   taste = @butterflies[index].taste
   mind.learn(Meal { wings: @butterflies[index].wings, taste })
@@ -131,6 +155,8 @@ pub fn Population.bite<Body>(
 // `move` isn't told a butterfly's taste, so the way that one flies can't give it away.
 pub fn Population.move_each<Body>(edit self, move: fn(Wings, edit Body)) {
   claim is_booked(old self, self, :bitter, Ledger {})
+  claim @butterflies.size == old @butterflies.size and @next_id == old @next_id
+  claim every index, one in @butterflies { is_same_butterfly((old @butterflies)[index], one) }
 
   for edit one in @butterflies { move(one.wings, edit one.body) }
 }
@@ -139,7 +165,9 @@ pub fn Population.move_each<Body>(edit self, move: fn(Wings, edit Body)) {
 pub fn Population.sightings<Body>(self, place: pure fn(Body) -> Vec2) -> List<Sighting> {
   claim result.size == @butterflies.size
   claim every index, one in @butterflies {
-    result[index].id == one.id and result[index].wings == one.wings
+    result[index].id == one.id
+      and result[index].wings == one.wings
+      and identical(result[index].at, place(one.body))
   }
 
   @butterflies.map(one => Sighting { id: one.id, wings: one.wings, at: place(one.body) })
