@@ -44,8 +44,52 @@ pub fn Bird.new(nest: Vec2, edit dice: Dice) -> Bird {
   Bird { nest, at: nest, heading, until_glance: dice.below(glance_ticks) }
 }
 
+// The id of the butterfly that it's chasing.
+pub spec fn Bird.prey(self) -> Int? {
+  if @activity is :chasing(id, _) { id } else { none }
+}
+
+spec fn Bird.squared_distance(self, seen: Sighting) -> F32 { (seen.at - @at).length_squared() }
+
+spec fn Bird.is_tempted_by(self, seen: Sighting) -> Bool {
+  @squared_distance(seen) < sight_radius * sight_radius and @mind.would_attack(seen.wings)
+}
+
+// It's chasing a butterfly that tempts it, and none that does is nearer.
+spec fn Bird.is_after_the_nearest(self, sightings: [Sighting]) -> Bool {
+  any chosen in sightings {
+    @prey() == chosen.id and @is_tempted_by(chosen) and every other in sightings {
+      not (@is_tempted_by(other) and @squared_distance(other) < @squared_distance(chosen))
+    }
+  }
+}
+
 // Returns the id of the butterfly that the bird has just snapped at, if it has.
 pub fn Bird.step(edit self, sightings: [Sighting], time: Time, edit dice: Dice) -> Int? {
+  // It only starts a chase after wings that it would attack, and then never changes its prey.
+  claim if @prey() is not none and @prey() != old @prey() {
+    old @activity is :patrolling(_) and @is_after_the_nearest(sightings)
+  }
+
+  // Nor does it pass up such wings when it looks about.
+  spec looks_about =
+    old @activity is :patrolling(_) and old @until_glance <= 1 and not time.is_night()
+  claim if looks_about and @prey() is none {
+    every seen in sightings { not @is_tempted_by(seen) }
+  }
+
+  // It snaps only at the butterfly that it chose, by day, and once that's within reach.
+  claim if result is some(id) {
+    old @prey() == id
+      and @prey() == id
+      and not time.is_night()
+      and any seen in sightings { seen.id == id and (seen.at - @at).length() < beak_reach }
+  }
+
+  // It learns nothing from flying and looking.
+  claim @mind.meals == old @mind.meals
+  claim if not looks_about { identical(@mind, old @mind) }
+
   if time.is_night() and @activity is :patrolling(_) | :chasing(_, _) { @activity = :going_home }
   match @activity {
     :nesting => if not time.is_night() and dice.chance(0.04) { @patrol(edit dice) }
@@ -78,19 +122,44 @@ fn Bird.patrol(edit self, edit dice: Dice) {
   @activity = :patrolling(land.inside(dice.near(@nest, territory_radius)))
 }
 
-// Goes after the nearest butterfly in sight that seems worth the risk.
 fn Bird.glance(edit self, sightings: [Sighting]) {
   @until_glance -= 1
   if @until_glance > 0 { return }
   @until_glance = glance_ticks
   @mind.grow_hungrier()
+  if @choose(sightings) is some(index) { @activity = :chasing(sightings[index].id, longest_chase) }
+}
 
-  var nearest = sight_radius * sight_radius
-  for seen in sightings {
+// The position of the nearest butterfly in sight that seems worth the risk. A tie goes to the
+// first.
+fn Bird.choose(self, sightings: [Sighting]) -> Size? {
+  claim @is_best_choice(result, sightings)
+
+  var chosen: Size? = none, nearest = sight_radius * sight_radius
+  for index, seen in sightings {
+    invariant @is_best_choice(chosen, sightings[..index])
+    invariant nearest
+      == if chosen is some(best) {
+        @squared_distance(sightings[best])
+      } else {
+        sight_radius * sight_radius
+      }
+
     squared_distance = (seen.at - @at).length_squared()
     if squared_distance < nearest and @mind.would_attack(seen.wings) {
-      nearest = squared_distance
-      @activity = :chasing(seen.id, longest_chase)
+      (chosen, nearest) = (index, squared_distance)
+    }
+  }
+
+  chosen
+}
+
+spec fn Bird.is_best_choice(self, choice: Size?, sightings: [Sighting]) -> Bool {
+  best = choice else return every seen in sightings { not @is_tempted_by(seen) }
+  best < sightings.size and @is_tempted_by(sightings[best]) and every index, other in sightings {
+    if @is_tempted_by(other) {
+      (least, distance) = (@squared_distance(sightings[best]), @squared_distance(other))
+      if index < best { least < distance } else { least <= distance }
     }
   }
 }
