@@ -8,6 +8,8 @@ import ./clock { Time, tick_seconds }
 import ./dice { Dice }
 import ./land
 
+part proofs/bird
+
 const territory_radius: F32 = 22
 pub const sight_radius: F32 = 11
 const beak_reach: F32 = 2.4
