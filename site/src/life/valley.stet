@@ -3,7 +3,7 @@
 import math { tau }
 import shading { Vec2, direction }
 import ../rules/mind { Meal, Taste }
-import ../rules/population { Population }
+import ../rules/population { Ledger, Population, is_booked }
 import ../rules/wings { Wings }
 import ./bird { Bird }
 import ./breeding
@@ -86,15 +86,60 @@ fn Valley.settle(edit self, taste: Taste, wings: Wings, center: Vec2, count: Int
 
 // Lets the viewer's butterflies go. Returns false if the valley has no room for them.
 pub fn Valley.release(edit self, taste: Taste, wings: Wings, at: Vec2) -> Bool {
+  claim result == (old @population.butterflies.size + 40 <= 2400)
+  claim if not result { identical(self, old self) }
+
+  // Exactly forty join, as a new cloud, and no bird learns anything from that.
+  claim if result {
+    @clouds.last() is some(cloud)
+      and identical(@clouds, old @clouds + [cloud])
+      and cloud.id == @clouds.size
+      and cloud.is_viewers
+      and (cloud.flock.taste, cloud.flock.wings) == (taste, wings)
+      and cloud.flock.size == 40
+      and has_joined(old @population, @population, cloud, 40)
+  }
+
+  claim identical(@birds, old @birds)
+
   if @population.butterflies.size + cloud_size > most_butterflies { return false }
   @add_cloud(Flock { taste, wings, at: land.inside(at, 3), size: cloud_size }, true)
   true
 }
 
+// This many of a cloud have been added and booked, and every other butterfly is just as it was.
+spec fn has_joined(
+  before: Population<Body>,
+  after: Population<Body>,
+  cloud: Cloud,
+  count: Size,
+) -> Bool {
+  residents = before.butterflies.size
+  after.butterflies.size == residents + count
+    and after.next_id == before.next_id + count
+    and is_booked(before, after, cloud.flock.taste, Ledger { released: count })
+    and every index, one in after.butterflies {
+      if index < residents {
+        identical(one, before.butterflies[index])
+      } else {
+        one.id >= before.next_id
+          and one.taste == cloud.flock.taste
+          and one.wings == cloud.flock.wings
+          and one.cloud == cloud.id
+      }
+    }
+}
+
 fn Valley.add_cloud(edit self, flock: Flock, is_viewers: Bool) {
+  spec cloud = Cloud { id: old @clouds.size + 1, flock, time: old @time, is_viewers }
+  claim identical(@clouds, old @clouds + [cloud])
+  claim has_joined(old @population, @population, cloud, flock.size)
+
   id = @clouds.size + 1
   @clouds.push(Cloud { id, flock, time: @time, is_viewers })
-  for _ in 0..flock.size {
+  for released in 0..flock.size {
+    invariant has_joined(old @population, @population, cloud, released)
+
     at = @dice.near(flock.at, 3)
     var body = Body(at, @land.nearest_bush(at), edit @dice)
     if @time.is_night() { body.go_to_bed(@roosts.take_seat(flock.wings, at)) }

@@ -130,6 +130,16 @@ test "a release adds forty butterflies in the viewer's pattern, until the valley
   )
 }
 
+test "a release is all forty or none, and one that's refused leaves no trace" {
+  (residents, fits) = each((2360, true), (2361, false))
+  var valley = Valley.empty(1)
+  valley.settle(:bitter, founders.morpho, land.size / 2, residents)
+  before = copy valley
+  expect valley.release(:tasty, founders.tiger, vec2(50, 50)) == fits
+  expect valley.population.alive(:tasty) == if fits { 40 } else { 0 }
+  expect (valley == before) == not fits
+}
+
 test "a cloud that's released after dark goes straight to roost" {
   var valley = Valley(1)
   run_for(edit valley, 28)
