@@ -1,6 +1,6 @@
 // Survivors turn the day's nectar into children, who hatch in the roost at dawn.
 import ../rules/mind { Taste }
-import ../rules/population { Mutation, Population }
+import ../rules/population { Ledger, Mutation, Population, takes_after }
 import ../rules/wings { Pigment, pane_count }
 import ./dice { Dice }
 import ./flight { Body }
@@ -15,11 +15,35 @@ table nectar_for_a_child(taste: Taste) -> F32 {
   :tasty  => 1.0
 }
 
+// Every resident is just as it was, every newcomer takes after one of them, and the books have
+// gained nothing but births.
+spec fn has_only_bred(before: Population<Body>, after: Population<Body>) -> Bool {
+  residents = before.butterflies.size
+  residents <= after.butterflies.size
+    and before.next_id <= after.next_id
+    and every index, one in after.butterflies {
+      if index < residents {
+        identical(one, before.butterflies[index])
+      } else {
+        one.id >= before.next_id and any parent in before.butterflies { takes_after(one, parent) }
+      }
+    }
+    and every taste: Taste {
+      after.ledger(taste) == Ledger { ..before.ledger(taste), born: after.ledger(taste).born }
+    }
+}
+
 pub fn hatch_broods(edit population: Population<Body>, edit dice: Dice) {
+  claim has_only_bred(old population, population)
+
   parent_count = population.butterflies.size
   for index in 0..parent_count {
+    invariant has_only_bred(old population, population)
+
     parent = copy population.butterflies[index]
     for _ in 0..brood_size(parent.body.nectar, parent.taste, edit dice) {
+      invariant has_only_bred(old population, population)
+
       population.breed(index, mutation(edit dice), parent.body.child(edit dice))
     }
   }

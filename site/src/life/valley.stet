@@ -202,8 +202,24 @@ fn Valley.hunt(edit self) {
 }
 
 fn Valley.bury_the_old(edit self) {
+  spec young = (old @population.butterflies).filter(one => one.body.age < one.body.lifespan)
+  claim identical(@population.butterflies, young)
+  claim has_only_booked_old_age(old @population, @population)
+
   while @population.butterflies.find_where(one => one.body.age >= one.body.lifespan)
       is some(index) {
+    invariant identical(
+      @population.butterflies.filter(one => one.body.age < one.body.lifespan),
+      young,
+    )
+    invariant has_only_booked_old_age(old @population, @population)
+
     @population.die_of_age(index)
+  }
+}
+
+spec fn has_only_booked_old_age(before: Population<Body>, after: Population<Body>) -> Bool {
+  after.next_id == before.next_id and every taste: Taste {
+    after.ledger(taste) == Ledger { ..before.ledger(taste), died_old: after.ledger(taste).died_old }
   }
 }

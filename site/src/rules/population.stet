@@ -83,7 +83,12 @@ pub fn Population.release<Body>(
 
 pub data Mutation { pane: Pane, pigment: Pigment }
 
-// A child has its parent's taste and cloud, and wings that differ in at most one pane.
+pub spec fn takes_after<Body>(child: Butterfly<Body>, parent: Butterfly<Body>) -> Bool {
+  child.taste == parent.taste
+    and child.cloud == parent.cloud
+    and difference(parent.wings, child.wings) <= 1
+}
+
 pub fn Population.breed<Body>(edit self, parent: Size, mutation: Mutation?, take body: Body) {
   require parent < @butterflies.size
   spec mother = old @butterflies[parent]
@@ -91,9 +96,7 @@ pub fn Population.breed<Body>(edit self, parent: Size, mutation: Mutation?, take
   claim @butterflies.last() is some(child)
     and identical(@butterflies, old @butterflies + [child])
     and child.id == old @next_id
-    and child.taste == mother.taste
-    and child.cloud == mother.cloud
-    and difference(mother.wings, child.wings) <= 1
+    and takes_after(child, mother)
     and identical(child.body, old body)
   claim @next_id == old @next_id + 1
 
