@@ -2,7 +2,7 @@
 // happens in it, apart from what the viewer releases.
 import math { tau }
 import shading { Vec2, direction }
-import ../rules/mind { Meal, Taste }
+import ../rules/mind { Taste }
 import ../rules/population { Ledger, Population, is_booked }
 import ../rules/wings { Wings }
 import ./bird { Bird }
@@ -12,6 +12,7 @@ import ./dice { Dice }
 import ./flight { Body }
 import ./founders
 import ./garden { Garden }
+import ./hunt { Bite, acts_on_its_judgment, has_bitten }
 import ./land { Land }
 import ./migrants { Flock }
 import ./roosts { Roosts }
@@ -24,8 +25,6 @@ const first_impostors = [0, 0, 70, 25, 0, 6]
 
 // A bite is kept for this long, so that it can be shown.
 pub const bite_ticks = 45
-
-pub data Bite { at: Vec2, meal: Meal, was_fatal: Bool, tick: Int }
 
 // A flock that was released, by the viewer or by the wind.
 pub data Cloud { key id: Int, flock: Flock, time: Time, is_viewers: Bool }
@@ -46,6 +45,7 @@ pub type Valley {
   roosts: Roosts,
   dice: Dice,
 }
+  claim every bird in @birds { acts_on_its_judgment(bird, @population) }
 
 pub fn Valley.new(seed: u32) -> Valley {
   var valley = Valley.empty(seed)
@@ -161,7 +161,7 @@ pub fn Valley.step(edit self) {
   if @time.since_dawn() == clock.dusk / 3 { @admit_migrants() }
   @garden.refill(tick_seconds)
   @population.move_each((_, edit body) => body.step(edit @garden, edit @dice))
-  @hunt()
+  @let_birds_hunt()
   @bury_the_old()
 }
 
@@ -185,20 +185,9 @@ fn Valley.admit_migrants(edit self) {
   if arriving is some(flock) { @add_cloud(flock, false) }
 }
 
-// If two birds snap at one butterfly in the same tick, the second may find that it's gone.
-fn Valley.hunt(edit self) {
+fn Valley.let_birds_hunt(edit self) {
   @bites.retain(bite => @time.tick - bite.tick < bite_ticks)
-  sightings = @population.sightings(body => body.at)
-  for edit bird in @birds {
-    prey = bird.step(sightings, @time, edit @dice) else continue
-    index = @population.butterflies.find_where(one => one.id == prey) else continue
-    caught = copy @population.butterflies[index]
-    is_gentle = @dice.chance(bird.caution(caught.wings))
-    was_fatal = @population.bite(index, edit bird.mind, is_gentle)
-    meal = Meal { wings: caught.wings, taste: caught.taste }
-    @bites.push(Bite { at: caught.body.at, meal, was_fatal, tick: @time.tick })
-    bird.start_tasting()
-  }
+  @bites += hunt.step(edit @birds, edit @population, @time, edit @dice)
 }
 
 fn Valley.bury_the_old(edit self) {

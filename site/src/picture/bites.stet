@@ -1,7 +1,8 @@
 // What a bite looks like: a ring that tells its taste, and scraps of wing if it was fatal.
 import shading { Quad, Rgb, Rgba, Vec2, direction, random, sin, smoothstep, srgb, vec2 }
 import ../life/clock { Time, tick_seconds }
-import ../life/valley { Bite }
+import ../life/hunt { Bite }
+import ../life/valley
 import ../rules/mind { Taste }
 import ./light { Light, cover }
 
