@@ -3,7 +3,7 @@
 import math { tau }
 import shading { Vec2, direction }
 import ../rules/mind { Taste }
-import ../rules/population { Ledger, Population, is_booked }
+import ../rules/population { Ledger, Population, is_booked, is_same_butterfly, takes_after }
 import ../rules/wings { Wings }
 import ./bird { Bird }
 import ./breeding
@@ -155,27 +155,70 @@ pub fn Valley.local_risk(self, wings: Wings, at: Vec2) -> Int {
 
 // Moves the valley on by one tick.
 pub fn Valley.step(edit self) {
+  spec residents = old @population.butterflies
+
+  // A bird's meals are changed only by its own bite.
+  claim @birds.size == old @birds.size
+  claim every index, bird in @birds {
+    bird.mind.meals == (old @birds)[index].mind.meals
+      or any prey in residents { has_bitten((old @birds)[index], bird, prey) }
+  }
+
+  // Each butterfly is a resident that has kept its wings, taste and cloud, or a resident's child,
+  // or one of a new cloud.
+  claim every one in @population.butterflies {
+    if one.id < old @population.next_id {
+      any resident in residents { is_same_butterfly(resident, one) }
+    } else {
+      old @clouds.size < one.cloud <= @clouds.size
+        or any parent in residents { takes_after(one, parent) }
+    }
+  }
+
+  // A resident only dies of a bite or of old age.
+  claim every resident in residents {
+    (any one in @population.butterflies { is_same_butterfly(resident, one) })
+      or (any index, bird in @birds { has_bitten((old @birds)[index], bird, resident) })
+      or resident.body.age + 1 >= resident.body.lifespan
+  }
+
   @time.tick += 1
   if @time.since_dawn() == clock.dusk { @gather_at_roosts() }
   if @time.since_dawn() == 0 { @greet_dawn() }
   if @time.since_dawn() == clock.dusk / 3 { @admit_migrants() }
   @garden.refill(tick_seconds)
-  @population.move_each((_, edit body) => body.step(edit @garden, edit @dice))
+  @let_butterflies_fly()
   @let_birds_hunt()
   @bury_the_old()
 }
 
+// Every resident is still in its place in the list, and this many ticks nearer the end of its life.
+spec fn has_aged(before: Population<Body>, after: Population<Body>, ticks: Int) -> Bool {
+  before.butterflies.size <= after.butterflies.size and every index, was in before.butterflies {
+    now = after.butterflies[index]
+    is_same_butterfly(was, now)
+      and now.body.age == was.body.age + ticks
+      and now.body.lifespan == was.body.lifespan
+  }
+}
+
 fn Valley.gather_at_roosts(edit self) {
+  claim has_aged(old @population, @population, 0)
+
   @roosts = Roosts(@land.bushes)
   @population.move_each((wings, edit body) => body.go_to_bed(@roosts.take_seat(wings, body.at)))
 }
 
 fn Valley.greet_dawn(edit self) {
+  claim has_aged(old @population, @population, 0)
+
   breeding.hatch_broods(edit @population, edit @dice)
   @population.move_each((_, edit body) => body.wake(edit @dice))
 }
 
 fn Valley.admit_migrants(edit self) {
+  claim has_aged(old @population, @population, 0)
+
   arriving = match @time.day() % 9 {
     3 | 7 => migrants.impostors(@population.butterflies, edit @dice)
     0 | 5 => migrants.pioneers(@population.butterflies, @land.bushes, edit @dice)
@@ -183,6 +226,12 @@ fn Valley.admit_migrants(edit self) {
   }
 
   if arriving is some(flock) { @add_cloud(flock, false) }
+}
+
+fn Valley.let_butterflies_fly(edit self) {
+  claim has_aged(old @population, @population, 1)
+
+  @population.move_each((_, edit body) => body.step(edit @garden, edit @dice))
 }
 
 fn Valley.let_birds_hunt(edit self) {
