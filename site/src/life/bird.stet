@@ -51,6 +51,11 @@ pub spec fn Bird.prey(self) -> Int? {
   if @activity is :chasing(id, _) { id } else { none }
 }
 
+// The birds differ in nothing but their minds.
+pub spec fn Bird.flies_as(self, other: Bird) -> Bool {
+  identical(other, Bird { ..self, mind: other.mind })
+}
+
 spec fn Bird.squared_distance(self, seen: Sighting) -> F32 { (seen.at - @at).length_squared() }
 
 spec fn Bird.is_tempted_by(self, seen: Sighting) -> Bool {

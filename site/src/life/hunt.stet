@@ -1,11 +1,13 @@
 // Where birds meet butterflies. A bird is shown sightings, and a taste only reaches it in a bite.
 import shading { Vec2 }
 import ../rules/mind { Meal, Taste, has_learned }
-import ../rules/population { Butterfly, Ledger, Population, Sighting }
+import ../rules/population { Butterfly, Ledger, Population, Sighting, differ_only_in_taste }
 import ./bird { Bird }
 import ./clock { Time }
 import ./dice { Dice }
 import ./flight { Body }
+
+part proofs/hunt
 
 pub data Bite { at: Vec2, meal: Meal, was_fatal: Bool, tick: Int }
 
@@ -64,6 +66,12 @@ pub fn step(
   claim every bird in birds { acts_on_its_judgment(bird, population) }
   claim birds.size == old birds.size and has_only_lost_prey(old population, population)
 
+  // There's a turn for each bird, and they're all shown the same, true sightings.
+  claim take_turn.calls.size == birds.size
+  claim before take_turn(sightings: shown) {
+    identical(shown, (old population).sightings(body => body.at))
+  }
+
   // A bird's meals are changed only by its own bite.
   claim every index, bird in birds {
     bird.mind.meals == (old birds)[index].mind.meals
@@ -113,6 +121,14 @@ fn take_turn(
 ) -> Bite? {
   proved require are_true(sightings, population) and acts_on_its_judgment(bird, population)
   claim acts_on_its_judgment(bird, population) and has_only_lost_prey(old population, population)
+
+  // The bird takes one step, and bites just if it has snapped at a butterfly that's still alive.
+  claim Bird.step.calls.size == 1
+  claim before Bird.step(sightings: shown) { identical(shown, sightings) }
+  claim every Bird.step returned snapped {
+    (result is not none) == any one in old population.butterflies { snapped == one.id }
+  }
+
   claim if result is none {
     bird.mind.meals == old bird.mind.meals and identical(population, old population)
   }
@@ -121,6 +137,8 @@ fn take_turn(
     any prey in old population.butterflies {
       has_bitten(old bird, bird, prey)
         and bite.meal == Meal { wings: prey.wings, taste: prey.taste }
+        and identical(bite.at, prey.body.at)
+        and bite.was_fatal == every one in population.butterflies { one.id != prey.id }
     }
   }
 

@@ -176,16 +176,18 @@ pub fn Population.sightings<Body>(self, place: pure fn(Body) -> Vec2) -> List<Si
   @butterflies.map(one => Sighting { id: one.id, wings: one.wings, at: place(one.body) })
 }
 
+pub spec fn differ_only_in_taste<Body>(a: Population<Body>, b: Population<Body>) -> Bool {
+  a.butterflies.size == b.butterflies.size and every index, one in a.butterflies {
+    identical(b.butterflies[index], Butterfly { ..one, taste: b.butterflies[index].taste })
+  }
+}
+
 // Two populations that differ only in their tastes look exactly the same.
 pub proof fn taste_is_invisible<Body>(
   a: Population<Body>,
   b: Population<Body>,
   place: pure fn(Body) -> Vec2,
 ) {
-  require a.butterflies.size == b.butterflies.size
-  require every index, one in a.butterflies {
-    identical(b.butterflies[index], Butterfly { ..one, taste: b.butterflies[index].taste })
-  }
-
+  require differ_only_in_taste(a, b)
   claim identical(a.sightings(place), b.sightings(place))
 }
