@@ -5,6 +5,18 @@ pub fn run_for(edit valley: Valley, seconds: Int) {
   for _ in 0..seconds * clock.ticks_a_second { valley.step() }
 }
 
+// A control for experiments: any bird that has just eaten an impostor in wings like these remembers
+// it as bitter, so their bluff can never wear thin.
+pub fn keep_birds_fooled(edit valley: Valley, wings: Wings) {
+  for edit bird in valley.birds {
+    var meals = copy bird.mind.meals
+    latest = meals.pop() else continue
+    if latest.taste == :bitter or not look_alike(latest.wings, wings) { continue }
+    bird.mind = mind.Mind()
+    for meal in meals + [mind.Meal { ..latest, taste: :bitter }] { bird.mind.learn(meal) }
+  }
+}
+
 test "butterflies find flowers, and drink only while they're on one" {
   var valley = Valley(1)
   run_for(edit valley, 12)

@@ -1,0 +1,61 @@
+import shading { vec2 }
+import ../life/valley { keep_birds_fooled }
+
+// The cells in which a fashion is commoner than any other, and dense enough to dye the ground.
+fn ground_of(survey: Survey, id: Int) -> Set<Int> {
+  var ground = Set<Int>()
+  slot = survey.fashions.current.first_where(fashion => fashion.id == id)?.slot else return ground
+  for index, cell in survey.patchwork.cells {
+    if cell.crowds[slot] > 0.6 and cell.crowds.max() == cell.crowds[slot] { ground.add(index) }
+  }
+
+  ground
+}
+
+data Fortune { wariness: Int, ground: Set<Int>, rivals_ground: List<Set<Int>> }
+
+// How the middle fashion stands after each of eleven days, if 120 impostors join it on the second.
+fn fortunes(seed: u32, can_wear_thin: Bool) -> List<Fortune> {
+  var valley = Valley(seed), survey = Survey(valley), days = List<Fortune>()
+  wings = copy survey.fashions.current[0].wings
+  for day in 1..=11 {
+    if day == 2 {
+      for at in [vec2(90, 65), vec2(110, 65), vec2(100, 85)] {
+        _ = valley.release(:tasty, wings, at)
+      }
+    }
+
+    for _ in 0..ticks_a_day {
+      valley.step()
+      if not can_wear_thin { keep_birds_fooled(edit valley, wings) }
+      _ = survey.follow(valley)
+    }
+
+    current = survey.fashions.current
+    days.push(Fortune {
+      wariness: current.first_where(fashion => fashion.id == 0)?.wariness else 0,
+      ground: ground_of(survey, 0),
+      rivals_ground: current
+        .filter(fashion => fashion.id != 0)
+        .map(fashion => ground_of(survey, fashion.id)),
+    })
+  }
+
+  days
+}
+
+test "a fashion spreads while its bluff holds, and loses ground to rivals because it wears thin" {
+  set_time_limit(5m)
+  seed: u32 = each(1, 2, 3, 4)
+  days = fortunes(seed, true)
+  (honest, booming, exposed, last) = (days[0], days[4], days[6], days[10])
+  expect booming.ground.size > honest.ground.size * 5 / 4
+  expect honest.wariness > 80 and exposed.wariness < 50
+  expect last.ground.size < booming.ground.size * 2 / 3
+  annexed = booming.ground.count(cell => last.rivals_ground.any(ground => ground.has(cell)))
+  expect annexed > booming.ground.size / 3
+
+  // The same impostors cost it no ground if the birds never find them out.
+  fooled = fortunes(seed, false)[10]
+  expect fooled.wariness > 70 and fooled.ground.size > booming.ground.size
+}
