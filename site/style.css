@@ -61,7 +61,7 @@ aside > header > p { grid-column: 1 / -1; margin: 0; }
 
 .easel { position: relative; display: flex; align-items: center; gap: 8px; padding: 10px 12px 10px 6px; border-radius: 14px; background: var(--paper); color: var(--ink); }
 .easel .fill { position: absolute; left: 10px; bottom: 8px; width: auto; padding: 4px; color: inherit; }
-.paintable { flex: 1; min-width: 0; max-height: 190px; cursor: crosshair; user-select: none; }
+.paintable { flex: 1; min-width: 0; max-height: 190px; cursor: crosshair; user-select: none; touch-action: none; }
 .paintable path[fill] { stroke: #4b4252; stroke-width: 1.2; stroke-linejoin: round; outline: none; transition: fill 0.15s; }
 .paintable path[fill]:is(:hover, :focus-visible) { stroke: white; stroke-width: 2.5; }
 .pigments { display: grid; grid-template-columns: repeat(2, 30px); gap: 10px; }
@@ -106,6 +106,8 @@ aside > .notebook { flex: 1 0 auto; }
   aside { order: 1; }
   .stage { border-radius: 0; }
   .toasts { --toasts-inset: auto 8px 8px 8px; }
+  /* A stage that contained its layout would keep the card on top of the valley. */
+  .stage:has(.bird-card) { contain: size; }
   .bird-card { position: fixed; inset: auto 8px 8px; z-index: 1; width: auto; background: var(--card); }
   .toolbar { font-size: 12px; }
   .toolbar button { padding-inline: 8px; font-size: inherit; }

@@ -9,10 +9,16 @@ import ./picture/lens { Lens, closest_zoom }
 pub data Viewer { tab: BrowserTab, canvas: Vec2, twin: Valley, lens: Lens = Lens() }
 
 // Opens the page, paused. Drawing is slow without a real GPU, so it's off except in `look`.
-pub fn Viewer.new() -> Viewer {
+pub fn Viewer.new(on_phone: Bool = false) -> Viewer {
   tab = open_blank_tab()
   tab.add_gpu()
-  tab.resize(1100, 640)
+  if on_phone {
+    tab.add_touch_screen()
+    tab.resize(390, 800)
+  } else {
+    tab.resize(1100, 640)
+  }
+
   tab.set_gpu_drawing(false)
   tab.set_frame_rate(10)
   tab.visit("/?seed=1")
@@ -43,7 +49,7 @@ pub fn Viewer.look(self) {
   @tab.set_gpu_drawing(false)
 }
 
-fn Viewer.pixel_of(self, at: Vec2) -> Vec2 {
+pub fn Viewer.pixel_of(self, at: Vec2) -> Vec2 {
   camera = @lens.camera(@canvas)
   ((at - camera.top_left) / camera.size * @canvas).map(x => x.floor())
 }
@@ -56,6 +62,14 @@ pub fn Viewer.tap(self, at: Vec2) {
   @point_at(at)
   @tab.pointer_down()
   @tab.pointer_up()
+}
+
+pub fn Viewer.finger_down(self, pixel: Vec2, finger: Int = 1) {
+  @tab.finger_down(css("canvas"), F64(pixel.x), F64(pixel.y), finger)
+}
+
+pub fn Viewer.finger_move(self, pixel: Vec2, finger: Int = 1) {
+  @tab.finger_move(css("canvas"), F64(pixel.x), F64(pixel.y), finger)
 }
 
 // Zooms all the way in, and drags this place to the middle.
@@ -92,6 +106,13 @@ pub fn Viewer.color_around(self, at: Vec2) -> TestColor {
     g: colors.sum(color => color.g) / 12,
     b: colors.sum(color => color.b) / 12,
   }
+}
+
+// How many of forty places within this radius have about this color.
+pub fn count_color(viewer: Viewer, center: Vec2, radius: F32, hex: u32) -> Int {
+  places =
+    List.filled_by(40, k => center + direction(F32(k) * 2.4) * ((F32(k) / 40).sqrt() * radius))
+  places.count(at => is_close(viewer.color_at(at), hex))
 }
 
 pub fn is_close(color: TestColor, hex: u32) -> Bool {

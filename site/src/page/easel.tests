@@ -14,3 +14,18 @@ test "the brush paints one pane on both sides, by pointer or by key, and the buc
   tab.click("Fill every pane")
   expect tab.count(jade_panes) == 24
 }
+
+test "a finger paints the pane that it taps, and each pane that it's dragged over" {
+  tab = open_tab("/")
+  tab.resize(390, 800)
+  tab.tap("Jade")
+  tab.tap("Forewing root")
+  expect tab.count(css(".paintable path[fill='#12c48fff']")) == 2
+
+  (fore, hind) = (tab.bounding_box("Forewing eyespot"), tab.bounding_box("Hindwing eyespot"))
+  tab.finger_down("Forewing eyespot", fore.width / 2.0, fore.height / 2.0)
+  tab.finger_move("Hindwing eyespot", hind.width / 2.0, hind.height / 2.0)
+  tab.finger_up()
+  expect tab.attribute("Forewing eyespot", "fill") == "#12c48fff"
+  expect tab.attribute("Hindwing eyespot", "fill") == "#12c48fff"
+}

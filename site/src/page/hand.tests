@@ -1,16 +1,9 @@
 import shading { direction, vec2 }
 import test_tabs { css }
-import ../helpers { Viewer, is_close }
+import ../helpers { Viewer, count_color, is_close }
 import ../life/founders
 
 with test_tabs
-
-// How many of forty places within this radius have about this color.
-fn count_color(viewer: Viewer, center: Vec2, radius: F32, hex: u32) -> Int {
-  places =
-    List.filled_by(40, k => center + direction(F32(k) * 2.4) * ((F32(k) / 40).sqrt() * radius))
-  places.count(at => is_close(viewer.color_at(at), hex))
-}
 
 test "a tap releases the painted pattern under the pointer, ringed in white, and a drag doesn't" {
   set_time_limit(5m)

@@ -1,4 +1,5 @@
 // A butterfly in SVG, with the same panes that the shader draws.
+import browser
 import colors
 import ../picture/wing_shape { Part, Wing, band_end, forewing, hindwing, root_end, tip_end }
 import ../rules/wings { Pane, Pigment, Wings }
@@ -73,6 +74,7 @@ pub view PaintableSpecimen(wings: Wings, on.paint: Pane) {
           tabindex={if is_right { 0 }}
           aria-label={if is_right { outline.label }}
           on.pointerdown={
+            if event.touch or event.pen { let_go_of(event) }
             @is_dragging = true
             on.paint(outline.pane)
           }
@@ -83,6 +85,12 @@ pub view PaintableSpecimen(wings: Wings, on.paint: Pane) {
       }
     }
   </Mount>
+}
+
+// A browser ties a finger to the pane that it first touched, and no other would hear it enter.
+fn let_go_of(event: PointerEvent) {
+  pane = browser.event_of(event.handle)?.target?.as<Element>() else return
+  pane.release_pointer_capture(event.id)
 }
 
 // The rims and the body, around the panes that `side` draws.

@@ -1,0 +1,90 @@
+// Touch, on a phone's screen.
+import test_tabs { css }
+import ../helpers { Viewer, count_color }
+
+with test_tabs
+
+// The viewer's clouds, as the notebook lists them.
+fn clouds(viewer: Viewer) -> List<Text> {
+  viewer.tab.tap("Your clouds")
+  viewer.tab.texts(css(".entry .words > strong"))
+}
+
+test "a finger's tap releases one cloud under it, even if it wobbles, and leaves nothing aimed" {
+  set_time_limit(5m)
+  viewer = Viewer(on_phone: true)
+  at = vec2(70, 60)
+  viewer.tab.tap("Ink")
+  viewer.tab.tap("Fill every pane")
+  viewer.look()
+  expect count_color(viewer, at, 2, 0x26202b) < 10
+
+  viewer.finger_down(viewer.pixel_of(at) + 2)
+  viewer.finger_move(viewer.pixel_of(at))
+  expect viewer.tab.texts(css(".hint")) == [hand.Tool.tasty.hint]
+  viewer.tab.finger_up()
+  expect clouds(viewer) == ["40 tasty"]
+
+  // From so far away, the white rings of a new cloud would hide its wings.
+  viewer.tab.tap(css(".entry"))
+  viewer.look()
+  expect count_color(viewer, at, 2, 0x26202b) > 30
+}
+
+test "a pinch zooms and a finger drags, with the valley under them, and neither releases a cloud" {
+  set_time_limit(5m)
+  viewer = Viewer(on_phone: true)
+  (pivot, pull) = (vec2(150, 200), vec2(-60, 30))
+  viewer.finger_down(pivot)
+  viewer.finger_down(pivot + vec2(40, 0), finger: 2)
+  viewer.finger_move(pivot + vec2(120, 0), finger: 2)
+  viewer.tab.finger_up(finger: 2)
+  viewer.tab.finger_up()
+  viewer.finger_down(pivot)
+  for share in [F32(0.5), 1] { viewer.finger_move(pivot + pull * share) }
+  viewer.tab.finger_up()
+  expect clouds(viewer).is_empty()
+
+  viewer.tab.tap("Watch a bird")
+  viewer.look()
+  var found = 0
+  for index, bird in viewer.twin.birds {
+    pixel = pivot + (viewer.pixel_of(bird.at) + 0.5 - pivot) * 3 + pull
+    if (pixel - viewer.canvas / 2).length() > 140 { continue }
+    color = viewer.tab.color_at(css("canvas"), F64(pixel.x), F64(pixel.y))
+    expect color.r < 90 and color.b > color.g
+    viewer.finger_down(pixel)
+    viewer.tab.finger_up()
+    expect viewer.tab.has_text(css(".bird-card header"), "Swallow {index + 1} is")
+    found += 1
+  }
+
+  expect found >= 2
+}
+
+test "an interrupted touch or a tap of two fingers releases nothing, and the next tap still does" {
+  set_time_limit(5m)
+  viewer = Viewer(on_phone: true)
+  viewer.finger_down(vec2(150, 200))
+  viewer.tab.cancel_touch()
+  viewer.finger_down(vec2(150, 200))
+  viewer.finger_down(vec2(200, 200), finger: 2)
+  viewer.tab.finger_up()
+  viewer.tab.finger_up(finger: 2)
+  expect clouds(viewer).is_empty()
+
+  viewer.tab.tap("Release bitter")
+  viewer.tab.tap(css("canvas"))
+  expect clouds(viewer) == ["40 bitter"]
+}
+
+test "the watched bird's card leaves the valley uncovered" {
+  set_time_limit(5m)
+  viewer = Viewer(on_phone: true)
+  viewer.tab.tap("Watch a bird")
+  viewer.tab.tap(css("canvas"))
+  card = viewer.tab.bounding_box(css(".bird-card"))
+  expect not card.overlaps(viewer.tab.bounding_box(css("canvas"))) and card.y + card.height <= 800.0
+  viewer.tab.tap("Stop watching")
+  expect viewer.tab.count(css(".bird-card")) == 0
+}
