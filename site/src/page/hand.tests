@@ -21,6 +21,21 @@ test "a tap releases the painted pattern under the pointer, ringed in white, and
   expect count_color(viewer, at, 5, 0xffffff) > 8
 }
 
+test "a tap on a full valley is refused with a word, and adds nothing to the census" {
+  set_time_limit(5m)
+  viewer = Viewer()
+  refusal = "The valley is full. Give the birds a moment."
+  viewer.tab.click("Census")
+
+  // There are 861 founders, so there's room for 38 clouds.
+  for _ in 0..38 { viewer.tab.press_in(css("canvas"), "enter") }
+  census = viewer.tab.texts(css("tbody tr"))
+  expect census[4] == "= Alive 760 1621" and not viewer.tab.is_visible(refusal)
+
+  viewer.tab.press_in(css("canvas"), "enter")
+  expect viewer.tab.is_visible(refusal) and viewer.tab.texts(css("tbody tr")) == census
+}
+
 test "borrowing copies the tapped butterfly to the easel, ready to release" {
   set_time_limit(5m)
   viewer = Viewer()
