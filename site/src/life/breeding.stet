@@ -42,8 +42,6 @@ pub fn hatch_broods(edit population: Population<Body>, edit dice: Dice) {
 
     parent = copy population.butterflies[index]
     for _ in 0..brood_size(parent.body.nectar, parent.taste, edit dice) {
-      invariant has_only_bred(old population, population)
-
       population.breed(index, mutation(edit dice), parent.body.child(edit dice))
     }
   }

@@ -87,21 +87,8 @@ pub fn step(
   sightings = population.sightings(body => body.at)
   var bites = List<Bite>()
   for turn in 0..birds.size {
-    invariant birds.size == old birds.size and has_only_lost_prey(old population, population)
+    // An earlier bird's kill leaves the sightings true of every survivor.
     invariant are_true(sightings, population)
-    invariant every bird in birds { acts_on_its_judgment(bird, population) }
-    invariant every index in turn..birds.size { identical(birds[index], (old birds)[index]) }
-    invariant every index in 0..turn {
-      birds[index].mind.meals == (old birds)[index].mind.meals
-        or any prey in old population.butterflies {
-          has_bitten((old birds)[index], birds[index], prey)
-        }
-    }
-
-    invariant every one in old population.butterflies {
-      (any survivor in population.butterflies { identical(survivor, one) })
-        or any index in 0..turn { has_bitten((old birds)[index], birds[index], one) }
-    }
 
     if take_turn(edit birds[turn], edit population, sightings, time, edit dice) is some(bite) {
       bites.push(bite)

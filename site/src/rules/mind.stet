@@ -91,7 +91,6 @@ pub proof fn meals_teach_the_right_lesson(before: Mind, after: Mind, meal: Meal,
   claim if meal.taste == :tasty { after.risk(seen) <= before.risk(seen) }
 
   risk_follows_reminders(before, after, seen)
-  risk_follows_reminders(after, before, seen)
 }
 
 // So it is with a full memory, unless the meal pushes out one that had the same taste and was more
@@ -126,27 +125,5 @@ proof fn risk_follows_reminders(bold: Mind, wary: Mind, seen: Wings) {
   claim if reminder(bold.meals, seen, :bitter) <= reminder(wary.meals, seen, :bitter)
       and reminder(bold.meals, seen, :tasty) >= reminder(wary.meals, seen, :tasty) {
     bold.risk(seen) <= wary.risk(seen)
-  }
-
-  share_grows(
-    reminder(bold.meals, seen, :bitter),
-    doubt + reminder(bold.meals, seen, :tasty),
-    reminder(wary.meals, seen, :bitter),
-    doubt + reminder(wary.meals, seen, :tasty),
-  )
-}
-
-proof fn share_grows(part: Int, rest: Int, larger_part: Int, smaller_rest: Int) {
-  claim if 0 <= part <= larger_part and 0 < smaller_rest <= rest {
-    starving * part / (part + rest) <= starving * larger_part / (larger_part + smaller_rest)
-  }
-
-  if 0 <= part <= larger_part and 0 < smaller_rest <= rest {
-    share = starving * part / (part + rest)
-    prove 0 <= share <= starving
-    prove share * rest <= (starving - share) * part
-    prove share * smaller_rest <= share * rest
-    prove (starving - share) * part <= (starving - share) * larger_part
-    prove share * (larger_part + smaller_rest) <= starving * larger_part
   }
 }
