@@ -1,5 +1,5 @@
 import shading { vec2 }
-import ../rules/wings { look_alike }
+import ../rules/wings { Pigment, look_alike }
 
 pub fn run_for(edit valley: Valley, seconds: Int) {
   for _ in 0..seconds * clock.ticks_a_second { valley.step() }
@@ -44,6 +44,32 @@ test "by the end of the night, butterflies are asleep among their apparent kind"
   }
 
   expect alone < everyone.size / 50
+}
+
+fn is_beside_a_stranger(valley: Valley, index: Int) -> Bool {
+  one = valley.population.butterflies[index]
+  others = valley.population.butterflies.filter(other => other.id != one.id)
+  neighbor = others.min_by(other => (other.body.at - one.body.at).length()) else return false
+  not look_alike(one.wings, neighbor.wings)
+}
+
+test "the viewer's own patterns gather with their kind too, though the bushes are taken" {
+  set_time_limit(3m)
+  var valley = Valley(1)
+  run_for(edit valley, 20)
+  for _ in 0..3 {
+    for pigment in [Pigment.chalk, Pigment.ink, Pigment.ruby] {
+      expect valley.release(:bitter, Wings.plain(pigment), land.size / 2)
+    }
+  }
+
+  run_for(edit valley, 15)
+  var misplaced = 0
+  for index, one in valley.population.butterflies {
+    if one.cloud != wild_cloud and is_beside_a_stranger(valley, index) { misplaced += 1 }
+  }
+
+  expect misplaced < 360 / 20
 }
 
 test "after five days the founders have all died, and their descendants fill the valley" {
