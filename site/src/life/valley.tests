@@ -72,6 +72,33 @@ test "the viewer's own patterns gather with their kind too, though the bushes ar
   expect misplaced < 360 / 20
 }
 
+data Outing { pigment: Pigment, x: u8, y: u8, is_after_dark: Bool }
+
+test "whatever is released, and wherever, no butterfly's seat touches a stranger's" (
+  seed: u32,
+  outings: [Outing; 8],
+) {
+  set_time_limit(3m)
+  var valley = Valley(seed)
+  valley.time.tick = clock.dusk - 1
+  for is_after_dark in [false, true] {
+    for outing in outings.filter(one => one.is_after_dark == is_after_dark) {
+      expect valley.release(:tasty, Wings.plain(outing.pigment), vec2(F32(outing.x), F32(outing.y)))
+    }
+
+    valley.step()
+  }
+
+  var seated = List<(Wings, Vec2)>()
+  for one in valley.population.butterflies {
+    :homing(seat) | :sleeping(seat) = one.body.errand else panic("it has no seat")
+    expect seated.count(
+      ((wings, at)) => (at - seat.at).length() < 1.9 and not look_alike(wings, one.wings)
+    ) == 0
+    seated.push((one.wings, seat.at))
+  }
+}
+
 test "after five days the founders have all died, and their descendants fill the valley" {
   var valley = Valley(1)
   founder_count = valley.population.butterflies.size
