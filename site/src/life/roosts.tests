@@ -3,10 +3,23 @@ import shading { vec2 }
 const amber = Wings.plain(:amber)
 
 test "a butterfly passes an empty bush to join its kind, and leaves strangers for an empty one" {
-  var roosts = Roosts([vec2(0, 0), vec2(10, 0), vec2(90, 0)])
-  first = roosts.take_seat(amber, vec2(0, 0))
-  cousin = roosts.take_seat(amber.repainted(3, :ink), vec2(10, 0))
-  stranger = roosts.take_seat(Wings.plain(:azure), vec2(0, 0))
+  meadow = Land { trees: [], bushes: [vec2(50, 50), vec2(60, 50), vec2(140, 50)], flowers: [] }
+  var roosts = Roosts(meadow.bushes)
+  first = roosts.take_seat(amber, vec2(50, 50), meadow)
+  cousin = roosts.take_seat(amber.repainted(3, :ink), vec2(60, 50), meadow)
+  stranger = roosts.take_seat(Wings.plain(:azure), vec2(50, 50), meadow)
   expect (first.bush, cousin.bush, stranger.bush) == (0, 0, 1)
   expect (first.at - cousin.at).length() > 2
+}
+
+test "with no bush left, a stranger starts a roost on a flower that has room, and its kind follow" {
+  meadow = Land { trees: [], bushes: [vec2(50, 50)], flowers: [vec2(52, 50), vec2(70, 50)] }
+  var roosts = Roosts(meadow.bushes)
+  _ = roosts.take_seat(amber, vec2(50, 50), meadow)
+  for _ in 0..3 {
+    seat = roosts.take_seat(Wings.plain(:azure), vec2(50, 50), meadow)
+    expect seat.bush == 0 and (seat.at - vec2(70, 50)).length() < 3
+  }
+
+  expect roosts.all.size == 2
 }

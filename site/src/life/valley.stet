@@ -142,7 +142,7 @@ fn Valley.add_cloud(edit self, flock: Flock, is_viewers: Bool) {
 
     at = @dice.near(flock.at, 3)
     var body = Body(at, @land.nearest_bush(at), edit @dice)
-    if @time.is_night() { body.go_to_bed(@roosts.take_seat(flock.wings, at)) }
+    if @time.is_night() { body.go_to_bed(@roosts.take_seat(flock.wings, at, @land)) }
     @population.release(flock.taste, flock.wings, id, body)
   }
 }
@@ -206,7 +206,9 @@ fn Valley.gather_at_roosts(edit self) {
   claim has_aged(old @population, @population, 0)
 
   @roosts = Roosts(@land.bushes)
-  @population.move_each((wings, edit body) => body.go_to_bed(@roosts.take_seat(wings, body.at)))
+  @population.move_each(
+    (wings, edit body) => body.go_to_bed(@roosts.take_seat(wings, body.at, @land))
+  )
 }
 
 fn Valley.greet_dawn(edit self) {
