@@ -34,6 +34,24 @@ test "when every slot is taken, a newcomer displaces only a much smaller fashion
   expect fashions.slot_of(Wings.plain(:ruby)) == 6 and fashions.current.size == slot_count
 }
 
+test "a small crowd that's waiting for a slot doesn't hold up a large one" {
+  var valley = Valley(1), fashions = Fashions(valley)
+  for (pigment, clouds) in [
+    (Pigment.chalk, 1),
+    (Pigment.ink, 1),
+    (Pigment.ruby, 1),
+    (Pigment.violet, 15),
+  ] {
+    for _ in 0..clouds {
+      expect valley.release(:bitter, Wings.plain(pigment), vec2(50, 50))
+    }
+
+    fashions.review(valley)
+  }
+
+  expect fashions.slot_of(Wings.plain(:violet)) is not none
+}
+
 test "the birds are soon wary of an honest fashion, and less so of one that's full of impostors" {
   var valley = Valley(1)
   while Fashions(valley).current.all(fashion => fashion.tasty < 2 * fashion.bitter) {
