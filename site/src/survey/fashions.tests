@@ -52,6 +52,24 @@ test "a small crowd that's waiting for a slot doesn't hold up a large one" {
   expect fashions.slot_of(Wings.plain(:violet)) is not none
 }
 
+test "whatever the order of releases, no crowd is left out for a much smaller one" (
+  sizes: [u8; 8],
+) {
+  set_time_limit(3m)
+  var valley = Valley(1), fashions = Fashions(valley)
+  patterns = Pigment.all.map(pigment => Wings.plain(pigment))
+  for index, wings in patterns {
+    for _ in 0..sizes[index] % 5 { expect valley.release(:bitter, wings, vec2(50, 50)) }
+    fashions.review(valley)
+  }
+
+  for wings in patterns.filter(pattern => fashions.slot_of(pattern) is none) {
+    crowd = valley.population.butterflies.count(one => one.wings == wings)
+    expect crowd == 0 or fashions.current.size == slot_count
+    expect fashions.current.all(fashion => fashion.wearers() >= crowd * 3 / 4)
+  }
+}
+
 test "the birds are soon wary of an honest fashion, and less so of one that's full of impostors" {
   var valley = Valley(1)
   while Fashions(valley).current.all(fashion => fashion.tasty < 2 * fashion.bitter) {
