@@ -68,18 +68,23 @@ pub fn Fashions.review(edit self, valley: Valley) {
 }
 
 fn Fashions.notice_new(edit self, butterflies: [Butterfly<Body>]) {
-  var misfits = butterflies.filter(one => @slot_of(one.wings) is none).map(one => one.wings)
-  while misfits.find_where(one => following(one, misfits) >= wearers_to_start) is some(index) {
-    wings = copy misfits[index]
-    slot = @make_room(following(wings, misfits)) else return
+  var misfits = Map<Wings, Int>()
+  for one in butterflies {
+    if @slot_of(one.wings) is none { misfits.get_or_insert(one.wings, 0) += 1 }
+  }
+
+  for wings in misfits.keys() {
+    wearers = following(wings, misfits)
+    if wearers < wearers_to_start or not misfits.has(wings) { continue }
+    slot = @make_room(wearers) else continue
     @current.push(Fashion { id: @next_id, slot, wings })
     @next_id += 1
-    misfits.retain(other => not look_alike(wings, other))
+    misfits.retain((other, _) => not look_alike(wings, other))
   }
 }
 
-fn following(wings: Wings, crowd: [Wings]) -> Int {
-  crowd.count(other => difference(wings, other) <= 3)
+fn following(wings: Wings, wearers: Map<Wings, Int>) -> Int {
+  wearers.map((other, count) => if difference(wings, other) <= 3 { count } else { 0 }).sum()
 }
 
 // Finds a slot for a newcomer with this many wearers. If they're all taken, it displaces a fashion
