@@ -70,6 +70,14 @@ test "whatever the order of releases, no crowd is left out for a much smaller on
   }
 }
 
+test "when the nicknames come round again, a newcomer doesn't take one that's in use" {
+  var valley = Valley(1), fashions = Fashions { ..Fashions(valley), next_id: nicknames.size }
+  expect valley.release(:bitter, Wings.plain(:ruby), vec2(50, 50))
+  fashions.review(valley)
+  expect fashions.current[0].name() == "Ruby heralds"
+  expect fashions.current[6].name() == "Ruby pipers"
+}
+
 test "the birds are soon wary of an honest fashion, and less so of one that's full of impostors" {
   var valley = Valley(1)
   while Fashions(valley).current.all(fashion => fashion.tasty < 2 * fashion.bitter) {
