@@ -31,7 +31,10 @@ pub data Fashion {
 
 pub fn Fashion.wearers(self) -> Int { @bitter + @tasty }
 
-pub fn Fashion.name(self) -> Text { "{keynote(@wings).label} {nicknames[@id % nicknames.size]}" }
+// Its position in `nicknames`.
+fn Fashion.nickname(self) -> Int { @id % nicknames.size }
+
+pub fn Fashion.name(self) -> Text { "{keynote(@wings).label} {nicknames[@nickname()]}" }
 
 // The color that a pattern is known by. That's only ink or chalk if it has little else.
 pub fn keynote(wings: Wings) -> Pigment {
@@ -42,6 +45,10 @@ pub fn keynote(wings: Wings) -> Pigment {
 }
 
 pub type Fashions { pub readonly current: List<Fashion> = [], next_id: Int = 0 }
+  // No two share a nickname, so their names differ however their colors drift.
+  claim every later in 0..@current.size {
+    every earlier in 0..later { @current[earlier].nickname() != @current[later].nickname() }
+  }
 
 pub fn Fashions.new(valley: Valley) -> Fashions {
   var fashions = Fashions {}
