@@ -46,9 +46,13 @@ pub fn keynote(wings: Wings) -> Pigment {
 
 pub type Fashions { pub readonly current: List<Fashion> = [], next_id: Int = 0 }
   // No two share a nickname, so their names differ however their colors drift.
-  claim every later in 0..@current.size {
-    every earlier in 0..later { @current[earlier].nickname() != @current[later].nickname() }
+  claim have_own_nicknames(@current)
+
+spec fn have_own_nicknames(fashions: [Fashion]) -> Bool {
+  every later in 0..fashions.size {
+    every earlier in 0..later { fashions[earlier].nickname() != fashions[later].nickname() }
   }
+}
 
 pub fn Fashions.new(valley: Valley) -> Fashions {
   var fashions = Fashions {}
@@ -84,11 +88,20 @@ fn Fashions.notice_new(edit self, butterflies: [Butterfly<Body>]) {
     wearers = following(wings, misfits)
     if wearers < wearers_to_start or not misfits.has(wings) { continue }
     slot = @make_room(wearers) else continue
-    @current.push(Fashion { id: @next_id, slot, wings })
-    @next_id += 1
+    @start(wings, slot)
     misfits.retain((other, _) => not look_alike(wings, other))
   }
 }
+
+// There are more nicknames than slots, so one is always free.
+fn Fashions.start(edit self, wings: Wings, slot: Int) {
+  var fashion = Fashion { id: @next_id, slot, wings }
+  while @current.any(other => other.nickname() == fashion.nickname()) { fashion.id += 1 }
+  @next_id = fashion.id + 1
+  @current.push(fashion)
+}
+
+expect nicknames.size > slot_count and Set.of(nicknames).size == nicknames.size
 
 fn following(wings: Wings, wearers: Map<Wings, Int>) -> Int {
   wearers.map((other, count) => if difference(wings, other) <= 3 { count } else { 0 }).sum()
@@ -123,7 +136,12 @@ fn Fashion.follow(edit self, wearers: [Butterfly<Body>], valley: Valley) {
 // When two fashions have grown almost the same, the older one takes over both.
 fn Fashions.merge_twins(edit self) {
   var kept = List<Fashion>()
-  for fashion in @current {
+  for index, fashion in @current {
+    invariant have_own_nicknames(kept)
+    invariant every older in kept {
+      any was in @current[..index] { was.id == older.id }
+    }
+
     if kept.all(older => difference(older.wings, fashion.wings) > 2) { kept.push(fashion) }
   }
 
