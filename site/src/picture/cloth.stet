@@ -22,8 +22,8 @@ pub fn Cloth.new(survey: Survey) -> Cloth {
   Cloth { cells: gpu.Buffer.of(survey.patchwork.cells), dyes: gpu.Buffer.of(dyes) }
 }
 
-// `lead` is 0 on a frontier, and nears 1 where a fashion has no rival. `wear` is the impostors'
-// share.
+// `lead` is 0 on a frontier, and nears 1 where a fashion has no rival. `wear` is its own
+// impostors' share.
 data Patch { dye: Rgb, lead: F32, wear: F32 }
 
 pub fn Cloth.dyed(self, grass: Rgb, at: Vec2, light: Light) -> Rgb {
@@ -42,15 +42,21 @@ pub fn Cloth.dyed(self, grass: Rgb, at: Vec2, light: Light) -> Rgb {
 
 fn Cloth.patch_at(self, at: Vec2, undyed: Rgb) -> Patch {
   cell = @blended_cell(at / cell_size - 0.5)
-  var dye = undyed, first = sparsest_crowd, second: F32 = 0, total = sparsest_crowd
+  var dye = undyed, first = sparsest_crowd, second: F32 = 0, impostors: F32 = 0
   for slot in 0..slot_count {
     crowd = cell.crowds[slot]
-    if crowd > first { dye = @dyes.items()[slot] }
+    if crowd > first {
+      (dye, impostors) = (@dyes.items()[slot], cell.impostors[slot])
+    }
+
     (first, second) = (max(first, crowd), max(second, min(first, crowd)))
-    total += crowd
   }
 
-  Patch { dye, lead: (first - second) / (first + second), wear: cell.impostors / total }
+  Patch {
+    dye,
+    lead: (first - second) / (first + second),
+    wear: impostors / (first + sparsest_crowd),
+  }
 }
 
 fn Cloth.blended_cell(self, place: Vec2) -> Cell {
@@ -67,9 +73,10 @@ fn Cloth.cell(self, place: Vec2) -> Cell {
 }
 
 fn blend(a: Cell, b: Cell, share: F32) -> Cell {
-  var cell = Cell { impostors: mix(a.impostors, b.impostors, share) }
+  var cell = Cell {}
   for slot in 0..slot_count {
     cell.crowds[slot] = mix(a.crowds[slot], b.crowds[slot], share)
+    cell.impostors[slot] = mix(a.impostors[slot], b.impostors[slot], share)
   }
 
   cell

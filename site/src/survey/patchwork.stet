@@ -18,9 +18,12 @@ const renewal: F32 = 0.006
 // A butterfly counts in the cells that are up to this many away.
 const reach = 5
 
-// `crowds` has the density of each fashion's wearers, by slot, and `impostors` has that of the
+// `crowds` has the density of each fashion's wearers, by slot, and `impostors` has that of its
 // tasty ones.
-pub data Cell { crowds: [F32; slot_count] = [0; slot_count], impostors: F32 = 0 }
+pub data Cell {
+  crowds: [F32; slot_count] = [0; slot_count],
+  impostors: [F32; slot_count] = [0; slot_count],
+}
 
 pub type Patchwork { pub readonly cells: List<Cell> }
 
@@ -35,7 +38,7 @@ pub fn Patchwork.follow(edit self, valley: Valley, fashions: Fashions) {
   if valley.time.is_night() { return }
   for edit cell in @cells {
     for edit crowd in cell.crowds { crowd *= 1 - renewal }
-    cell.impostors *= 1 - renewal
+    for edit crowd in cell.impostors { crowd *= 1 - renewal }
   }
 
   @add_shift(valley, fashions, valley.time.tick % shifts, renewal * shifts)
@@ -58,7 +61,7 @@ fn Patchwork.add(edit self, at: Vec2, slot: Int, taste: Taste, weight: F32) {
       amount = weight * nearness * nearness
       edit cell = @cells[y * columns + x]
       cell.crowds[slot] += amount
-      if taste == :tasty { cell.impostors += amount }
+      if taste == :tasty { cell.impostors[slot] += amount }
     }
   }
 }

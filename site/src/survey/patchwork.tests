@@ -14,6 +14,6 @@ test "a new fashion takes over the map where it's released, and nowhere else" {
 
   (here, far) = (patchwork.cells[10 * columns + 40], patchwork.cells[30 * columns + 10])
   expect here.crowds.all(crowd => crowd <= here.crowds[6])
-  expect here.impostors >= here.crowds[6] > 0
+  expect here.impostors[6] == here.crowds[6] and here.crowds[6] > 0
   expect far.crowds[6] == 0
 }
