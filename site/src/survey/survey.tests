@@ -1,5 +1,6 @@
 import shading { vec2 }
 import ../life/valley { keep_birds_fooled }
+import ../rules/wings { Pigment, Wings }
 
 // The cells in which a fashion is commoner than any other, and dense enough to dye the ground.
 fn ground_of(survey: Survey, id: Int) -> Set<Int> {
@@ -58,4 +59,31 @@ test "a fashion spreads while its bluff holds, and loses ground to rivals becaus
   // The same impostors cost it no ground if the birds never find them out.
   fooled = fortunes(seed, false)[10]
   expect fooled.wariness > 70 and fooled.ground.size > booming.ground.size
+}
+
+// Returns that second's news.
+fn watch_for_a_second(edit valley: Valley, edit survey: Survey) -> List<Text> {
+  var news = List<Text>()
+  for _ in 0..ticks_a_second {
+    valley.step()
+    news += survey.follow(valley)
+  }
+
+  news
+}
+
+test "a new fashion doesn't inherit the ground of the one that it displaces" {
+  var valley = Valley(1), survey = Survey(valley)
+  for (pigment, clouds, at) in [
+    (Pigment.chalk, 1, vec2(20, 20)),
+    (Pigment.ink, 2, vec2(180, 20)),
+    (Pigment.ruby, 2, vec2(180, 130)),
+  ] {
+    for _ in 0..clouds { expect valley.release(:bitter, Wings.plain(pigment), at) }
+    for _ in 0..3 { _ = watch_for_a_second(edit valley, edit survey) }
+  }
+
+  ground = ground_of(survey, 8)
+  expect ground.size > 0
+  expect ground.count(cell => cell / patchwork.columns < patchwork.rows / 2) == 0
 }
