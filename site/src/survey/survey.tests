@@ -87,3 +87,41 @@ test "a new fashion doesn't inherit the ground of the one that it displaces" {
   expect ground.size > 0
   expect ground.count(cell => cell / patchwork.columns < patchwork.rows / 2) == 0
 }
+
+data Outing { is_tasty: Bool, x: u8, y: u8 }
+
+// The first two fill the slots, and the others are large enough to displace them.
+const crowds = [(Pigment.chalk, 1), (Pigment.ink, 1), (Pigment.ruby, 2), (Pigment.violet, 3)]
+
+fn Outing.release(self, edit valley: Valley, crowd: (Pigment, Int)) {
+  (pigment, clouds) = crowd
+  for _ in 0..clouds {
+    _ = valley.release(
+      if @is_tasty { :tasty } else { :bitter },
+      Wings.plain(pigment),
+      vec2(F32(@x), F32(@y)),
+    )
+  }
+}
+
+test "wherever fashions come and go, the map has each only near its own wearers" (
+  outings: [Outing; 4],
+) {
+  set_time_limit(5m)
+  var valley = Valley(1), survey = Survey(valley)
+  for index, outing in outings {
+    outing.release(edit valley, crowds[index])
+    _ = watch_for_a_second(edit valley, edit survey)
+  }
+
+  for slot in 0..fashions.slot_count {
+    wearers =
+      valley.population.butterflies.filter(one => survey.fashions.slot_of(one.wings) == slot)
+    for index, cell in survey.patchwork.cells {
+      at = vec2(F32(index % patchwork.columns), F32(index / patchwork.columns))
+        * patchwork.cell_size
+      expect cell.crowds[slot] < 0.6 or wearers.any(one => (one.body.at - at).length() < 50)
+      expect cell.impostors[slot] <= cell.crowds[slot]
+    }
+  }
+}
