@@ -44,6 +44,10 @@ pub fn Patchwork.follow(edit self, valley: Valley, fashions: Fashions) {
   @add_shift(valley, fashions, valley.time.tick % shifts, renewal * shifts)
 }
 
+pub fn Patchwork.erase(edit self, slot: Int) {
+  for edit cell in @cells { (cell.crowds[slot], cell.impostors[slot]) = (0, 0) }
+}
+
 fn Patchwork.add_shift(edit self, valley: Valley, fashions: Fashions, shift: Int, weight: F32) {
   for one in valley.population.butterflies {
     if one.id % shifts == shift and fashions.slot_of(one.wings) is some(slot) {

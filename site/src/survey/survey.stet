@@ -34,9 +34,18 @@ pub fn Survey.follow(edit self, valley: Valley) -> List<Text> {
   if @history.size > kept_counts { _ = @history.remove(0) }
   if valley.time.tick % ticks_a_second != 0 { return [] }
 
-  @fashions.review(valley)
+  @review_fashions(valley)
   fashion_news = @chronicle.fashion_news(@fashions.current)
   fashion_news + @chronicle.cloud_news(valley)
+}
+
+// A fashion that ends takes its ground with it, so that the next in its slot starts with none.
+fn Survey.review_fashions(edit self, valley: Valley) {
+  before = copy @fashions.current
+  @fashions.review(valley)
+  for was in before {
+    if @fashions.current.all(fashion => fashion.id != was.id) { @patchwork.erase(was.slot) }
+  }
 }
 
 fn count_heads(valley: Valley) -> Headcount {
