@@ -125,3 +125,10 @@ test "wherever fashions come and go, the map has each only near its own wearers"
     }
   }
 }
+
+test "there's no news that the birds have seen through a bluff that came while they slept" {
+  var valley = Valley(1), survey = Survey(valley)
+  while not valley.time.is_night() { _ = watch_for_a_second(edit valley, edit survey) }
+  expect valley.release(:tasty, Wings.plain(:chalk), vec2(100, 75))
+  expect watch_for_a_second(edit valley, edit survey) == []
+}
