@@ -1,6 +1,6 @@
 import shading { vec2 }
 import ../life/valley { keep_birds_fooled }
-import ../rules/wings { Pigment, Wings }
+import ../rules/wings { Pigment, Wings, look_alike }
 
 // The cells in which a fashion is commoner than any other, and dense enough to dye the ground.
 fn ground_of(survey: Survey, id: Int) -> Set<Int> {
@@ -131,4 +131,20 @@ test "there's no news that the birds have seen through a bluff that came while t
   while not valley.time.is_night() { _ = watch_for_a_second(edit valley, edit survey) }
   expect valley.release(:tasty, Wings.plain(:chalk), vec2(100, 75))
   expect watch_for_a_second(edit valley, edit survey) == []
+}
+
+test "whatever is released, birds only see through a bluff that they've tasted" (
+  outings: [Outing; 4],
+) {
+  set_time_limit(5m)
+  var valley = Valley(1), survey = Survey(valley)
+  for index, outing in outings {
+    outing.release(edit valley, crowds[index])
+    news = watch_for_a_second(edit valley, edit survey)
+    meals = valley.birds.flat_map(bird => bird.mind.meals)
+    for fashion in survey.fashions.current {
+      is_tasted = meals.any(meal => meal.taste == :tasty and look_alike(meal.wings, fashion.wings))
+      expect is_tasted or not news.has("The birds have seen through the {fashion.name()}.")
+    }
+  }
 }
