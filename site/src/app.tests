@@ -1,5 +1,5 @@
 import shading { Vec2, direction, vec2 }
-import test_tabs { open_tab, wait }
+import test_tabs { css, open_tab, wait }
 import ./helpers { Viewer, is_close }
 import ./life/founders
 import ./life/land
@@ -197,9 +197,18 @@ test "news is shown as it happens" {
   var viewer = Viewer()
   viewer.tab.click("Chalk")
   viewer.tab.click("Fill every pane")
-  viewer.tap(vec2(100, 75))
+  viewer.tab.press_in(css("canvas"), "enter")
+  chalk = Wings.plain(:chalk)
+  expect viewer.twin.release(:tasty, chalk, viewer.lens.place_at(viewer.canvas / 2, viewer.canvas))
+
+  news = "The birds have seen through the Chalk pipers."
+  while viewer.twin.birds.all(bird => bird.mind.meals.all(meal => meal.wings != chalk)) {
+    expect not viewer.tab.is_visible(news)
+    viewer.play(1s)
+  }
+
   viewer.play(2s)
-  expect viewer.tab.is_visible("The birds have seen through the Chalk pipers.")
+  expect viewer.tab.is_visible(news)
 }
 
 test "the field guide opens and closes" {

@@ -46,6 +46,9 @@ pub fn Chronicle.fashion_news(edit self, current: [Fashion]) -> List<Text> {
 
 fn standing(fashion: Fashion) -> Standing? {
   if fashion.wariness >= respected_from { return :respected }
+
+  // Wings that no bird has tried aren't feared either, but nothing has been found out about them.
+  if not fashion.has_tasted_good { return none }
   if fashion.wariness < exposed_below and fashion.tasty > fashion.bitter { return :exposed }
   none
 }

@@ -8,7 +8,15 @@ test "a fashion's exposure, recovery and end are each told once" {
     (0, 0), (0, 90), (80, 60), (90, 40), (90, 55), (70, 45), (9, 80), (9, 85),
   ] {
     told += chronicle.fashion_news([
-      Fashion { id: 0, slot: 0, wings: Wings.plain(:ruby), bitter: 50, tasty, wariness },
+      Fashion {
+        id: 0,
+        slot: 0,
+        wings: Wings.plain(:ruby),
+        bitter: 50,
+        tasty,
+        wariness,
+        has_tasted_good: tasty > 0,
+      },
     ])
   }
 

@@ -18,8 +18,9 @@ const nicknames = [
 ]
 
 // `wings` has its wearers' commonest color in each pane. `wariness` is the mean risk that they seem
-// to pose to the birds that nest nearest them, as a percentage. A fashion keeps its `slot` for as
-// long as it lasts, and then another may have it.
+// to pose to the birds that nest nearest them, as a percentage. `has_tasted_good` is whether some
+// bird remembers a tasty meal in such wings. A fashion keeps its `slot` for as long as it lasts,
+// and then another may have it.
 pub data Fashion {
   key id: Int,
   slot: Int,
@@ -27,6 +28,7 @@ pub data Fashion {
   bitter: Int = 0,
   tasty: Int = 0,
   wariness: Int = 0,
+  has_tasted_good: Bool = false,
 }
 
 pub fn Fashion.wearers(self) -> Int { @bitter + @tasty }
@@ -131,6 +133,9 @@ fn Fashion.follow(edit self, wearers: [Butterfly<Body>], valley: Valley) {
   @tasty = wearers.size - @bitter
   @wariness =
     wearers.sum(one => valley.local_risk(one.wings, one.body.at)) * 100 / (starving * wearers.size)
+  @has_tasted_good = valley.birds.any(
+    bird => bird.mind.meals.any(meal => meal.taste == :tasty and look_alike(meal.wings, @wings))
+  )
 }
 
 // When two fashions have grown almost the same, the older one takes over both.
