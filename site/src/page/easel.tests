@@ -29,3 +29,26 @@ test "a finger paints the pane that it taps, and each pane that it's dragged ove
   expect tab.attribute("Forewing eyespot", "fill") == "#12c48fff"
   expect tab.attribute("Hindwing eyespot", "fill") == "#12c48fff"
 }
+
+test "a painted pattern outlasts a reload" {
+  tab = open_tab("/")
+  tab.click("Jade")
+  tab.click("Forewing eyespot")
+  tab.reload()
+  expect tab.attribute("Forewing eyespot", "fill") == "#12c48fff"
+}
+
+test "a painted pattern can be had back after a click on a fashion replaces it" {
+  tab = open_tab("/?seed=1")
+  tab.click("Jade")
+  tab.click("Forewing eyespot")
+  tab.click("Borrow from the Ruby heralds")
+  tab.click("Undo")
+  expect tab.attribute("Forewing eyespot", "fill") == "#12c48fff"
+}
+
+test "a right click paints nothing" {
+  tab = open_tab("/")
+  tab.right_click("Forewing eyespot")
+  expect tab.attribute("Forewing eyespot", "fill") == "#fffaeeff"
+}
