@@ -1,4 +1,5 @@
-import test_tabs { css, open_tab }
+import test_tabs { BrowserTab, css, open_tab }
+import ../picture/wing_shape { Part }
 
 with test_tabs
 
@@ -51,4 +52,43 @@ test "a right click paints nothing" {
   tab = open_tab("/")
   tab.right_click("Forewing eyespot")
   expect tab.attribute("Forewing eyespot", "fill") == "#fffaeeff"
+}
+
+type Stroke = dip(Pigment) | dab(on_forewing: Bool) | fill | borrow | right_click | undo | reload
+
+fn colors_on_easel(tab: BrowserTab) -> List<Text?> {
+  ["Forewing", "Hindwing"].flat_map(
+    wing => Part.all.map(part => tab.attribute("{wing} {part.label}", "fill"))
+  )
+}
+
+test "whatever is done at the easel, a reload keeps the pattern, and Undo goes back through each" (
+  strokes: [Stroke; 10],
+) {
+  set_time_limit(3m)
+  tab = open_tab("/?seed=1")
+  var patterns: List<List<Text?>> = [colors_on_easel(tab)]
+  for stroke in strokes {
+    expect tab.is_enabled("Undo") == (patterns.size > 1)
+    match stroke {
+      :dip(pigment) => tab.click(pigment.label)
+      :dab(on_forewing) =>
+        tab.click(if on_forewing { "Forewing eyespot" } else { "Hindwing eyespot" })
+      :fill => tab.click("Fill every pane")
+      :borrow => tab.click("Borrow from the Ruby heralds")
+      :right_click => tab.right_click("Forewing eyespot")
+      :undo => if patterns.size > 1 {
+        tab.click("Undo")
+        _ = patterns.pop()
+      }
+      :reload => {
+        tab.reload()
+        patterns.remove_range(0, patterns.size - 1)
+      }
+    }
+
+    shown = colors_on_easel(tab)
+    if stroke is :dab(_) | :fill | :borrow and patterns.last() != shown { patterns.push(shown) }
+    expect patterns.last() == shown
+  }
 }
