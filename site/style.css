@@ -60,7 +60,9 @@ aside > header > p { grid-column: 1 / -1; margin: 0; }
 .specimen { flex: none; width: 48px; height: 40px; padding: 3px; border-radius: 8px; background: var(--paper); }
 
 .easel { position: relative; display: flex; align-items: center; gap: 8px; padding: 10px 12px 10px 6px; border-radius: 14px; background: var(--paper); color: var(--ink); }
-.easel .fill { position: absolute; left: 10px; bottom: 8px; width: auto; padding: 4px; color: inherit; }
+.easel :is(.fill, .undo) { position: absolute; bottom: 8px; width: auto; padding: 4px; color: inherit; }
+.easel .fill { left: 10px; }
+.easel .undo { right: 92px; }
 .paintable { flex: 1; min-width: 0; max-height: 190px; cursor: crosshair; user-select: none; touch-action: none; }
 .paintable path[fill] { stroke: #4b4252; stroke-width: 1.2; stroke-linejoin: round; outline: none; transition: fill 0.15s; }
 .paintable path[fill]:is(:hover, :focus-visible) { stroke: white; stroke-width: 2.5; }

@@ -1,4 +1,4 @@
-import test_tabs { BrowserTab, css, open_tab }
+import test_tabs { BrowserTab, css, open_blank_tab, open_tab }
 import ../picture/wing_shape { Part }
 
 with test_tabs
@@ -91,4 +91,23 @@ test "whatever is done at the easel, a reload keeps the pattern, and Undo goes b
     if stroke is :dab(_) | :fill | :borrow and patterns.last() != shown { patterns.push(shown) }
     expect patterns.last() == shown
   }
+}
+
+test "Undo can't erase what another tab has painted since" {
+  (tab, other) = (open_tab("/"), open_tab("/"))
+  tab.click("Fill every pane")
+  other.click("Jade")
+  other.click("Forewing eyespot")
+  expect tab.attribute("Forewing eyespot", "fill") == "#12c48fff" and tab.is_disabled("Undo")
+}
+
+test "the easel works even if what's saved is damaged, and nothing more can be" {
+  tab = open_blank_tab()
+  tab.store(:local, "pattern", `{"panes":["ink"]}`)
+  tab.visit("/")
+  tab.set_storage_full(true)
+  tab.click("Jade")
+  tab.click("Forewing eyespot")
+  tab.click("Hindwing eyespot")
+  expect tab.count(css(".paintable path[fill='#12c48fff']")) == 4
 }

@@ -58,7 +58,7 @@ fn release(taste: Taste, at: Vec2) {
 fn borrow(at: Vec2) {
   nearest =
     game.valley.population.butterflies.min_by(one => (one.body.at - at).length()) else return
-  easel.borrow(nearest.wings)
+  easel.set_pattern(nearest.wings)
   @tool = :tasty
 }
 

@@ -59,7 +59,7 @@ view FashionEntry(fashion: Fashion, largest: Int) {
     class="plain entry"
     aria-label="Borrow from the {fashion.name()}"
     data-tip="Borrow this pattern"
-    on.click={easel.borrow(fashion.wings)}
+    on.click={easel.set_pattern(fashion.wings)}
   >
     <Specimen wings={fashion.wings}/>
     <span class="words">

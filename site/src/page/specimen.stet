@@ -74,6 +74,7 @@ pub view PaintableSpecimen(wings: Wings, on.paint: Pane) {
           tabindex={if is_right { 0 }}
           aria-label={if is_right { outline.label }}
           on.pointerdown={
+            if event.button != 0 { return }
             if event.touch or event.pen { let_go_of(event) }
             @is_dragging = true
             on.paint(outline.pane)

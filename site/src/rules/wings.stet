@@ -1,4 +1,5 @@
 // Wing patterns, which are all that a bird or another butterfly can see of a butterfly.
+import json { Json }
 
 pub table Pigment | label: Str | hex: u32 {
   ink             | "Ink"      | 0x26202b
@@ -18,6 +19,7 @@ pub type Pane = Int where 0 <= it < pane_count
 pub type Likeness = Int where 0 <= it <= 100
 
 pub data Wings { panes: [Pigment; pane_count] }
+Wings is Json
 
 pub fn Wings.plain(pigment: Pigment) -> Wings { Wings { panes: [pigment; pane_count] } }
 
