@@ -1,6 +1,8 @@
-// Touch, on a phone's screen.
+// Touch, on a phone's screen, and the keyboard.
+import shading { direction }
 import test_tabs { css }
 import ../helpers { Viewer, count_color }
+import ../life/founders
 
 with test_tabs
 
@@ -87,4 +89,31 @@ test "the watched bird's card leaves the valley uncovered" {
   expect not card.overlaps(viewer.tab.bounding_box(css("canvas"))) and card.y + card.height <= 800.0
   viewer.tab.tap("Stop watching")
   expect viewer.tab.count(css(".bird-card")) == 0
+}
+
+test "with only a keyboard, the viewer sees where Enter would release, and how wary the bird is there" {
+  set_time_limit(5m)
+  var viewer = Viewer()
+  viewer.play(20s)
+  viewer.tab.press_in("Borrow from the Ruby heralds", "enter")
+  middle = viewer.lens.place_at(viewer.canvas / 2, viewer.canvas)
+  hoop = List.filled_by(30, k => middle + direction(F32(k)) * (hand.Tool.tasty.reach - 0.15))
+  viewer.look()
+  unmarked = hoop.sum(at => viewer.color_at(at).r)
+
+  while not viewer.tab.is_focused(css("canvas")) { viewer.tab.press("tab") }
+  percent = viewer.twin.local_risk(founders.all[1], middle) / 10
+  expect percent > 50 and viewer.tab.texts(css(".hint strong")) == ["{percent}% wary"]
+  viewer.look()
+  expect hoop.sum(at => viewer.color_at(at).r) < unmarked - 30 * 15
+}
+
+test "holding Enter down releases one cloud" {
+  set_time_limit(5m)
+  viewer = Viewer()
+  viewer.tab.focus(css("canvas"))
+  viewer.tab.key_down("enter")
+  for _ in 0..5 { viewer.tab.key_repeat("enter") }
+  viewer.tab.key_up("enter")
+  expect clouds(viewer) == ["40 tasty"]
 }
