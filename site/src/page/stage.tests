@@ -1,6 +1,6 @@
 // Touch, on a phone's screen, and the keyboard.
 import shading { direction }
-import test_tabs { css }
+import test_tabs { css, open_tab }
 import ../helpers { Viewer, count_color }
 import ../life/founders
 
@@ -116,4 +116,25 @@ test "holding Enter down releases one cloud" {
   for _ in 0..5 { viewer.tab.key_repeat("enter") }
   viewer.tab.key_up("enter")
   expect clouds(viewer) == ["40 tasty"]
+}
+
+type Key = enter | left | up | space
+
+test "however keys are held, the tool is aimed while the valley has the focus, and acts once for each Enter" (
+  presses: [(Key, u8); 3],
+) {
+  set_time_limit(5m)
+  tab = open_tab("/?seed=1")
+  tab.click("Your clouds")
+  tab.press_in("Zoom in", "shift+tab")
+  for (key, repeats) in presses {
+    expect tab.count(css(".hint strong")) == 1
+    tab.key_down(key.name)
+    for _ in 0..repeats % 3 { tab.key_repeat(key.name) }
+    tab.key_up(key.name)
+  }
+
+  tab.press("tab")
+  expect tab.count(css(".hint strong")) == 0
+  expect tab.count(css(".entry")) == presses.count(((key, _)) => key == :enter)
 }
