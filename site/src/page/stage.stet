@@ -13,8 +13,11 @@ import ./hand
 var screen: HTMLCanvasElement? = none
 var lens = Lens()
 
-// The pixel that a mouse is resting on. The valley can move under it, so `aim` runs at each frame.
-var mouse: Vec2? = none
+// A mouse aims at the pixel that it's resting on, and the keyboard at the middle. The valley can
+// move under either, so `aim` runs at each frame.
+type Aimer = nobody | mouse(pixel: Vec2) | keyboard
+
+var aimer = Aimer.nobody
 
 var has_gpu: Bool? = none
 
@@ -64,7 +67,16 @@ fn pixel_of(event: PointerEvent) -> Vec2 { vec2(F32(event.x), F32(event.y)) }
 
 fn aim() {
   size = canvas_size()
-  hand.hover(@mouse.map(pixel => @lens.place_at(pixel, size)))
+  match @aimer {
+    :nobody => hand.hover(none)
+    :mouse(pixel) => hand.hover(@lens.place_at(pixel, size))
+    :keyboard => hand.hover(@lens.place_at(size / 2, size))
+  }
+}
+
+fn aim_with(chosen: Aimer) {
+  @aimer = chosen
+  aim()
 }
 
 fn follow(motion: gestures.Motion) {
@@ -84,10 +96,14 @@ fn zoom_by(scale: F64) {
 
 fn press_key(event: KeyEvent) {
   size = canvas_size()
-  if event.key == "Enter" { hand.tap(@lens.place_at(size / 2, size)) }
-  motion = gestures.key(event, F64(size.x), F64(size.y)) else return
-  event.prevent_default()
-  follow(motion)
+  if gestures.key(event, F64(size.x), F64(size.y)) is some(motion) {
+    event.prevent_default()
+    follow(motion)
+    aim_with(:keyboard)
+  } else if event.key == "Enter" and not event.repeat {
+    hand.tap(@lens.place_at(size / 2, size))
+    aim_with(:keyboard)
+  }
 }
 
 // The children float over the canvas.
@@ -101,16 +117,14 @@ pub view Stage(children: view()) {
       tabindex="0"
       on.mount={@screen = element}
       on.keydown={press_key(event)}
+      on.keyup={if event.key == "Tab" { aim_with(:keyboard) }}
+      on.blur={if @aimer is :keyboard { aim_with(:nobody) }}
       on.pointerdown={if event.button == 0 { @pointers.press(event) }}
       on.pointermove={
         if @pointers.move(event) is some(motion) { follow(motion) }
-        @mouse = if event.touch { none } else { pixel_of(event) }
-        aim()
+        aim_with(if event.touch { :nobody } else { :mouse(pixel_of(event)) })
       }
-      on.pointerleave={
-        @mouse = none
-        aim()
-      }
+      on.pointerleave={aim_with(:nobody)}
       on.pointerup={
         if @pointers.lift(event) { hand.tap(@lens.place_at(pixel_of(event), canvas_size())) }
       }
