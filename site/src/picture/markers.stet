@@ -18,15 +18,19 @@ pub data Marker { at: Vec2, radius: F32, edge: Rgba, inside: Rgba }
 // The frame falls `ahead` seconds after the valley's last tick.
 pub fn all(valley: Valley, attention: Attention, ahead: F32) -> List<Marker> {
   var markers = release_ripples(valley, ahead)
+  var unmasked = List<Marker>()
   for one in valley.population.butterflies {
     at = one.body.at + one.body.velocity * ahead
+    is_unmasked = attention.shows_impostors and one.taste == :tasty
+    if is_unmasked { unmasked.push(halo(at, 2.7, taste_color(:tasty))) }
+
+    // A white disc that lies under a pink one is wider, so that both show.
     if attention.cloud == one.cloud {
-      markers.push(halo(at, white))
-    } else if attention.shows_impostors and one.taste == :tasty {
-      markers.push(halo(at, taste_color(:tasty)))
+      markers.push(halo(at, if is_unmasked { 3.6 } else { 2.7 }, white))
     }
   }
 
+  markers += unmasked
   if attention.bird is some(index) {
     markers.push(hoop(birds.Figure(valley.birds[index], ahead).at, sight_radius, navy, 1))
   }
@@ -36,8 +40,8 @@ pub fn all(valley: Valley, attention: Attention, ahead: F32) -> List<Marker> {
   markers
 }
 
-fn halo(at: Vec2, color: Rgb) -> Marker {
-  Marker { at, radius: 2.7, edge: (color * 0.2).with_alpha(0.8), inside: color.with_alpha(0.9) }
+fn halo(at: Vec2, radius: F32, color: Rgb) -> Marker {
+  Marker { at, radius, edge: (color * 0.2).with_alpha(0.8), inside: color.with_alpha(0.9) }
 }
 
 // A circle that's only faintly filled.
