@@ -55,3 +55,18 @@ test "the viewer's clouds and the census show what really became of each release
     "= Alive {population.alive(:bitter)} {population.alive(:tasty)}",
   ]
 }
+
+test "the notebook still lists a living cloud after twelve more releases" {
+  set_time_limit(5m)
+  viewer = Viewer()
+  for _ in 0..13 { viewer.tab.press_in(css("canvas"), "enter") }
+  viewer.tab.click("Your clouds")
+  expect viewer.tab.texts(css(".entry .figure strong")) == List.filled(13, "40")
+}
+
+test "the notebook counts a release under its fashion, though the valley is paused" {
+  set_time_limit(5m)
+  viewer = Viewer()
+  viewer.tab.press_in(css("canvas"), "enter")
+  expect viewer.tab.texts(css(".entry .words > small"))[2] == "100 bitter, 110 tasty"
+}
