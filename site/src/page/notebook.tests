@@ -1,4 +1,4 @@
-import test_tabs { css }
+import test_tabs { css, open_tab }
 import ../rules/mind { Taste }
 import ../helpers { Viewer }
 import ../life/founders
@@ -69,4 +69,27 @@ test "the notebook counts a release under its fashion, though the valley is paus
   viewer = Viewer()
   viewer.tab.press_in(css("canvas"), "enter")
   expect viewer.tab.texts(css(".entry .words > small"))[2] == "100 bitter, 110 tasty"
+}
+
+// The sum of the numbers that these texts begin with.
+fn total(texts: [Text]) -> Int {
+  texts.sum(text => text.cut(' ').0.to_int() else panic("no number"))
+}
+
+test "after every release that there's room for, the chapters account for every butterfly" {
+  set_time_limit(5m)
+  tab = open_tab("/?seed=1")
+  for releases in 1..=38 {
+    tab.click(if releases % 3 == 0 { "Release bitter" } else { "Release tasty" })
+    tab.press_in(css("canvas"), "enter")
+    tab.click("Your clouds")
+    expect total(tab.texts(css(".entry .figure strong"))) == releases * 40
+
+    (bitter, tasty) = (760 + releases / 3 * 40, 101 + (releases - releases / 3) * 40)
+    tab.click("Fashions")
+    expect total(tab.texts(css(".entry small .bitter"))) == bitter
+    expect total(tab.texts(css(".entry small .tasty"))) == tasty
+    tab.click("Census")
+    expect tab.texts(css("tbody tr"))[4] == "= Alive {bitter} {tasty}"
+  }
 }
