@@ -31,7 +31,13 @@ pub fn set_pace(chosen: Pace) {
   @unspent_seconds = 0
 }
 
-pub fn release(taste: Taste, wings: Wings, at: Vec2) -> Bool { @valley.release(taste, wings, at) }
+pub fn release(taste: Taste, wings: Wings, at: Vec2) -> Bool {
+  if not @valley.release(taste, wings, at) { return false }
+
+  // If the valley is paused, no tick will come to count the newcomers.
+  @survey.review_fashions(@valley)
+  true
+}
 
 pub fn pass_time(seconds: F32) {
   @unspent_seconds += seconds * @pace.speed

@@ -1,6 +1,6 @@
 // The naturalist's notebook: the fashions, the viewer's clouds and the census.
 import widgets/tabs
-import ../life/valley { Cloud }
+import ../life/valley { Cloud, Valley }
 import ../survey/fashions { Fashion }
 import ./census { Census }
 import ./easel
@@ -14,8 +14,8 @@ table Chapter | title: Str {
   census      | "Census"
 }
 
-// Only this many of the latest clouds are listed.
-const listed_clouds = 12
+// A cloud that has died out is only listed while it's among this many of the latest.
+const recent_clouds = 12
 
 pub view Notebook() {
   var chapter = Chapter.fashions
@@ -77,14 +77,27 @@ view FashionEntry(fashion: Fashion, largest: Int) {
   </button>
 }
 
+// The latest comes first.
+fn listed_clouds(valley: Valley) -> List<Cloud> {
+  living = Set.of(valley.population.butterflies.map(one => one.cloud))
+  var listed = List<Cloud>()
+  for cloud in reverse valley.clouds {
+    if cloud.is_viewers and (listed.size < recent_clouds or living.has(cloud.id)) {
+      listed.push(cloud)
+    }
+  }
+
+  listed
+}
+
 view CloudList() {
-  live clouds = game.valley.clouds.filter(cloud => cloud.is_viewers).reversed()
+  live clouds = listed_clouds(game.valley)
 
   if @clouds.is_empty() {
     <p class="muted">"Tap the valley to release your first cloud."</p>
   }
   <ul class="entries">
-    for cloud in @clouds[..min(@clouds.size, listed_clouds)] {
+    for cloud in @clouds {
       <li><CloudEntry cloud={cloud}/></li>
     }
   </ul>

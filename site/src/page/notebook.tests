@@ -1,5 +1,7 @@
+import shading { vec2 }
 import test_tabs { css, open_tab }
 import ../rules/mind { Taste }
+import ../rules/wings { Wings }
 import ../helpers { Viewer }
 import ../life/founders
 import ../survey/fashions { Fashions }
@@ -92,4 +94,19 @@ test "after every release that there's room for, the chapters account for every 
     tab.click("Census")
     expect tab.texts(css("tbody tr"))[4] == "= Alive {bitter} {tasty}"
   }
+}
+
+test "of clouds that have died out, only the latest twelve are listed, and never the wind's" {
+  set_time_limit(3m)
+  var valley = Valley(1)
+  expect valley.release(:bitter, founders.tiger, vec2(100, 75))
+  for _ in 0..13 {
+    expect valley.release(:tasty, Wings.plain(:chalk), vec2(100, 75))
+    doomed = valley.clouds.size
+    while valley.population.butterflies.any(one => one.cloud == doomed) { valley.step() }
+  }
+
+  listed = listed_clouds(valley)
+  expect listed.map(cloud => cloud.flock.wings)
+    == List.filled(12, Wings.plain(:chalk)) + [founders.tiger]
 }

@@ -40,7 +40,7 @@ pub fn Survey.follow(edit self, valley: Valley) -> List<Text> {
 }
 
 // A fashion that ends takes its ground with it, so that the next in its slot starts with none.
-fn Survey.review_fashions(edit self, valley: Valley) {
+pub fn Survey.review_fashions(edit self, valley: Valley) {
   before = copy @fashions.current
   @fashions.review(valley)
   for was in before {
