@@ -1,4 +1,5 @@
 // The valley that's being played, and the passing of its time.
+import router
 import shading { Vec2 }
 import widgets/toasts
 import ../life/clock { tick_seconds }
@@ -20,9 +21,9 @@ pub var survey = Survey(@valley)
 // The time that has passed since the last tick.
 pub var unspent_seconds: F32 = 0
 
-// Each visit has a new valley, unless the address ends in something like "?seed=7".
+// Each visit has a new valley, unless the address has something like "?seed=7".
 fn chosen_seed() -> u32 {
-  asked = Window.address().cut_text("?seed=").1?.to_int()
+  asked = router.query("seed")?.to_int()
   u32.wrap(asked else Random.below(1_000_000))
 }
 
