@@ -222,3 +222,12 @@ test "the field guide opens and closes" {
 test "a browser with no GPU is told why there's no valley" {
   expect open_tab("/").is_visible("This page needs WebGPU.")
 }
+
+test "on a tablet, the tools fit and the bird's card leaves the Pause button free" {
+  tab = open_tab("/")
+  tab.resize(768, 1024)
+  tab.click("Watch a bird")
+  tab.press_in(css("canvas"), "enter")
+  expect not tab.bounding_box(css(".bird-card")).overlaps(tab.bounding_box("Pause"))
+  expect not tab.overflows_horizontally(css("html"))
+}
