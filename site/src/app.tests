@@ -1,5 +1,5 @@
 import shading { Vec2, direction, vec2 }
-import test_tabs { css, open_tab, wait }
+import test_tabs { BoundingBox, css, open_tab, wait }
 import ./helpers { Viewer, is_close }
 import ./life/founders
 import ./life/land
@@ -230,4 +230,36 @@ test "on a tablet, the tools fit and the bird's card leaves the Pause button fre
   tab.press_in(css("canvas"), "enter")
   expect not tab.bounding_box(css(".bird-card")).overlaps(tab.bounding_box("Pause"))
   expect not tab.overflows_horizontally(css("html"))
+}
+
+test "in a window of any size, nothing hides a control, or the middle where a bird is followed" {
+  set_time_limit(5m)
+  var viewer = Viewer()
+  viewer.play(50s)
+  veteran = viewer.twin.birds.first_where(bird => bird.mind.meals.size > 6 and is_central(bird.at))
+    else panic("no bird has two rows of meals")
+  viewer.tab.click("Watch a bird")
+  viewer.tap(veteran.at)
+  for width in [320, 360, 390, 568, 720, 721, 768, 844, 900, 1000, 1001, 1180, 1181, 1920] {
+    for height in [320, 390, 568, 1024] {
+      viewer.tab.resize(width, height)
+      canvas = viewer.tab.bounding_box(css("canvas"))
+      middle = BoundingBox {
+        x: canvas.x + canvas.width / 2.0 - 10.0,
+        y: canvas.y + canvas.height / 2.0,
+        width: 20.0,
+        height: 1.0,
+      }
+
+      boxes = [css(".bird-card"), css(".time-bar"), css(".toolbar .segmented"), "Zoom in"].map(
+        target => viewer.tab.bounding_box(target)
+      )
+      expect not boxes[0].overlaps(middle) and not viewer.tab.overflows_horizontally(css("html"))
+      for index, box in boxes {
+        expect box.x >= 0.0 and box.x + box.width <= F64(width)
+        expect box.y >= 0.0 and box.y + box.height <= F64(height)
+        expect boxes[..index].all(other => not other.overlaps(box))
+      }
+    }
+  }
 }
