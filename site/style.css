@@ -88,14 +88,14 @@ aside > .notebook { flex: 1 0 auto; }
 .history { display: block; width: 100%; margin: 6px 0; }
 .history path { fill: currentColor; fill-opacity: 0.15; stroke: currentColor; stroke-width: 1.5; stroke-linejoin: round; }
 
-.bird-card { top: 10px; right: 10px; display: grid; gap: 6px; width: 290px; padding: 6px 12px 12px; font-size: 13px; }
+.bird-card { top: 10px; right: 10px; display: grid; gap: 6px; width: 290px; max-height: calc(100% - 60px); overflow-y: auto; padding: 6px 12px 12px; font-size: 13px; }
 .bird-card header { display: flex; align-items: center; justify-content: space-between; }
 .bird-card p { margin: 0; }
 .gauge { display: grid; gap: 6px; grid-template-columns: 9.6em 1fr 2.6em; align-items: center; font-weight: normal; }
 .gauge > * { grid-column: auto; }
 .gauge progress { width: 100%; }
 .gauge span { text-align: right; font-variant-numeric: tabular-nums; }
-.meals { display: grid; grid-template-columns: repeat(6, 1fr); gap: 4px; margin: 0; padding: 0; list-style: none; }
+.meals { display: grid; grid-template-columns: repeat(auto-fill, minmax(38px, 1fr)); gap: 4px; margin: 0; padding: 0; list-style: none; }
 .meals li { margin: 0; }
 .meals .specimen { display: block; width: 100%; height: auto; background: color-mix(in srgb, currentColor 75%, white); }
 
@@ -103,15 +103,24 @@ aside > .notebook { flex: 1 0 auto; }
   .toolbar { flex-direction: column; height: 72px; padding: 6px; text-align: center; }
 }
 
+/* The valley has no room to spare for the bird's card, which lies over the notebook instead. */
+@media (max-width: 1000px) {
+  /* A stage that contained its layout would keep the card on top of the valley. */
+  .stage:has(.bird-card) { contain: size; }
+  .bird-card { position: fixed; inset: auto auto 8px 8px; z-index: 1; width: 324px; max-height: calc(100dvh - 16px); background: var(--card); }
+  .toolbar { font-size: 12px; }
+  .toolbar button { padding-inline: 8px; font-size: inherit; }
+  .toolbar svg { display: none; }
+}
+
 @media (max-width: 720px) {
   main { grid-template: 58dvh minmax(0, 1fr) / minmax(0, 1fr); }
   aside { order: 1; }
   .stage { border-radius: 0; }
   .toasts { --toasts-inset: auto 8px 8px 8px; }
-  /* A stage that contained its layout would keep the card on top of the valley. */
-  .stage:has(.bird-card) { contain: size; }
-  .bird-card { position: fixed; inset: auto 8px 8px; z-index: 1; width: auto; background: var(--card); }
-  .toolbar { font-size: 12px; }
-  .toolbar button { padding-inline: 8px; font-size: inherit; }
-  .toolbar svg { display: none; }
+  .bird-card { right: 8px; width: auto; max-height: calc(42dvh - 8px); }
+}
+
+@media (max-width: 370px) {
+  .toolbar button { padding-inline: 3px; }
 }
