@@ -64,8 +64,11 @@ aside > header > p { grid-column: 1 / -1; margin: 0; }
 .easel .fill { left: 10px; }
 .easel .undo { right: 92px; }
 .paintable { flex: 1; min-width: 0; max-height: 190px; cursor: crosshair; user-select: none; touch-action: none; }
-.paintable path[fill] { stroke: #4b4252; stroke-width: 1.2; stroke-linejoin: round; outline: none; transition: fill 0.15s; }
+.paintable path[fill] { stroke: #4b4252; stroke-width: 1.2; stroke-linejoin: round; transition: fill 0.15s; }
 .paintable path[fill]:is(:hover, :focus-visible) { stroke: white; stroke-width: 2.5; }
+/* A white edge alone doesn't show on chalk. The browser's own ring is both light and dark. */
+.paintable path[fill]:focus { outline: none; }
+.paintable path[fill]:focus-visible { outline: auto var(--ink); }
 .pigments { display: grid; grid-template-columns: repeat(2, 30px); gap: 10px; }
 .pigments button { width: 30px; height: 30px; min-height: 0; padding: 0; border-radius: 50%; box-shadow: 0 0 0 1px #0004; }
 .pigments button[aria-pressed="true"] { box-shadow: 0 0 0 2px var(--paper), 0 0 0 4px var(--ink); }
