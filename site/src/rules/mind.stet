@@ -83,6 +83,33 @@ pub proof fn identical_wings_look_equally_risky(one: Mind, other: Mind, a: Wings
   claim if one.hunger == other.hunger { one.would_attack(a) == other.would_attack(b) }
 }
 
+// A warning works. One bitter meal protects those wings until the bird is over four fifths starved,
+// unless it remembers a tasty meal that was something like them.
+pub proof fn an_honest_warning_protects(mind: Mind, wings: Wings) {
+  require mind.meals.has(Meal { wings, taste: :bitter })
+  require every meal in mind.meals { meal.taste == :bitter or likeness(meal.wings, wings) == 0 }
+  claim if mind.hunger <= 800 { not mind.would_attack(wings) }
+}
+
+// A bluff wears thin. Once a bird remembers as many tasty meals in these wings as it does bitter
+// ones in anything like them, it would attack them by the time that it's half starved.
+pub proof fn impostors_spoil_a_warning(mind: Mind, wings: Wings) {
+  require mind.meals.count(meal => meal.taste == :tasty and meal.wings == wings)
+    >= mind.meals.count(meal => meal.taste == :bitter and likeness(meal.wings, wings) > 0)
+  claim if mind.hunger >= 500 { mind.would_attack(wings) }
+
+  reminders_follow_counts(mind.meals, wings)
+}
+
+proof fn reminders_follow_counts(meals: [Meal], wings: Wings) {
+  claim reminder(meals, wings, :tasty)
+    >= 100 * meals.count(meal => meal.taste == :tasty and meal.wings == wings)
+  claim reminder(meals, wings, :bitter)
+    <= 100 * meals.count(meal => meal.taste == :bitter and likeness(meal.wings, wings) > 0)
+
+  if meals.size > 0 { reminders_follow_counts(meals[..meals.size - 1], wings) }
+}
+
 // While there's room to remember it, a bitter meal makes no wings look safer, and a tasty one makes
 // none look riskier.
 pub proof fn meals_teach_the_right_lesson(before: Mind, after: Mind, meal: Meal, seen: Wings) {
