@@ -2,7 +2,7 @@
 // happens in it, apart from what the viewer releases.
 import math { tau }
 import shading { Vec2, direction }
-import ../rules/mind { Taste }
+import ../rules/mind { Mind, Taste }
 import ../rules/population { Ledger, Population, is_booked, is_same_butterfly, takes_after }
 import ../rules/wings { Wings }
 import ./bird { Bird }
@@ -156,6 +156,14 @@ pub fn Valley.local_risk(self, wings: Wings, at: Vec2) -> Int {
 // Moves the valley on by one tick.
 pub fn Valley.step(edit self) {
   spec residents = old @population.butterflies
+
+  // The birds hunt once. Nothing moves one or changes its mind outside its turn, which is proved to
+  // ignore tastes.
+  claim hunt.step.calls.size == 1
+  claim never uses Bird.step except [hunt.take_turn]
+  claim never uses Bird.start_tasting except [hunt.take_turn]
+  claim never uses Mind.learn except [hunt.take_turn]
+  claim never uses Mind.grow_hungrier except [hunt.take_turn]
 
   // A bird's meals are changed only by its own bite.
   claim @birds.size == old @birds.size
