@@ -183,6 +183,12 @@ pub fn Valley.step(edit self) {
     }
   }
 
+  // Nothing is booked as a release but a new cloud, at its full size and under its own taste.
+  claim every taste: Taste {
+    @population.ledger(taste).released - old @population.ledger(taste).released
+      == released_in(@clouds, taste) - released_in(old @clouds, taste)
+  }
+
   // A resident only dies of a bite or of old age.
   claim every resident in residents {
     (any one in @population.butterflies { is_same_butterfly(resident, one) })
@@ -198,6 +204,10 @@ pub fn Valley.step(edit self) {
   @let_butterflies_fly()
   @let_birds_hunt()
   @bury_the_old()
+}
+
+spec fn released_in(clouds: [Cloud], taste: Taste) -> Int {
+  clouds.sum(cloud => if cloud.flock.taste == taste { Int(cloud.flock.size) } else { 0 })
 }
 
 // Every resident is still in its place in the list, and this many ticks nearer the end of its life.
