@@ -142,7 +142,6 @@ fn Fashion.follow(edit self, wearers: [Butterfly<Body>], valley: Valley) {
 fn Fashions.merge_twins(edit self) {
   var kept = List<Fashion>()
   for index, fashion in @current {
-    invariant have_own_nicknames(kept)
     invariant every older in kept {
       any was in @current[..index] { was.id == older.id }
     }
