@@ -1,4 +1,6 @@
 import shading { vec2 }
+import ../rules/wings { Pigment, pane_count }
+import ./dice { Dice }
 
 const amber = Wings.plain(:amber)
 
@@ -22,4 +24,20 @@ test "with no bush left, a stranger starts a roost on a flower that has room, an
   }
 
   expect roosts.all.size == 2
+}
+
+// The work of finding a seat grows with the number of roosts.
+test "a valleyful of strangers in one spot start few roosts, and none sleeps out of sight" {
+  set_time_limit(3m)
+  from = each(vec2(3, 3), vec2(100, 3), vec2(100, 75))
+  var dice = Dice(each(1, 2))
+  meadow = Land(edit dice)
+  var roosts = Roosts(meadow.bushes)
+  for cloud in 1..=60 {
+    var wings = amber
+    for pane in 0..pane_count { wings.panes[pane] = Pigment.all[dice.below(8)] }
+    seats = List.filled_by(40, _ => roosts.take_seat(wings, from, meadow))
+    expect roosts.all.size <= meadow.bushes.size + cloud
+    expect seats.all(seat => land.depth_in_forest(seat.at) < 6)
+  }
 }
