@@ -12,18 +12,23 @@ const dislike_of_crowding: F32 = 0.3
 // How much farther it will fly to a flower for each unit of room around it.
 const love_of_room: F32 = 4
 
+// It only looks this far, or the next of its kind would start another roost rather than follow.
+const flower_range: F32 = 45
+
 // Sleepers keep this far from a roost of strangers.
 const elbow_room: F32 = 2
 
-// A roost spreads along the meadow's edge until it's this wide, and only then into the forest.
-const widest_radius: F32 = 40
+// A roost that has spread this far stops avoiding strangers, or its sleepers would fly all night.
+// That leaves half of the meadow's seats to it, and crowding sends butterflies elsewhere long before
+// those run out.
+const widest_radius: F32 = 70
 
 // Turning by this much from seat to seat packs them like a sunflower's seeds.
 const golden_angle: F32 = 2.39996
 
 // The first butterfly to choose a roost sets its `look` for the night. `bush` is the one that it's
 // in, or else the nearest. `seats` counts those that have been taken or passed over.
-data Roost { at: Vec2, bush: Int, look: Wings? = none, seats: Int = 0 }
+data Roost { at: Vec2, bush: Int, look: Wings? = none, sleepers: Int = 0, seats: Int = 0 }
 
 pub data Seat { bush: Int, at: Vec2, facing: Vec2 }
 
@@ -43,10 +48,11 @@ pub fn Roosts.take_seat(edit self, wings: Wings, from: Vec2, meadow: Land) -> Se
   }
 
   if @all[chosen].look is none { @all[chosen].look = wings }
+  @all[chosen].sleepers += 1
   loop {
     seat = @all[chosen].next_seat()
-    if land.depth_in_forest(seat.at) > 3 and @all[chosen].radius() < widest_radius { continue }
-    if not @is_among_strangers(wings, seat.at) { return seat }
+    if land.depth_in_forest(seat.at) > 3 { continue }
+    if @all[chosen].radius() > widest_radius or not @is_among_strangers(wings, seat.at) { return seat }
   }
 }
 
@@ -64,9 +70,10 @@ fn Roosts.best_roost(self, wings: Wings, from: Vec2) -> Int {
   best
 }
 
+// With no flower in range, a butterfly stays where it is.
 fn Roosts.roomiest_flower(self, flowers: [Vec2], from: Vec2) -> Vec2 {
-  flowers.min_by(flower => (flower - from).length() - @room_at(flower) * love_of_room)
-    else panic("a meadow has flowers")
+  near = flowers.filter(flower => (flower - from).length() < flower_range)
+  near.min_by(flower => (flower - from).length() - @room_at(flower) * love_of_room) else from
 }
 
 fn Roosts.room_at(self, at: Vec2) -> F32 {
@@ -95,5 +102,5 @@ fn Roost.drawback(self, wings: Wings, from: Vec2) -> F32 {
     some(_) => dislike_of_strangers
   }
 
-  (@at - from).length() + company + F32(@seats) * dislike_of_crowding
+  (@at - from).length() + company + F32(@sleepers) * dislike_of_crowding
 }
