@@ -19,8 +19,8 @@ const flower_range: F32 = 45
 const elbow_room: F32 = 2
 
 // A roost that has spread this far stops avoiding strangers, or its sleepers would fly all night.
-// That leaves half of the meadow's seats to it, and crowding sends butterflies elsewhere long before
-// those run out.
+// That leaves half of the meadow's seats to it, and crowding sends butterflies elsewhere long
+// before those run out.
 const widest_radius: F32 = 70
 
 // Turning by this much from seat to seat packs them like a sunflower's seeds.
@@ -52,7 +52,9 @@ pub fn Roosts.take_seat(edit self, wings: Wings, from: Vec2, meadow: Land) -> Se
   loop {
     seat = @all[chosen].next_seat()
     if land.depth_in_forest(seat.at) > 3 { continue }
-    if @all[chosen].radius() > widest_radius or not @is_among_strangers(wings, seat.at) { return seat }
+    if @all[chosen].radius() > widest_radius or not @is_among_strangers(wings, seat.at) {
+      return seat
+    }
   }
 }
 
