@@ -94,13 +94,11 @@ test "the birds are soon wary of an honest fashion, and less so of one that's fu
 test "left alone for sixty days, a valley keeps several fashions, while impostors boom and bust" {
   set_time_limit(5m)
   var valley = Valley(each(1, 2)), fashions = Fashions(valley), peak = 0, has_crashed = false
-  var lean_days = 0
   for _ in 0..60 {
     for _ in 0..clock.ticks_a_day { valley.step() }
     fashions.review(valley)
     everyone = valley.population.butterflies.size
-    if everyone <= 300 { lean_days += 1 }
-    expect lean_days <= 2 and everyone < 2000
+    expect 300 < everyone < 2000
     expect fashions.current.size >= 3
     expect fashions.current.sum(fashion => fashion.wearers()) > everyone * 3 / 4
 
