@@ -1,6 +1,6 @@
 # Borrowed Warning Colors
 
-A valley where tasty butterflies shelter behind the patterns of bitter ones, until there are so many impostors that the birds start sampling again. Butterflies feed by day, roost with their apparent kind at night, and pass on slightly altered wings at dawn. Each fashion dyes the ground that it holds, and the dye wears into stripes where impostors abound, so you can watch the frontiers move.
+A valley where tasty butterflies shelter behind the patterns of bitter ones, until there are so many impostors that the birds start sampling again. Butterflies feed by day, roost with their apparent kind at night, and pass on slightly altered wings at dawn. Each fashion dyes the ground that it holds, and the dye wears into stripes where its own impostors abound, so you can watch the frontiers move.
 
 It's written in Stet, and needs a browser that has WebGPU.
 
@@ -8,13 +8,25 @@ It's written in Stet, and needs a browser that has WebGPU.
     stet prove
     stet test    # needs Chromium
 
+## Questions for the owner
+
+The spec leaves these open. Each says what's built today.
+
+1. **Should a bitter meal ever make a bird bolder?** A bird keeps twelve meals, so a bitter meal in one pattern can push out its only lesson about another. In thirty days of one valley, 8% of bitter meals took a bird's fear of a founding pattern from 70% or more to under 10%. Lessons could fade slowly instead.
+2. **Should a valley outlast a reload?** Only the easel's pattern does. The valley and the viewer's clouds are lost without a warning. The page could ask first, or save them.
+3. **Should a tie be settled by chance?** Of two butterflies that are exactly as near, a bird takes the one that came first, and bitter founders come before their impostors. No bitter and tasty pair was on the same spot in samples from eighty days, so this isn't known to favor a taste.
+4. **May a population die out?** Nothing prevents it, though the wind brings more. Left alone for sixty days, about one valley in a hundred dips under 300 butterflies, from a mean of 1,100.
+5. **Should one spot take a whole valley's butterflies?** It does, up to the limit of 2,400. If they're of several patterns, hundreds then sleep beside strangers or don't reach a roost by dawn. A release could be refused where it's crowded.
+
 ## What you can do
 
-- Paint a wing pattern, or borrow one from any butterfly or fashion.
+- Paint a wing pattern, or borrow one from any butterfly or fashion. The browser keeps it, and Undo goes back through those before it, until you reload or paint in another tab.
 - Tap the valley to release forty tasty butterflies in it, and follow their descendants. Or release bitter ones, and start a fashion of your own.
 - Watch a bird, to see its last twelve meals, its hunger and its fear of your pattern.
 - Unmask the tasty ones, read the census, pause or fast forward.
-- Drag and zoom. With the valley focused, the arrows, + and - do that too, and Enter taps its middle.
+- Drag and zoom. With the valley focused, the arrows, + and - do that too, and Enter taps its middle, where a hoop shows the aim.
+
+Borrowing and watching take the nearest butterfly or bird, however far it is from the tap. The notebook and the map follow eight fashions at a time, and a newcomer displaces one that's under three quarters of its size. The notebook lists every cloud of yours that's alive, and the latest twelve even if they aren't.
 
 ## The rules
 
@@ -23,10 +35,13 @@ It's written in Stet, and needs a browser that has WebGPU.
 - Proved: a bird fears just those wings that differ in at most seven panes from a bitter meal that it remembers. Closer wings never count as less alike.
 - Proved: a bitter meal makes no wings look safer, and a tasty one makes none look riskier. The one exception is when it pushes out of a full memory a meal of the same taste that was more like those wings, which can't be so of the wings just bitten.
 - Proved: a full bird would attack nothing, and a starving one anything. So would a hungry one that remembers nothing bitter.
+- Proved: a warning works. A bird that remembers some wings as bitter, and nothing like them as tasty, wouldn't attack them until its hunger is over 80%.
+- Proved: a bluff wears thin. If a bird remembers as many tasty meals in some wings as bitter ones in anything like them, it would attack them once its hunger is 50%.
 - Proved: when a bird looks about, it chases the nearest butterfly in sight whose wings it would attack, and it starts no other chase. It snaps only at that one, by day and within reach, and bites it if it's still alive.
 - Proved: a bird's meals are changed only by its own bite. That adds the true wings and taste once, and pushes out only the oldest of twelve meals.
-- Proved: in its turn, a bird flies the same way and bites the same wings whatever the butterflies taste like, and whatever it remembers. Giving them other ids changes nothing either. Of two that are exactly as near, it takes the one that came first.
-- Only tested: that no taste leaks through the rest of a tick. One test swaps every taste up to the first bite. Another follows experienced birds for a day, with new ids and every unbitten taste swapped. Taste does decide who survives a bite, how many children are born and whom the wind's impostors copy, and so who's there to be seen.
+- Proved: in its turn, a bird flies the same way and bites the same wings whatever the butterflies taste like, and whatever it remembers. Giving them other ids changes nothing either.
+- Proved: the birds hunt once in a tick. The compiler checks that the functions that move a bird, teach it or make it hungrier are then called only in its turn.
+- Only tested: that no taste leaks through a tick in some other way, as by the dice or by replacing a bird. One test swaps every taste up to the first bite. Another follows experienced birds for a day, with new ids and every unbitten taste swapped. Taste does decide who survives a bite, how many children are born and whom the wind's impostors copy, and so who's there to be seen.
 - Only tested: that birds look about often, catch up with their prey, and bite more gently what they fear.
 
 **Identical wings always look equally risky.**
@@ -34,15 +49,18 @@ It's written in Stet, and needs a browser that has WebGPU.
 
 **Each population changes by exactly its releases and births minus its deaths.**
 - Proved: the number of living bitter butterflies, and of tasty ones, always equals that population's releases and births minus its deaths. Each release, birth or death adds one to its own entry in the books, and changes no other.
+- Proved: a tick books no release but a new cloud, at its full size and under its own taste.
 - Proved: a butterfly keeps its wings, taste and cloud through every tick and release, and dies only of a bite or of old age.
 - Proved: a child has its parent's taste and cloud, and wings that differ in at most one pane.
 - Proved: the viewer's release adds exactly forty, as a new cloud with the given taste and wings. It's refused just if the crowd would pass 2,400, and then nothing in the valley changes.
 - Only tested: that the page passes on the viewer's taste, pattern and place, and that the census shows the books.
 - The first butterflies count as releases. So do the small flocks that the wind brings every few days, which keep an unattended valley changing.
 
-A proof covers the calls that return. Some indexes and counters are only checked at run time, and would panic if they were out of range. No proof says that a tick makes anything happen.
+It's also proved that no two fashions share a nickname.
 
-Everything else is only tested, on a few seeds: feeding, roosting, brood sizes, that a good copy shelters its wearers, that birds sample more as impostors multiply, and that a valley stays lively for sixty days. So is a frontier's moving: a fashion spreads when impostors join it, and then loses ground to its rivals, unless the test keeps the birds from finding them out. Nothing guarantees that a population survives.
+A proof covers the calls that return. Some indexes and counters are only checked at run time, and would panic if they were out of range. No proof says that a tick makes any butterfly move or breed.
+
+Everything else is only tested, on a few seeds: feeding, roosting, brood sizes, that a good copy shelters its wearers, that birds sample more as impostors multiply, and that a valley stays lively for sixty days. So is a frontier's moving: a fashion spreads when impostors join it, and then loses ground to its rivals, unless the test keeps the birds from finding them out.
 
 The picture isn't proved either. Page tests run a twin of the page's valley, and look in the picture for each kind of thing where the twin says that it should be. They use a software GPU, and the page hasn't been tried on a real one. Taps, drags, pinches and finger painting are tested with Chromium's simulated touch, and not on a real phone.
 
@@ -57,5 +75,7 @@ It's in site/src, and each folder uses only those above it in this list.
 | survey/ | Fashions, their map and the news, which watch the valley and never affect it |
 | picture/ | The shaders and the camera |
 | page/ | The easel, the tools and the notebook |
+
+saved/, at the top, records the type of the pattern that browsers keep. `stet accept` writes it.
 
 The page uses Stet's look, icons, tabs, dialog, toasts, tooltips, data table, gestures and zoom buttons. It leaves out `Zoomable`, which magnifies markup, where this canvas has to be drawn afresh at each zoom. It leaves out shortcuts too, since it has no keys but those of the focused control.
