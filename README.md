@@ -8,16 +8,6 @@ It's written in Stet, and needs a browser that has WebGPU.
     stet prove
     stet test    # needs Chromium
 
-## Questions for the owner
-
-The spec leaves these open. Each says what's built today.
-
-1. **Should a bitter meal ever make a bird bolder?** A bird keeps twelve meals, so a bitter meal in one pattern can push out its only lesson about another. In thirty days of one valley, 8% of bitter meals took a bird's fear of a founding pattern from 70% or more to under 10%. Lessons could fade slowly instead.
-2. **Should a valley outlast a reload?** Only the easel's pattern does. The valley and the viewer's clouds are lost without a warning. The page could ask first, or save them.
-3. **Should a tie be settled by chance?** Of two butterflies that are exactly as near, a bird takes the one that came first, and bitter founders come before their impostors. No bitter and tasty pair was on the same spot in samples from eighty days, so this isn't known to favor a taste.
-4. **May a population die out?** Nothing prevents it, though the wind brings more. Left alone for sixty days, about one valley in a hundred dips under 300 butterflies, from a mean of 1,100.
-5. **Should one spot take a whole valley's butterflies?** It does, up to the limit of 2,400. If they're of several patterns, hundreds then sleep beside strangers or don't reach a roost by dawn. A release could be refused where it's crowded.
-
 ## What you can do
 
 - Paint a wing pattern, or borrow one from any butterfly or fashion. The browser keeps it, and Undo goes back through those before it, until you reload or paint in another tab.
@@ -29,6 +19,22 @@ The spec leaves these open. Each says what's built today.
 Borrowing and watching take the nearest butterfly or bird, however far it is from the tap. The notebook and the map follow eight fashions at a time, and a newcomer displaces one that's under three quarters of its size. The notebook lists every cloud of yours that's alive, and the latest twelve even if they aren't.
 
 ## The rules
+
+- **A bird forgets its oldest meal.** It keeps twelve, so a bitter meal in one pattern can push out its only lesson about another.
+- **A valley, with its stories, lasts for one visit.** A reload starts a new one, and only the easel's pattern is kept.
+- **A tie in distance goes to the first,** whether it's between two butterflies or two nests.
+- **A population may die out.** Nothing prevents it, though the wind brings more.
+- **A crowded spot refuses nothing, and may sleep badly.** One spot takes releases up to the valley's limit of 2,400. If they're of several patterns, hundreds then sleep beside strangers or don't reach a roost by dawn.
+- **A rough copy gets a chance.** An azure copy with two wrong panes, released among its models on day 2, is alive six days later in at least half of all valleys. An exact copy does best on average, and one with eight wrong panes is nearly always gone within two days.
+- **The map of fear** shows, at each place, how much the bird that nests nearest fears the easel's pattern. It gives the same figure as the hint and that bird's card, and follows every meal and every change at the easel, even while paused.
+- **A story counts a cloud and all its descendants.** Its peak is the most that were alive after any tick. Its days are rounded down to a tenth, and stop at its last death. Its fear is what the hint said at the tap that released it, even if that was in the forest and the cloud came down at the meadow's edge.
+- **A cloud's commonest wings** are those with the most living wearers. A tie goes to the wings nearer the painting, and then to those with the oldest wearer. A dead cloud keeps the last that it had.
+- **The record** is the viewer's longest-lasting tasty cloud, living or dead. It goes by the exact time, not the rounded days, and a tie goes to the earlier release.
+- **News never covers** the watched bird's card or the zoom buttons.
+
+Every cloud's living equal its releases and births minus its deaths. All clouds, with the wild and windblown butterflies, add up to each entry of the census. Looking at the map or a story never changes what happens in the valley.
+
+## What's proved and what's tested
 
 **A bird decides from markings, its hunger and its own meals, and can't see a taste.**
 - Proved: two populations that differ only in taste give exactly the same sightings. Each sighting has its butterfly's true wings and place, and those are what the birds are shown.
