@@ -295,3 +295,35 @@ test "the wind brings settlers to an empty valley, and then impostors who look l
   expect (valley.population.ledger(:bitter).released, valley.population.ledger(:tasty).released)
     == (60, 16)
 }
+
+// How many of a tasty azure copy with this many wrong panes are alive some days after it's released
+// among its models, on day 2.
+fn survivors_of_copy(seed: u32, wrong_panes: Int, days: Int) -> Int {
+  var valley = Valley(seed), wings = founders.morpho
+  for pane in [5, 11, 4, 10, 3, 9, 1, 7][..wrong_panes] { wings = wings.repainted(pane, :amber) }
+  run_for(edit valley, 40)
+  models = valley.population.butterflies.filter(
+    one => one.wings == founders.morpho and one.taste == :bitter
+  )
+  middle = vec2(models.sum(one => one.body.at.x), models.sum(one => one.body.at.y))
+  expect valley.release(:tasty, wings, middle / F32(models.size))
+  run_for(edit valley, days * 36)
+  valley.population.butterflies.count(one => one.cloud == 1)
+}
+
+fn survivors_in_twelve_valleys(wrong_panes: Int, days: Int) -> List<Int> {
+  List.filled_by(12, seed => survivors_of_copy(u32(seed + 1), wrong_panes, days))
+}
+
+test "a copy with two wrong panes lasts six days in most valleys, and an exact one does best" {
+  set_time_limit(10m)
+  [exact, close, rough] = [0, 1, 2].map(wrong_panes => survivors_in_twelve_valleys(wrong_panes, 6))
+    else panic("there should be three copies")
+  expect rough.count(alive => alive > 0) >= 6
+  expect exact.sum() > close.sum() and close.sum() > rough.sum()
+}
+
+test "a copy with eight wrong panes is gone within two days" {
+  set_time_limit(5m)
+  expect survivors_in_twelve_valleys(8, 2) == List.filled(12, 0)
+}

@@ -24,7 +24,7 @@ test "one bitter meal makes its wings risky, and similar wings a little less so"
   var mind = Mind()
   feed(edit mind, 1, amber, :bitter)
   expect mind.risk(amber) == 800
-  expect mind.risk(amber.repainted(0, :ink).repainted(1, :ink).repainted(2, :ink)) == 642
+  expect mind.risk(amber.repainted(0, :ink).repainted(1, :ink).repainted(2, :ink)) == 705
   expect mind.risk(azure) == 0
 }
 

@@ -49,11 +49,13 @@ pub fn difference(a: Wings, b: Wings) -> Int {
 // The percentage of a lesson about one pattern that a bird extends to the other.
 pub fn likeness(a: Wings, b: Wings) -> Likeness { likeness_at(difference(a, b)) }
 
+// Birds all but overlook two wrong panes. A copy needs that much, since they pick off whichever
+// wings they fear least, however slight the difference.
 table likeness_at(differing: Int) -> Likeness {
   0    => 100
-  1    => 88
-  2    => 68
-  3    => 45
+  1    => 99
+  2    => 96
+  3    => 60
   4    => 25
   5    => 12
   6    => 5
