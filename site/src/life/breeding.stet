@@ -1,6 +1,7 @@
 // Survivors turn the day's nectar into children, who hatch in the roost at dawn.
+import ../rules/books { Ledger }
 import ../rules/mind { Taste }
-import ../rules/population { Ledger, Mutation, Population, takes_after }
+import ../rules/population { Mutation, Population, takes_after }
 import ../rules/wings { Pigment, pane_count }
 import ./dice { Dice }
 import ./flight { Body }

@@ -1,7 +1,8 @@
 // Where birds meet butterflies. A bird is shown sightings, and a taste only reaches it in a bite.
 import shading { Vec2 }
+import ../rules/books { Ledger }
 import ../rules/mind { Meal, Taste, has_learned }
-import ../rules/population { Butterfly, Ledger, Population, Sighting, differ_only_in_taste }
+import ../rules/population { Butterfly, Population, Sighting, differ_only_in_taste }
 import ./bird { Bird }
 import ./clock { Time }
 import ./dice { Dice }

@@ -2,8 +2,9 @@
 // happens in it, apart from what the viewer releases.
 import math { tau }
 import shading { Vec2, direction }
+import ../rules/books { Ledger }
 import ../rules/mind { Mind, Taste }
-import ../rules/population { Ledger, Population, is_booked, is_same_butterfly, takes_after }
+import ../rules/population { Population, is_booked, is_same_butterfly, takes_after }
 import ../rules/wings { Wings }
 import ./bird { Bird }
 import ./breeding
@@ -117,7 +118,7 @@ spec fn has_joined(
   residents = before.butterflies.size
   after.butterflies.size == residents + count
     and after.next_id == before.next_id + count
-    and is_booked(before, after, cloud.flock.taste, Ledger { released: count })
+    and is_booked(before, after, cloud.flock.taste, cloud.id, Ledger { released: count })
     and every index, one in after.butterflies {
       if index < residents {
         identical(one, before.butterflies[index])

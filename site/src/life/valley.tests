@@ -327,3 +327,34 @@ test "a copy with eight wrong panes is gone within two days" {
   set_time_limit(5m)
   expect survivors_in_twelve_valleys(8, 2) == List.filled(12, 0)
 }
+
+test "a butterfly that's eaten in the moment that it would have died of age is counted once" {
+  var valley = Valley.empty(1)
+  valley.add_cloud(Flock { taste: :tasty, wings: founders.tiger, at: land.size / 2, size: 1 }, true)
+  var rehearsal = copy valley
+  while rehearsal.bites.is_empty() { rehearsal.step() }
+
+  // With one tick less to live, it dies before the bite.
+  (sooner, books) =
+    each((0, Ledger { released: 1, killed: 1 }), (1, Ledger { released: 1, died_old: 1 }))
+  valley.population.move_each((_, edit body) => body.lifespan = rehearsal.time.tick - sooner)
+  while valley.time != rehearsal.time { valley.step() }
+  expect valley.population.cloud_ledger(:tasty, 1) == books
+  expect valley.population.ledger(:tasty) == books
+}
+
+test "the viewer's clouds, the wind's and the wild butterflies add up to the census" {
+  var valley = Valley(1)
+  for taste in Taste.all { expect valley.release(taste, founders.tiger, vec2(100, 120)) }
+  run_for(edit valley, 4 * 36)
+  expect valley.clouds.map(cloud => cloud.is_viewers) == [true, true, false]
+  for taste in Taste.all {
+    ledgers = [wild_cloud, 1, 2, 3].map(cloud => valley.population.cloud_ledger(taste, cloud))
+    expect valley.population.ledger(taste) == Ledger {
+      released: ledgers.sum(ledger => ledger.released),
+      born: ledgers.sum(ledger => ledger.born),
+      killed: ledgers.sum(ledger => ledger.killed),
+      died_old: ledgers.sum(ledger => ledger.died_old),
+    }
+  }
+}

@@ -1,6 +1,7 @@
 // The living butterflies, and the books that account for them. Other modules can only change a
 // Population through these methods, so the books balance whatever they do.
 import shading { Vec2 }
+import ./books { Books, Ledger, has_gained }
 import ./mind { Meal, Mind, Taste, has_learned }
 import ./wings { Pane, Pigment, Wings, difference }
 
@@ -16,51 +17,63 @@ pub spec fn is_same_butterfly<Body>(a: Butterfly<Body>, b: Butterfly<Body>) -> B
 // A butterfly as others see it. The id lets a bird keep its eye on one.
 pub data Sighting { id: Int, wings: Wings, at: Vec2 }
 
-pub data Ledger { released: Int = 0, born: Int = 0, killed: Int = 0, died_old: Int = 0 }
-
 pub type Population<Body> {
   pub readonly butterflies: List<Butterfly<Body>> = [],
-  bitter: Ledger = Ledger {},
-  tasty: Ledger = Ledger {},
+  bitter: Books = Books(),
+  tasty: Books = Books(),
   pub readonly next_id: Int = 0,
 }
   // Each population is exactly its releases and births minus its deaths.
-  claim @butterflies.count(one => one.taste == :bitter) == balance(@bitter)
-  claim @butterflies.count(one => one.taste == :tasty) == balance(@tasty)
+  claim @butterflies.count(one => one.taste == :bitter) == @bitter.total.balance()
+  claim @butterflies.count(one => one.taste == :tasty) == @tasty.total.balance()
+  // So is each cloud.
+  claim every cloud: Int {
+    @butterflies.count(one => one.cloud == cloud and one.taste == :bitter)
+      == @bitter.of_cloud(cloud).balance()
+  }
+  claim every cloud: Int {
+    @butterflies.count(one => one.cloud == cloud and one.taste == :tasty)
+      == @tasty.of_cloud(cloud).balance()
+  }
   // The ids ascend, so no two butterflies share one.
   claim every one in @butterflies { one.id < @next_id }
   claim every later in 0..@butterflies.size {
     every earlier in 0..later { @butterflies[earlier].id < @butterflies[later].id }
   }
 
-spec fn balance(ledger: Ledger) -> Int {
-  ledger.released + ledger.born - ledger.killed - ledger.died_old
-}
-
-// The books have gained this entry for one taste, and nothing else in them has changed.
+// The books have gained this entry under one taste and cloud, and nothing else in them has changed.
 pub spec fn is_booked<Body>(
   before: Population<Body>,
   after: Population<Body>,
   taste: Taste,
+  cloud: Int,
   entry: Ledger,
 ) -> Bool {
-  (was, now) = (before.ledger(taste), after.ledger(taste))
-  other: Taste = if taste == :bitter { :tasty } else { :bitter }
-  now.released == was.released + entry.released
-    and now.born == was.born + entry.born
-    and now.killed == was.killed + entry.killed
-    and now.died_old == was.died_old + entry.died_old
-    and after.ledger(other) == before.ledger(other)
+  (was, now) = (before.books(taste), after.books(taste))
+  opposite: Taste = if taste == :bitter { :tasty } else { :bitter }
+  has_gained(was.total, now.total, entry)
+    and has_gained(was.of_cloud(cloud), now.of_cloud(cloud), entry)
+    and (every other: Int { other == cloud or now.of_cloud(other) == was.of_cloud(other) })
+    and identical(after.books(opposite), before.books(opposite))
 }
 
 pub fn Population.new<Body>() -> Population<Body> { Population {} }
 
-pub fn Population.ledger<Body>(self, taste: Taste) -> Ledger {
+fn Population.books<Body>(self, taste: Taste) -> read Books {
   if taste == :bitter { @bitter } else { @tasty }
 }
 
+pub fn Population.ledger<Body>(self, taste: Taste) -> Ledger { @books(taste).total }
+
+// Only the wild cloud has both tastes.
+pub fn Population.cloud_ledger<Body>(self, taste: Taste, cloud: Int) -> Ledger {
+  claim result.balance() == @butterflies.count(one => one.cloud == cloud and one.taste == taste)
+
+  @books(taste).of_cloud(cloud)
+}
+
 pub fn Population.alive<Body>(self, taste: Taste) -> Int {
-  claim result == balance(@ledger(taste))
+  claim result == @ledger(taste).balance()
 
   @butterflies.count(one => one.taste == taste)
 }
@@ -72,13 +85,14 @@ pub fn Population.release<Body>(
   cloud: Int,
   take body: Body,
 ) {
-  claim is_booked(old self, self, taste, Ledger { released: 1 })
+  claim is_booked(old self, self, taste, cloud, Ledger { released: 1 })
   spec new = Butterfly { id: old @next_id, taste, wings, cloud, body: old body }
   claim identical(@butterflies, old @butterflies + [new]) and @next_id == old @next_id + 1
 
   @butterflies.push(Butterfly { id: @next_id, taste, wings, cloud, body })
   @next_id += 1
-  if taste == :bitter { @bitter.released += 1 } else { @tasty.released += 1 }
+  edit accounts = if taste == :bitter { @bitter } else { @tasty }
+  accounts.enter(cloud, Ledger { released: 1 })
 }
 
 pub data Mutation { pane: Pane, pigment: Pigment }
@@ -92,7 +106,7 @@ pub spec fn takes_after<Body>(child: Butterfly<Body>, parent: Butterfly<Body>) -
 pub fn Population.breed<Body>(edit self, parent: Size, mutation: Mutation?, take body: Body) {
   require parent < @butterflies.size
   spec mother = old @butterflies[parent]
-  claim is_booked(old self, self, mother.taste, Ledger { born: 1 })
+  claim is_booked(old self, self, mother.taste, mother.cloud, Ledger { born: 1 })
   claim @butterflies.last() is some(child)
     and identical(@butterflies, old @butterflies + [child])
     and child.id == old @next_id
@@ -105,7 +119,8 @@ pub fn Population.breed<Body>(edit self, parent: Size, mutation: Mutation?, take
   if mutation is some(change) { wings = wings.repainted(change.pane, change.pigment) }
   @butterflies.push(Butterfly { id: @next_id, taste, wings, cloud, body })
   @next_id += 1
-  if taste == :bitter { @bitter.born += 1 } else { @tasty.born += 1 }
+  edit accounts = if taste == :bitter { @bitter } else { @tasty }
+  accounts.enter(cloud, Ledger { born: 1 })
 }
 
 // The butterfly at this index has gone, and all the others are just as they were.
@@ -122,12 +137,13 @@ spec fn has_lost_only<Body>(
 pub fn Population.die_of_age<Body>(edit self, index: Size) {
   require index < @butterflies.size
   spec dead = old @butterflies[index]
-  claim is_booked(old self, self, dead.taste, Ledger { died_old: 1 })
+  claim is_booked(old self, self, dead.taste, dead.cloud, Ledger { died_old: 1 })
   claim every one in @butterflies { one.id != dead.id }
   claim has_lost_only(old self, self, index)
 
-  taste = @butterflies.remove(index).taste
-  if taste == :bitter { @bitter.died_old += 1 } else { @tasty.died_old += 1 }
+  Butterfly { taste, cloud, .. } = @butterflies.remove(index)
+  edit accounts = if taste == :bitter { @bitter } else { @tasty }
+  accounts.enter(cloud, Ledger { died_old: 1 })
 }
 
 // A bird learns the true taste of what it bites. It swallows a tasty butterfly and spits out a
@@ -142,7 +158,10 @@ pub fn Population.bite<Body>(
   spec prey = old @butterflies[index]
   spec survives = prey.taste == :bitter and is_gentle
   claim has_learned(old mind, mind, Meal { wings: prey.wings, taste: prey.taste })
-  claim is_booked(old self, self, prey.taste, Ledger { killed: if survives { 0 } else { 1 } })
+  claim is_booked(old self, self, prey.taste, prey.cloud, Ledger {
+    killed: if survives { 0 } else { 1 },
+  })
+
   claim result == not survives
   claim survives == any one in @butterflies { one.id == prey.id }
   claim if survives { identical(self, old self) } else { has_lost_only(old self, self, index) }
@@ -150,14 +169,15 @@ pub fn Population.bite<Body>(
   taste = @butterflies[index].taste
   mind.learn(Meal { wings: @butterflies[index].wings, taste })
   if taste == :bitter and is_gentle { return false }
-  _ = @butterflies.remove(index)
-  if taste == :bitter { @bitter.killed += 1 } else { @tasty.killed += 1 }
+  cloud = @butterflies.remove(index).cloud
+  edit accounts = if taste == :bitter { @bitter } else { @tasty }
+  accounts.enter(cloud, Ledger { killed: 1 })
   true
 }
 
 // `move` isn't told a butterfly's taste, so the way that one flies can't give it away.
 pub fn Population.move_each<Body>(edit self, move: fn(Wings, edit Body)) {
-  claim is_booked(old self, self, :bitter, Ledger {})
+  claim identical(@bitter, old @bitter) and identical(@tasty, old @tasty)
   claim @butterflies.size == old @butterflies.size and @next_id == old @next_id
   claim every index, one in @butterflies { is_same_butterfly((old @butterflies)[index], one) }
 

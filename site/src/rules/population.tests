@@ -34,3 +34,23 @@ test "a mutant belongs to its parent's cloud, and has one new pane" {
   child = population.butterflies[3]
   expect child.cloud == 1 and child.wings == amber.repainted(5, :jade)
 }
+
+test "two clouds in one pattern keep their own books, which a bite that's survived doesn't change" {
+  var population = Population<Int>(), mind = Mind()
+  for cloud in [1, 2] {
+    for _ in 0..40 { population.release(:bitter, amber, cloud, 0) }
+  }
+
+  for _ in 0..25 { population.breed(0, none, 0) }
+  for _ in 0..7 { population.breed(40, none, 0) }
+  for index in [0, 40] { population.bite(index, edit mind, true) }
+  for _ in 0..3 { population.bite(40, edit mind, false) }
+  for _ in 0..30 { population.bite(0, edit mind, false) }
+  for _ in 0..5 { population.die_of_age(0) }
+
+  first = population.cloud_ledger(:bitter, 1)
+  expect first == Ledger { released: 40, born: 25, killed: 30, died_old: 5 }
+  expect first.balance() == 30 and population.butterflies.count(one => one.cloud == 1) == 30
+  expect population.cloud_ledger(:bitter, 2) == Ledger { released: 40, born: 7, killed: 3 }
+  expect population.ledger(:bitter) == Ledger { released: 80, born: 32, killed: 33, died_old: 5 }
+}
