@@ -5,6 +5,14 @@ pub fn run_for(edit valley: Valley, seconds: Int) {
   for _ in 0..seconds * clock.ticks_a_second { valley.step() }
 }
 
+// Makes the butterflies in these wings die of age after this many more ticks.
+pub fn set_ticks_left(edit valley: Valley, wings: Wings, ticks: Int) {
+  valley.population.move_each((worn, edit body) => if worn == wings { body.lifespan = body.age + ticks })
+}
+
+// A valley with no birds and no butterflies yet, where a test decides who dies and when.
+pub fn sanctuary() -> Valley { Valley { ..Valley.empty(1), birds: [] } }
+
 // A control for experiments: any bird that has just eaten an impostor in wings like these remembers
 // it as bitter, so their bluff can never wear thin.
 pub fn keep_birds_fooled(edit valley: Valley, wings: Wings) {

@@ -34,9 +34,7 @@ pub fn set_pace(chosen: Pace) {
 
 pub fn release(taste: Taste, wings: Wings, at: Vec2) -> Bool {
   if not @valley.release(taste, wings, at) { return false }
-
-  // If the valley is paused, no tick will come to count the newcomers.
-  @survey.review_fashions(@valley)
+  @survey.notice_release(@valley)
   true
 }
 

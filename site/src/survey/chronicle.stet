@@ -1,6 +1,7 @@
 // Notices the turns in the valley's story, and puts them in words.
 import ../life/valley { Cloud, Valley }
 import ./fashions { Fashion }
+import ./stories { Stories }
 
 // The gap between these percentages keeps a wavering fashion out of the news.
 const respected_from = 72
@@ -10,11 +11,11 @@ type Standing = unknown | respected | exposed
 
 data Note { name: Text, standing: Standing }
 
-// `notes` are kept by fashion id, and `living_clouds` are the viewer's that still have descendants.
+// `notes` are kept by fashion id, and `mourned` has the ids of the clouds whose end has been told.
 pub type Chronicle {
   notes: Map<Int, Note> = Map(),
   clouds_seen: Size = 0,
-  living_clouds: List<Cloud> = [],
+  mourned: Set<Int> = Set(),
 }
 
 pub fn Chronicle.new() -> Chronicle { Chronicle {} }
@@ -54,25 +55,20 @@ fn standing(fashion: Fashion) -> Standing? {
 }
 
 // Which clouds have come or gone since the last call.
-pub fn Chronicle.cloud_news(edit self, valley: Valley) -> List<Text> {
+pub fn Chronicle.cloud_news(edit self, valley: Valley, stories: Stories) -> List<Text> {
   var news = List<Text>()
   for cloud in valley.clouds[@clouds_seen..] {
-    if cloud.is_viewers { @living_clouds.push(cloud) } else { news.push(arrival(cloud)) }
+    if not cloud.is_viewers { news.push(arrival(cloud)) }
   }
 
   @clouds_seen = valley.clouds.size
-  for cloud in @living_clouds {
-    if not lives_on(cloud, valley) {
-      news.push("Your cloud from day {cloud.time.day()} has died out.")
-    }
+  for story in stories.all {
+    if story.alive() > 0 or @mourned.has(story.cloud.id) { continue }
+    @mourned.add(story.cloud.id)
+    news.push("Your cloud from day {story.cloud.time.day()} has died out, after {story.days()}.")
   }
 
-  @living_clouds.retain(cloud => lives_on(cloud, valley))
   news
-}
-
-fn lives_on(cloud: Cloud, valley: Valley) -> Bool {
-  valley.population.butterflies.any(one => one.cloud == cloud.id)
 }
 
 fn arrival(cloud: Cloud) -> Text {

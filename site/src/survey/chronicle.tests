@@ -27,13 +27,14 @@ test "a fashion's exposure, recovery and end are each told once" {
 }
 
 test "the end of the viewer's hopeless cloud is told, and so is the coming of the wind's" {
-  var valley = Valley(1), chronicle = Chronicle(), told = List<Text>()
+  var valley = Valley(1), chronicle = Chronicle(), tales = Stories(), told = List<Text>()
   expect valley.release(:tasty, Wings.plain(:chalk), vec2(100, 75))
   for _ in 0..4 * clock.ticks_a_day {
     valley.step()
-    told += chronicle.cloud_news(valley)
+    tales.follow(valley)
+    told += chronicle.cloud_news(valley, tales)
   }
 
   expect told.sorted()
-    == ["The wind has brought 16 impostors.", "Your cloud from day 1 has died out."]
+    == ["The wind has brought 16 impostors.", "Your cloud from day 1 has died out, after 0.5 days."]
 }

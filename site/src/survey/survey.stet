@@ -4,6 +4,7 @@ import ../life/valley { Valley }
 import ./chronicle { Chronicle }
 import ./fashions { Fashions }
 import ./patchwork { Patchwork }
+import ./stories { Stories }
 
 // There are six counts a day, and those of the last thirty days are kept.
 const ticks_between_counts = ticks_a_day / 6
@@ -15,6 +16,7 @@ pub type Survey {
   pub readonly history: List<Headcount>,
   pub readonly fashions: Fashions,
   pub readonly patchwork: Patchwork,
+  pub readonly stories: Stories = Stories(),
   chronicle: Chronicle = Chronicle(),
 }
 
@@ -30,17 +32,24 @@ pub fn Survey.new(valley: Valley) -> Survey {
 // Call this after each of the valley's ticks. It returns any news.
 pub fn Survey.follow(edit self, valley: Valley) -> List<Text> {
   @patchwork.follow(valley, @fashions)
+  @stories.follow(valley)
   if valley.time.tick % ticks_between_counts == 0 { @history.push(count_heads(valley)) }
   if @history.size > kept_counts { _ = @history.remove(0) }
   if valley.time.tick % ticks_a_second != 0 { return [] }
 
   @review_fashions(valley)
   fashion_news = @chronicle.fashion_news(@fashions.current)
-  fashion_news + @chronicle.cloud_news(valley)
+  fashion_news + @chronicle.cloud_news(valley, @stories)
+}
+
+// If the valley is paused, no tick will come to count the newcomers.
+pub fn Survey.notice_release(edit self, valley: Valley) {
+  @review_fashions(valley)
+  @stories.follow(valley)
 }
 
 // A fashion that ends takes its ground with it, so that the next in its slot starts with none.
-pub fn Survey.review_fashions(edit self, valley: Valley) {
+fn Survey.review_fashions(edit self, valley: Valley) {
   before = copy @fashions.current
   @fashions.review(valley)
   for was in before {

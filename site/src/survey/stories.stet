@@ -1,0 +1,92 @@
+// What has become of each of the viewer's clouds, counting all its descendants.
+import ../life/clock { ticks_a_day }
+import ../life/valley { Cloud, Valley }
+import ../rules/books { Ledger }
+import ../rules/wings { Wings, difference }
+import ./curve { Curve }
+
+// `ticks` is how long the cloud has lasted, and `commonest` is the wings that most of it wears.
+pub type Story {
+  pub readonly cloud: Cloud,
+  pub readonly books: Ledger,
+  pub readonly peak: Int,
+  pub readonly curve: Curve = Curve(),
+  pub readonly ticks: Int = 0,
+  pub readonly commonest: Wings,
+}
+
+fn Story.new(cloud: Cloud) -> Story {
+  (size, wings) = (cloud.flock.size, cloud.flock.wings)
+  var story = Story { cloud, books: Ledger { released: size }, peak: size, commonest: wings }
+  story.curve.add(0, size)
+  story
+}
+
+pub fn Story.alive(self) -> Int { @books.balance() }
+
+// How long it has lasted, as in "2.3 days".
+pub fn Story.days(self) -> Text {
+  tenths = tenths_of_days(@ticks)
+  "{tenths / 10}.{tenths % 10} days"
+}
+
+fn tenths_of_days(ticks: Int) -> Int {
+  // A tenth of a day is 3.6 seconds, or 108 ticks.
+  claim if ticks >= 0 { result * 108 <= ticks < (result + 1) * 108 }
+
+  ticks * 10 / ticks_a_day
+}
+
+fn Story.follow(edit self, valley: Valley) {
+  // A story ends with its cloud's last death.
+  claim if old @alive() == 0 { identical(self, old self) }
+  claim identical(@cloud, old @cloud)
+
+  // Until then it has the cloud's own books, and they give the number that are really alive.
+  claim if old @alive() != 0 {
+    @books == valley.population.cloud_ledger(@cloud.flock.taste, @cloud.id)
+      and @alive() == valley.population.butterflies.count(
+        one => one.cloud == @cloud.id and one.taste == @cloud.flock.taste
+      )
+      and @peak == max(old @peak, @alive())
+      and @ticks == valley.time.tick - @cloud.time.tick
+  }
+
+  if @alive() == 0 { return }
+  was = replace(edit @books, valley.population.cloud_ledger(@cloud.flock.taste, @cloud.id))
+  @peak = max(@peak, @alive())
+  @ticks = valley.time.tick - @cloud.time.tick
+  @curve.add(@ticks, @alive())
+  if @books == was { return }
+
+  worn = valley.population.butterflies.filter_map(one => if one.cloud == @cloud.id {
+    one.wings
+  } else {
+    none
+  })
+
+  if commonest(worn, @cloud.flock.wings) is some(wings) { @commonest = wings }
+}
+
+// A tie goes to the wings nearer the painting, and then to those that come first. A cloud's
+// butterflies run from the oldest to the youngest.
+fn commonest(worn: [Wings], painting: Wings) -> Wings? {
+  var wearers = Map<Wings, Int>()
+  for wings in worn { wearers.get_or_insert(wings, 0) += 1 }
+  wearers.keys().min_by(wings => (-wearers[wings], difference(wings, painting)))
+}
+
+// The stories are in the order of their releases.
+pub type Stories { pub readonly all: List<Story> = [], clouds_seen: Size = 0 }
+
+pub fn Stories.new() -> Stories { Stories {} }
+
+// Call this after each tick and each release.
+pub fn Stories.follow(edit self, valley: Valley) {
+  for cloud in valley.clouds[@clouds_seen..] {
+    if cloud.is_viewers { @all.push(Story(cloud)) }
+  }
+
+  @clouds_seen = valley.clouds.size
+  for edit story in @all { story.follow(valley) }
+}

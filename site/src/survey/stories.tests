@@ -1,0 +1,112 @@
+import shading { vec2 }
+import ../life/clock { ticks_a_second }
+import ../life/founders
+import ../life/valley { sanctuary, set_ticks_left }
+import ./survey { Survey }
+
+const amber = Wings.plain(:amber)
+const one_off = amber.repainted(0, :jade)
+const other_one_off = amber.repainted(1, :jade)
+const two_off = one_off.repainted(1, :jade)
+
+test tenths_of_days {
+  0    => 0
+  107  => 0
+  108  => 1
+  1079 => 9
+  2520 => 23
+}
+
+test "the commonest wings are the most worn, then the nearer the painting, then the first" {
+  crowd = List.filled(5, amber) + List.filled(7, two_off) + List.filled(7, one_off)
+  expect commonest(crowd, amber) == one_off
+  expect commonest(crowd + [two_off], amber) == two_off
+  expect commonest([other_one_off, one_off, one_off, other_one_off], amber) == other_one_off
+  expect commonest([], amber) is none
+}
+
+test "a story stops at its cloud's last death, and the news gives the same days" {
+  var valley = sanctuary(), findings = Survey(valley), news = List<Text>()
+  while valley.time.tick < 9 * ticks_a_second { valley.step() }
+  expect valley.release(:tasty, amber, vec2(100, 75))
+  findings.notice_release(valley)
+  while valley.time.tick < (2 * 36 + 21) * ticks_a_second {
+    expect findings.stories.all[0].alive() > 0
+    if valley.time.tick == (2 * 36 + 21) * ticks_a_second - 1 {
+      for one in copy valley.population.butterflies { set_ticks_left(edit valley, one.wings, 1) }
+    }
+
+    valley.step()
+    news += findings.follow(valley)
+  }
+
+  ended = copy findings.stories.all[0]
+  expect ended.alive() == 0 and ended.days() == "2.3 days" and ended.peak > 40
+  for _ in 0..10 * ticks_a_day {
+    valley.step()
+    news += findings.follow(valley)
+  }
+
+  expect findings.stories.all == [ended]
+  expect news.filter(line => line.starts_with("Your"))
+    == ["Your cloud from day 1 has died out, after 2.3 days."]
+}
+
+// The ticket's rule, by counting every pair and asking each butterfly its age.
+fn plain_commonest(valley: Valley, cloud: Cloud) -> Wings? {
+  living = valley.population.butterflies.filter(one => one.cloud == cloud.id)
+  living
+    .sorted_by(
+      one => (
+        -living.count(other => other.wings == one.wings),
+        difference(one.wings, cloud.flock.wings),
+        -one.body.age,
+      )
+    )
+    .first()?.wings
+}
+
+test "at every tick, each story agrees with a plain watch on its butterflies" {
+  set_time_limit(5m)
+  var valley = Valley(each(1, 2, 3)), tales = Stories()
+  home = valley.population.butterflies.first_where(one => one.wings == founders.morpho)?.body.at
+    else panic("no morpho")
+  rough = founders.morpho.repainted(0, :ruby).repainted(1, :ruby).repainted(2, :ruby)
+  expect valley.release(:tasty, rough, home) and valley.release(:bitter, amber, home)
+
+  var counts: List<List<Int>> = [[40], [40]], last_wings: List<Wings> = [rough, amber]
+  for _ in 0..6 * ticks_a_day {
+    valley.step()
+    tales.follow(valley)
+    expect tales.all.map(story => story.cloud.id) == [1, 2]
+    for index, story in tales.all {
+      alive = valley.population.butterflies.count(one => one.cloud == story.cloud.id)
+      if counts[index].last() != 0 { counts[index].push(alive) }
+      if plain_commonest(valley, story.cloud) is some(wings) { last_wings[index] = wings }
+      expect story.alive() == alive and story.ticks == counts[index].size - 1
+      expect story.peak == counts[index].max() and story.peak == story.curve.points.max()
+      expect story.commonest == last_wings[index]
+    }
+  }
+
+  expect tales.all[0].alive() == 0
+}
+
+test "a dead cloud keeps the last wings that it had, though they aren't the painting" {
+  var valley = sanctuary(), tales = Stories()
+  expect valley.release(:tasty, amber, vec2(100, 75))
+  while valley.time.day() == 1 { valley.step() }
+  mutant = copy valley.population.butterflies.first_where(one => one.wings != amber)?.wings
+    else panic("no child is a mutant")
+  for one in copy valley.population.butterflies {
+    set_ticks_left(edit valley, one.wings, if one.wings == mutant { 3 } else { 2 })
+  }
+
+  for expected in [amber, mutant, mutant, mutant] {
+    valley.step()
+    tales.follow(valley)
+    expect tales.all[0].commonest == expected
+  }
+
+  expect tales.all[0].alive() == 0
+}
