@@ -82,7 +82,7 @@ aside > .notebook { flex: 1 0 auto; }
 .entries { margin: 0 -6px; padding: 0; list-style: none; }
 .entries li { margin: 0; }
 .entry { display: flex; align-items: center; gap: 10px; width: 100%; padding: 4px 6px; border-radius: 10px; line-height: 1.25; }
-.entry:is(:hover, [aria-pressed="true"]) { background: #ffffff14; }
+.entry:is(:hover, [aria-expanded="true"]) { background: #ffffff14; }
 .entry small { color: var(--muted-foreground); font-size: 12px; }
 .entry .words { display: grid; flex: 1; gap: 2px; }
 .entry .figure { display: grid; width: 44px; text-align: right; font-variant-numeric: tabular-nums; }
@@ -90,6 +90,18 @@ aside > .notebook { flex: 1 0 auto; }
 .shares span { border-radius: 2px; background: currentColor; }
 .history { display: block; width: 100%; margin: 6px 0; }
 .history path { fill: currentColor; fill-opacity: 0.15; stroke: currentColor; stroke-width: 1.5; stroke-linejoin: round; }
+
+.story { display: grid; gap: 6px; margin: 0 0 6px; padding: 8px 6px; border-bottom: 1px solid var(--border); font-size: 13px; font-variant-numeric: tabular-nums; }
+.story :is(p, .history) { margin: 0; }
+.story small { color: var(--muted-foreground); font-size: 12px; line-height: 1.15; }
+.story .history { border-bottom: 1px solid var(--input); }
+.books { display: flex; align-items: baseline; justify-content: space-between; gap: 2px; }
+.books span { display: grid; flex: 1; text-align: center; }
+.books strong { font-size: 15px; }
+.likeness { display: grid; grid-template-columns: 1fr auto 1fr; align-items: center; }
+.likeness button { display: grid; justify-items: center; gap: 3px; padding: 4px 0; border-radius: 10px; text-align: center; }
+.likeness button:hover { background: #ffffff14; }
+.likeness .specimen { width: 72px; height: 60px; }
 
 .bird-card { top: 10px; right: 10px; display: grid; gap: 6px; width: 290px; max-height: calc(100% - 60px); overflow-y: auto; padding: 6px 12px 12px; font-size: 13px; }
 .bird-card header { display: flex; align-items: center; justify-content: space-between; }

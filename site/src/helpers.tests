@@ -5,11 +5,12 @@ import test_tabs { BrowserTab, TestColor, css, open_blank_tab, wait }
 import ./life/clock
 import ./life/valley { Valley }
 import ./picture/lens { Lens, closest_zoom }
+import ./survey/stories { Stories }
 
-pub data Viewer { tab: BrowserTab, canvas: Vec2, twin: Valley, lens: Lens = Lens() }
+pub data Viewer { tab: BrowserTab, canvas: Vec2, twin: Valley, stories: Stories = Stories(), lens: Lens = Lens() }
 
 // Opens the page, paused. Drawing is slow without a real GPU, so it's off except in `look`.
-pub fn Viewer.new(on_phone: Bool = false) -> Viewer {
+pub fn Viewer.new(on_phone: Bool = false, seed: u32 = 1) -> Viewer {
   tab = open_blank_tab()
   tab.add_gpu()
   if on_phone {
@@ -21,11 +22,11 @@ pub fn Viewer.new(on_phone: Bool = false) -> Viewer {
 
   tab.set_gpu_drawing(false)
   tab.set_frame_rate(10)
-  tab.visit("/?seed=1")
+  tab.visit("/?seed={seed}")
   tab.click("Pause")
   wait(300ms)
   box = tab.bounding_box(css("canvas"))
-  Viewer { tab, canvas: vec2(F32(box.width), F32(box.height)), twin: Valley(1) }
+  Viewer { tab, canvas: vec2(F32(box.width), F32(box.height)), twin: Valley(seed) }
 }
 
 // Lets about this much of the valley's time pass, and brings the twin up to the page's clock.
@@ -34,7 +35,10 @@ pub fn Viewer.play(edit self, time: Duration) {
   wait(time / 5)
   @tab.click("Pause")
   tick = @shown_tick() else panic("the page shows no time")
-  while @twin.time.tick < tick { @twin.step() }
+  while @twin.time.tick < tick {
+    @twin.step()
+    @stories.follow(@twin)
+  }
 }
 
 pub fn Viewer.shown_tick(self) -> Int? {

@@ -27,8 +27,9 @@ const first_impostors = [0, 0, 70, 25, 0, 6]
 // A bite is kept for this long, so that it can be shown.
 pub const bite_ticks = 45
 
-// A flock that was released, by the viewer or by the wind.
-pub data Cloud { key id: Int, flock: Flock, time: Time, is_viewers: Bool }
+// A flock that was released, by the viewer or by the wind. `risk` is how risky its wings looked
+// there and then.
+pub data Cloud { key id: Int, flock: Flock, time: Time, risk: Int, is_viewers: Bool }
 
 pub const cloud_size = 40
 
@@ -98,13 +99,17 @@ pub fn Valley.release(edit self, taste: Taste, wings: Wings, at: Vec2) -> Bool {
       and cloud.is_viewers
       and (cloud.flock.taste, cloud.flock.wings) == (taste, wings)
       and cloud.flock.size == 40
+      and cloud.time == @time
+      and cloud.risk == old @local_risk(wings, at)
       and has_joined(old @population, @population, cloud, 40)
   }
 
   claim identical(@birds, old @birds)
 
   if @population.butterflies.size + cloud_size > most_butterflies { return false }
-  @add_cloud(Flock { taste, wings, at: land.inside(at, 3), size: cloud_size }, true)
+
+  // The risk is the one that the viewer was shown, though a cloud can't come down in the forest.
+  @add_cloud(Flock { taste, wings, at: land.inside(at, 3), size: cloud_size }, @local_risk(wings, at), true)
   true
 }
 
@@ -131,13 +136,13 @@ spec fn has_joined(
     }
 }
 
-fn Valley.add_cloud(edit self, flock: Flock, is_viewers: Bool) {
-  spec cloud = Cloud { id: old @clouds.size + 1, flock, time: old @time, is_viewers }
+fn Valley.add_cloud(edit self, flock: Flock, risk: Int, is_viewers: Bool) {
+  spec cloud = Cloud { id: old @clouds.size + 1, flock, time: old @time, risk, is_viewers }
   claim identical(@clouds, old @clouds + [cloud])
   claim has_joined(old @population, @population, cloud, flock.size)
 
   id = @clouds.size + 1
-  @clouds.push(Cloud { id, flock, time: @time, is_viewers })
+  @clouds.push(Cloud { id, flock, time: @time, risk, is_viewers })
   for released in 0..flock.size {
     invariant has_joined(old @population, @population, cloud, released)
 
@@ -246,7 +251,7 @@ fn Valley.admit_migrants(edit self) {
     else => none
   }
 
-  if arriving is some(flock) { @add_cloud(flock, false) }
+  if arriving is some(flock) { @add_cloud(flock, @local_risk(flock.wings, flock.at), false) }
 }
 
 fn Valley.let_butterflies_fly(edit self) {

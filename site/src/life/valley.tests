@@ -338,7 +338,7 @@ test "a copy with eight wrong panes is gone within two days" {
 
 test "a butterfly that's eaten in the moment that it would have died of age is counted once" {
   var valley = Valley.empty(1)
-  valley.add_cloud(Flock { taste: :tasty, wings: founders.tiger, at: land.size / 2, size: 1 }, true)
+  valley.add_cloud(Flock { taste: :tasty, wings: founders.tiger, at: land.size / 2, size: 1 }, 0, true)
   var rehearsal = copy valley
   while rehearsal.bites.is_empty() { rehearsal.step() }
 

@@ -3,6 +3,7 @@ import fields
 import extra/data_table
 import ../rules/mind { Taste }
 import ../survey/survey { Headcount }
+import ./chart
 import ./game
 
 data Entry { label: Text, bitter: Int, tasty: Int }
@@ -58,17 +59,10 @@ pub view Census() {
   <data_table.Table table={@table} label="Census" cards={false}/>
 }
 
-// The path closes outside the chart, so that only its top edge is outlined.
+// Both tastes are drawn to one scale.
 fn area_under(history: [Headcount], taste: Taste) -> Text {
   peak = history.map(count => max(count.bitter, count.tasty)).max() else 0
-  var path = "M-9 80"
-  for index, count in history {
-    y = 69.0 - F64(if taste == :bitter { count.bitter } else { count.tasty }) * 64.0 / F64(peak + 1)
-    if index == 0 { path.add("V{y.to_fixed(1)}") }
-    path.add("L{index * 300 / max(history.size - 1, 1)} {y.to_fixed(1)}")
-  }
-
-  path + "H309V80Z"
+  chart.area_under(history.map(count => if taste == :bitter { count.bitter } else { count.tasty }), peak)
 }
 
 expect area_under([Headcount { bitter: 127, tasty: 0 }, Headcount { bitter: 9, tasty: 64 }], :tasty)

@@ -1,12 +1,13 @@
 // The naturalist's notebook: the fashions, the viewer's clouds and the census.
 import widgets/tabs
-import ../life/valley { Cloud, Valley }
 import ../survey/fashions { Fashion }
+import ../survey/stories { Story }
 import ./census { Census }
 import ./easel
 import ./game
 import ./hand
 import ./specimen { Specimen }
+import ./story { CloudStory }
 
 table Chapter | title: Str {
   fashions    | "Fashions"
@@ -77,13 +78,12 @@ view FashionEntry(fashion: Fashion, largest: Int) {
   </button>
 }
 
-// The latest comes first.
-fn listed_clouds(valley: Valley) -> List<Cloud> {
-  living = Set.of(valley.population.butterflies.map(one => one.cloud))
-  var listed = List<Cloud>()
-  for cloud in reverse valley.clouds {
-    if cloud.is_viewers and (listed.size < recent_clouds or living.has(cloud.id)) {
-      listed.push(cloud)
+// The latest comes first. A story that's being read stays, though its cloud dies.
+fn listed_clouds(all: [Story], marked: Int?) -> List<Story> {
+  var listed = List<Story>()
+  for story in reverse all {
+    if listed.size < recent_clouds or story.alive() > 0 or story.cloud.id == marked {
+      listed.push(story)
     }
   }
 
@@ -91,32 +91,39 @@ fn listed_clouds(valley: Valley) -> List<Cloud> {
 }
 
 view CloudList() {
-  live clouds = listed_clouds(game.valley)
+  live listed = listed_clouds(game.survey.stories.all, hand.marked_cloud)
 
-  if @clouds.is_empty() {
+  if @listed.is_empty() {
     <p class="muted">"Tap the valley to release your first cloud."</p>
   }
   <ul class="entries">
-    for cloud in @clouds {
-      <li><CloudEntry cloud={cloud}/></li>
+    for story in @listed key story.cloud.id {
+      <li id="cloud-{story.cloud.id}">
+        <CloudEntry story={story}/>
+        if hand.marked_cloud == story.cloud.id { <CloudStory story={story}/> }
+      </li>
     }
   </ul>
 }
 
-view CloudEntry(cloud: Cloud) {
-  live alive = game.valley.population.butterflies.count(one => one.cloud == cloud.id)
+view CloudEntry(story: Story) {
+  cloud = story.cloud
 
   <button
     class="plain entry"
-    aria-pressed={hand.marked_cloud == cloud.id}
-    data-tip="Ring them and their descendants"
-    on.click={hand.toggle_mark(cloud.id)}
+    aria-expanded={hand.marked_cloud == cloud.id}
+    data-tip="Ring them, and read their story"
+    on.click={
+      hand.toggle_mark(cloud.id)
+      await next_draw()
+      Window.scroll_into_view("cloud-{cloud.id}")
+    }
   >
     <Specimen wings={cloud.flock.wings}/>
     <span class="words">
       <strong class={cloud.flock.taste.name}>"{cloud.flock.size} {cloud.flock.taste.name}"</strong>
       <small>"released on day {cloud.time.day()}"</small>
     </span>
-    <span class="figure"><strong>"{@alive}"</strong><small>"alive"</small></span>
+    <span class="figure"><strong>"{story.alive()}"</strong><small>"alive"</small></span>
   </button>
 }

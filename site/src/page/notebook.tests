@@ -4,7 +4,9 @@ import ../rules/mind { Taste }
 import ../rules/wings { Wings }
 import ../helpers { Viewer }
 import ../life/founders
+import ../life/valley { Valley }
 import ../survey/fashions { Fashions }
+import ../survey/stories { Stories }
 
 with test_tabs
 
@@ -98,15 +100,21 @@ test "after every release that there's room for, the chapters account for every 
 
 test "of clouds that have died out, only the latest twelve are listed, and never the wind's" {
   set_time_limit(3m)
-  var valley = Valley(1)
+  var valley = Valley(1), tales = Stories()
   expect valley.release(:bitter, founders.tiger, vec2(100, 75))
   for _ in 0..13 {
     expect valley.release(:tasty, Wings.plain(:chalk), vec2(100, 75))
     doomed = valley.clouds.size
-    while valley.population.butterflies.any(one => one.cloud == doomed) { valley.step() }
+    while valley.population.butterflies.any(one => one.cloud == doomed) {
+      valley.step()
+      tales.follow(valley)
+    }
   }
 
-  listed = listed_clouds(valley)
-  expect listed.map(cloud => cloud.flock.wings)
+  listed = listed_clouds(tales.all, none)
+  expect listed.map(story => story.cloud.flock.wings)
     == List.filled(12, Wings.plain(:chalk)) + [founders.tiger]
+
+  // The thirteenth stays while its story is open.
+  expect listed_clouds(tales.all, 2).size == 14
 }
