@@ -86,6 +86,8 @@ aside > .notebook { flex: 1 0 auto; }
 .entry small { color: var(--muted-foreground); font-size: 12px; }
 .entry .words { display: grid; flex: 1; gap: 2px; }
 .entry .figure { display: grid; width: 44px; text-align: right; font-variant-numeric: tabular-nums; }
+.entry .lasted { display: grid; justify-items: end; white-space: nowrap; font-variant-numeric: tabular-nums; }
+.entry .record { display: flex; align-items: center; gap: 3px; color: #f0b429; }
 .shares { display: flex; height: 4px; }
 .shares span { border-radius: 2px; background: currentColor; }
 .history { display: block; width: 100%; margin: 6px 0; }

@@ -1,7 +1,8 @@
 // The naturalist's notebook: the fashions, the viewer's clouds and the census.
+import icons { Icon }
 import widgets/tabs
 import ../survey/fashions { Fashion }
-import ../survey/stories { Story }
+import ../survey/stories { Stories, Story }
 import ./census { Census }
 import ./easel
 import ./game
@@ -15,7 +16,7 @@ table Chapter | title: Str {
   census      | "Census"
 }
 
-// A cloud that has died out is only listed while it's among this many of the latest.
+// A cloud that has died out is listed while it's among this many of the latest.
 const recent_clouds = 12
 
 pub view Notebook() {
@@ -78,20 +79,21 @@ view FashionEntry(fashion: Fashion, largest: Int) {
   </button>
 }
 
-// The latest comes first. A story that's being read stays, though its cloud dies.
-fn listed_clouds(all: [Story], marked: Int?) -> List<Story> {
+// The latest comes first. The record always stays, and so does a story that's being read.
+fn listed_clouds(stories: Stories, marked: Int?) -> List<Story> {
+  record = stories.record()
   var listed = List<Story>()
-  for story in reverse all {
-    if listed.size < recent_clouds or story.alive() > 0 or story.cloud.id == marked {
-      listed.push(story)
-    }
+  for index, story in reverse stories.all {
+    is_kept = index == record or story.cloud.id == marked
+    if is_kept or story.alive() > 0 or listed.size < recent_clouds { listed.push(story) }
   }
 
   listed
 }
 
 view CloudList() {
-  live listed = listed_clouds(game.survey.stories.all, hand.marked_cloud)
+  live listed = listed_clouds(game.survey.stories, hand.marked_cloud)
+  live record = game.survey.stories.record().map(index => game.survey.stories.all[index].cloud.id)
 
   if @listed.is_empty() {
     <p class="muted">"Tap the valley to release your first cloud."</p>
@@ -99,14 +101,14 @@ view CloudList() {
   <ul class="entries">
     for story in @listed key story.cloud.id {
       <li id="cloud-{story.cloud.id}">
-        <CloudEntry story={story}/>
+        <CloudEntry story={story} is_record={@record == story.cloud.id}/>
         if hand.marked_cloud == story.cloud.id { <CloudStory story={story}/> }
       </li>
     }
   </ul>
 }
 
-view CloudEntry(story: Story) {
+view CloudEntry(story: Story, is_record: Bool) {
   cloud = story.cloud
 
   <button
@@ -123,6 +125,12 @@ view CloudEntry(story: Story) {
     <span class="words">
       <strong class={cloud.flock.taste.name}>"{cloud.flock.size} {cloud.flock.taste.name}"</strong>
       <small>"released on day {cloud.time.day()}"</small>
+    </span>
+    <span class="lasted">
+      <strong>{story.days()}</strong>
+      if is_record {
+        <small class="record"><Icon name={icons.trophy}/>"Record"</small>
+      }
     </span>
     <span class="figure"><strong>"{story.alive()}"</strong><small>"alive"</small></span>
   </button>

@@ -4,9 +4,8 @@ import ../rules/mind { Taste }
 import ../rules/wings { Wings }
 import ../helpers { Viewer }
 import ../life/founders
-import ../life/valley { Valley }
+import ../life/valley { Valley, set_ticks_left }
 import ../survey/fashions { Fashions }
-import ../survey/stories { Stories }
 
 with test_tabs
 
@@ -47,6 +46,8 @@ test "the viewer's clouds and the census show what really became of each release
   expect viewer.tab.texts(css(".entry .words > strong")) == ["40 bitter", "40 tasty"]
   expect viewer.tab.texts(css(".entry .figure strong"))
     == [2, 1].map(cloud => "{population.butterflies.count(one => one.cloud == cloud)}")
+
+  expect viewer.tab.texts(css(".entry .lasted")) == ["1.2 days", "1.2 days Record"]
 
   viewer.tab.click("Census")
   expect viewer.tab.bounding_boxes(css("td")).all(cell => cell.x + cell.width <= 340.0)
@@ -98,12 +99,13 @@ test "after every release that there's room for, the chapters account for every 
   }
 }
 
-test "of clouds that have died out, only the latest twelve are listed, and never the wind's" {
+test "of clouds that have died out, the latest twelve and the record are listed, but never the wind's" {
   set_time_limit(3m)
   var valley = Valley(1), tales = Stories()
   expect valley.release(:bitter, founders.tiger, vec2(100, 75))
-  for _ in 0..13 {
+  for round in 0..14 {
     expect valley.release(:tasty, Wings.plain(:chalk), vec2(100, 75))
+    if round > 0 { set_ticks_left(edit valley, Wings.plain(:chalk), 240) }
     doomed = valley.clouds.size
     while valley.population.butterflies.any(one => one.cloud == doomed) {
       valley.step()
@@ -111,10 +113,11 @@ test "of clouds that have died out, only the latest twelve are listed, and never
     }
   }
 
-  listed = listed_clouds(tales.all, none)
-  expect listed.map(story => story.cloud.flock.wings)
-    == List.filled(12, Wings.plain(:chalk)) + [founders.tiger]
+  ids = valley.clouds.filter(cloud => cloud.is_viewers).map(cloud => cloud.id)
+  expect ids.size < valley.clouds.size
+  latest = ids[3..].reversed()
+  expect listed_clouds(tales, none).map(story => story.cloud.id) == latest + [2, 1]
 
   // The thirteenth stays while its story is open.
-  expect listed_clouds(tales.all, 2).size == 14
+  expect listed_clouds(tales, ids[2]).map(story => story.cloud.id) == latest + [ids[2], 2, 1]
 }

@@ -90,3 +90,27 @@ pub fn Stories.follow(edit self, valley: Valley) {
   @clouds_seen = valley.clouds.size
   for edit story in @all { story.follow(valley) }
 }
+
+// The position of the longest-lasting tasty cloud, living or dead. A tie goes to the earlier.
+pub fn Stories.record(self) -> Size? {
+  claim is_record(result, @all)
+
+  var best: Size? = none
+  for index, story in @all {
+    invariant is_record(best, @all[..index])
+
+    is_matched = best is some(rival) and @all[rival].ticks >= story.ticks
+    if story.cloud.flock.taste == :tasty and not is_matched { best = index }
+  }
+
+  best
+}
+
+spec fn is_record(position: Size?, all: [Story]) -> Bool {
+  best = position else return every story in all { story.cloud.flock.taste == :bitter }
+  best < all.size and all[best].cloud.flock.taste == :tasty and every index, other in all {
+    if other.cloud.flock.taste == :tasty {
+      if index < best { other.ticks < all[best].ticks } else { other.ticks <= all[best].ticks }
+    }
+  }
+}

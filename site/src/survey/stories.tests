@@ -2,12 +2,20 @@ import shading { vec2 }
 import ../life/clock { ticks_a_second }
 import ../life/founders
 import ../life/valley { sanctuary, set_ticks_left }
+import ../rules/mind { Taste }
 import ./survey { Survey }
 
 const amber = Wings.plain(:amber)
 const one_off = amber.repainted(0, :jade)
 const other_one_off = amber.repainted(1, :jade)
 const two_off = one_off.repainted(1, :jade)
+
+// All who wear this cloud's wings will die at the next tick, unless they're born in it.
+fn end_cloud(edit valley: Valley, cloud: Int) {
+  for one in valley.population.butterflies.filter(one => one.cloud == cloud) {
+    set_ticks_left(edit valley, one.wings, 1)
+  }
+}
 
 test tenths_of_days {
   0    => 0
@@ -32,10 +40,7 @@ test "a story stops at its cloud's last death, and the news gives the same days"
   findings.notice_release(valley)
   while valley.time.tick < (2 * 36 + 21) * ticks_a_second {
     expect findings.stories.all[0].alive() > 0
-    if valley.time.tick == (2 * 36 + 21) * ticks_a_second - 1 {
-      for one in copy valley.population.butterflies { set_ticks_left(edit valley, one.wings, 1) }
-    }
-
+    if valley.time.tick == (2 * 36 + 21) * ticks_a_second - 1 { end_cloud(edit valley, 1) }
     valley.step()
     news += findings.follow(valley)
   }
@@ -109,4 +114,41 @@ test "a dead cloud keeps the last wings that it had, though they aren't the pain
   }
 
   expect tales.all[0].alive() == 0
+}
+
+// Releases a cloud, and watches it for this many ticks. If it's doomed, they all die at the last.
+fn watch_cloud(
+  edit valley: Valley,
+  edit tales: Stories,
+  taste: Taste,
+  ticks: Int,
+  is_doomed: Bool,
+) {
+  expect valley.release(taste, amber, vec2(100, 75))
+  tales.follow(valley)
+  cloud = valley.clouds.size
+  for tick in 1..=ticks {
+    if is_doomed and tick == ticks { end_cloud(edit valley, cloud) }
+    valley.step()
+    tales.follow(valley)
+  }
+}
+
+test "the record stands against shorter, equal and bitter clouds, until a tasty one outlasts it" {
+  set_time_limit(3m)
+  var valley = sanctuary(), tales = Stories()
+  expect tales.record() is none
+
+  // So that no cloud ends at dawn, when children hatch.
+  valley.step()
+  watch_cloud(edit valley, edit tales, :tasty, 4 * ticks_a_day, true)
+  for _ in 0..13 { watch_cloud(edit valley, edit tales, :tasty, 50, true) }
+  watch_cloud(edit valley, edit tales, :bitter, 9 * ticks_a_day, true)
+  watch_cloud(edit valley, edit tales, :tasty, 4 * ticks_a_day, false)
+  expect [0, 14, 15].map(index => tales.all[index].days()) == ["4.0 days", "9.0 days", "4.0 days"]
+  expect tales.record() == 0
+
+  valley.step()
+  tales.follow(valley)
+  expect tales.record() == 15 and tales.all[15].alive() > 0
 }
