@@ -30,6 +30,8 @@ aside h1 { margin-bottom: 4px; font-size: 22px; font-weight: 600; }
 aside > header { display: grid; grid-template-columns: 1fr auto; }
 aside > header > p { grid-column: 1 / -1; margin: 0; }
 
+.switches { display: grid; gap: 6px; }
+
 .guide { width: 36rem; }
 .guide :is(p, ul) { margin: 6px 0 16px; }
 
@@ -46,6 +48,12 @@ aside > header > p { grid-column: 1 / -1; margin: 0; }
 .time-bar { top: 10px; left: 10px; display: flex; align-items: center; gap: 10px; padding: 4px 4px 4px 12px; }
 .time-bar strong { min-width: 3.2em; font-variant-numeric: tabular-nums; }
 .time-bar progress { width: 56px; }
+
+.legend { bottom: 8px; left: 10px; display: grid; grid-template-columns: auto 1fr auto; align-items: center; gap: 0 6px; width: 176px; margin: 0; padding: 4px 10px; font-size: 12px; pointer-events: none; }
+.legend figcaption { grid-column: 1 / -1; margin: 0; color: inherit; font-size: inherit; text-align: center; }
+.legend svg { width: 100%; height: 10px; border-radius: 3px; }
+.nest-fears { position: absolute; inset: 0; overflow: hidden; pointer-events: none; will-change: transform; }
+.nest-fears span { position: absolute; translate: -50% 4px; padding: 0 4px; border-radius: 6px; background: #102724cc; font-size: 11px; line-height: 14px; font-variant-numeric: tabular-nums; }
 
 .toolbar { display: flex; align-items: center; gap: 4px 16px; height: 56px; padding: 6px 12px 6px 0; }
 .toolbar .segmented { flex: none; }

@@ -21,15 +21,18 @@ view Page() {
         </p>
       </header>
       <Easel/>
-      <label>
-        <input
-          type="checkbox"
-          role="switch"
-          checked={hand.shows_impostors}
-          on.change={hand.show_impostors(checked)}
+      <div class="switches">
+        <Switch
+          label="Show where your pattern is feared"
+          is_on={hand.shows_fear}
+          on.flip={hand.show_fear(value)}
         />
-        "Unmask the tasty ones"
-      </label>
+        <Switch
+          label="Unmask the tasty ones"
+          is_on={hand.shows_impostors}
+          on.flip={hand.show_impostors(value)}
+        />
+      </div>
       <Notebook/>
     </aside>
     <div class="field">
@@ -42,4 +45,11 @@ view Page() {
     <toasts.ToastList/>
     <tooltips.Tooltips/>
   </main>
+}
+
+view Switch(label: Str, is_on: Bool, on.flip: Bool) {
+  <label>
+    <input type="checkbox" role="switch" checked={is_on} on.change={on.flip(checked)}/>
+    {label}
+  </label>
 }

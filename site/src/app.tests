@@ -1,6 +1,6 @@
 import shading { Vec2, direction, vec2 }
 import test_tabs { BoundingBox, css, open_tab, wait }
-import ./helpers { Viewer, is_close }
+import ./helpers { Viewer, clearing_near, crowd_at, is_central, is_close }
 import ./life/founders
 import ./life/land
 import ./life/valley { Valley }
@@ -13,27 +13,6 @@ import ./rules/wings { Wings }
 import ./survey/fashions { Fashions }
 
 with test_tabs
-
-fn crowd_at(valley: Valley, at: Vec2, radius: F32) -> Int {
-  valley.population.butterflies.count(one => (one.body.at - at).length() < radius)
-    + valley.birds.count(bird => (bird.at - at).length() < radius + 4)
-}
-
-fn is_central(at: Vec2) -> Bool { land.depth_in_forest(at) < -15 }
-
-// The nearest place that has no creature, plant or water within three units of it.
-fn clearing_near(valley: Valley, center: Vec2) -> Vec2 {
-  spiral = List.filled_by(4000, k => center + direction(F32(k) * 2.4) * (F32(k).sqrt() * 0.6))
-  spiral.first_where(at => is_clear(valley, at)) else panic("there's no clearing")
-}
-
-fn is_clear(valley: Valley, at: Vec2) -> Bool {
-  crowd_at(valley, at, 4) == 0
-    and land.distance_to_water(at) > 4
-    and valley.land.flowers.all(flower => (flower - at).length() > 3)
-    and valley.land.bushes.all(bush => (bush - at).length() > 5)
-    and valley.land.trees.all(tree => (tree - at).length() > 9)
-}
 
 fn heartland(valley: Valley, wings: Wings) -> Vec2 {
   places = valley.population.butterflies.filter(one => one.wings == wings).map(one => one.body.at)
@@ -240,6 +219,7 @@ test "in a window of any size, nothing hides a control, or the middle where a bi
     else panic("no bird has two rows of meals")
   viewer.tab.click("Watch a bird")
   viewer.tap(veteran.at)
+  viewer.tab.click("Show where your pattern is feared")
   for width in [320, 360, 390, 568, 720, 721, 768, 844, 900, 1000, 1001, 1180, 1181, 1920] {
     for height in [320, 390, 568, 1024] {
       viewer.tab.resize(width, height)
@@ -251,9 +231,13 @@ test "in a window of any size, nothing hides a control, or the middle where a bi
         height: 1.0,
       }
 
-      boxes = [css(".bird-card"), css(".time-bar"), css(".toolbar .segmented"), "Zoom in"].map(
-        target => viewer.tab.bounding_box(target)
-      )
+      boxes = [
+        css(".bird-card"),
+        css(".time-bar"),
+        css(".toolbar .segmented"),
+        css(".legend"),
+        "Zoom in",
+      ].map(target => viewer.tab.bounding_box(target))
       expect not boxes[0].overlaps(middle) and not viewer.tab.overflows_horizontally(css("html"))
       for index, box in boxes {
         expect box.x >= 0.0 and box.x + box.width <= F64(width)

@@ -3,6 +3,7 @@
 import shading { Vec2, direction, vec2 }
 import test_tabs { BrowserTab, TestColor, css, open_blank_tab, wait }
 import ./life/clock
+import ./life/land
 import ./life/valley { Valley }
 import ./picture/lens { Lens, closest_zoom }
 import ./survey/stories { Stories }
@@ -45,6 +46,19 @@ pub fn Viewer.shown_tick(self) -> Int? {
   day = try @tab.texts(css(".time-bar strong"))[0].strip_prefix("Day ")?.to_int()
   since_dawn = try @tab.attribute(css(".time-bar progress"), "value")?.to_int()
   (day - 1) * clock.ticks_a_day + since_dawn
+}
+
+// The rows that the census ought to have.
+pub fn Viewer.twins_census(self) -> List<Text> {
+  population = @twin.population
+  (bitter, tasty) = (population.ledger(:bitter), population.ledger(:tasty))
+  [
+    "Released {bitter.released} {tasty.released}",
+    "+ Born {bitter.born} {tasty.born}",
+    "− Killed by birds {bitter.killed} {tasty.killed}",
+    "− Died of age {bitter.died_old} {tasty.died_old}",
+    "= Alive {population.alive(:bitter)} {population.alive(:tasty)}",
+  ]
 }
 
 pub fn Viewer.look(self) {
@@ -122,4 +136,25 @@ pub fn count_color(viewer: Viewer, center: Vec2, radius: F32, hex: u32) -> Int {
 pub fn is_close(color: TestColor, hex: u32) -> Bool {
   (r, g, b) = (Int(hex >> 16), Int((hex >> 8) & 255), Int(hex & 255))
   max((color.r - r).abs(), max((color.g - g).abs(), (color.b - b).abs())) < 40
+}
+
+pub fn crowd_at(valley: Valley, at: Vec2, radius: F32) -> Int {
+  valley.population.butterflies.count(one => (one.body.at - at).length() < radius)
+    + valley.birds.count(bird => (bird.at - at).length() < radius + 4)
+}
+
+pub fn is_central(at: Vec2) -> Bool { land.depth_in_forest(at) < -15 }
+
+// The nearest place that has no creature, plant or water within three units of it.
+pub fn clearing_near(valley: Valley, center: Vec2) -> Vec2 {
+  spiral = List.filled_by(4000, k => center + direction(F32(k) * 2.4) * (F32(k).sqrt() * 0.6))
+  spiral.first_where(at => is_clear(valley, at)) else panic("there's no clearing")
+}
+
+fn is_clear(valley: Valley, at: Vec2) -> Bool {
+  crowd_at(valley, at, 4) == 0
+    and land.distance_to_water(at) > 4
+    and valley.land.flowers.all(flower => (flower - at).length() > 3)
+    and valley.land.bushes.all(bush => (bush - at).length() > 5)
+    and valley.land.trees.all(tree => (tree - at).length() > 9)
 }

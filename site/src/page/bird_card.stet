@@ -1,7 +1,7 @@
 // All that goes into the watched bird's choices: its meals and its hunger.
 import icons { Icon }
 import ../life/bird { Activity }
-import ../rules/mind { Meal, starving }
+import ../rules/mind { Meal, percent, starving }
 import ./easel
 import ./game
 import ./hand
@@ -39,7 +39,7 @@ view Gauge(label: Str, level: Int) {
   <label class="gauge">
     {label}
     <progress max={starving} value={level}></progress>
-    <span>"{level * 100 / starving}%"</span>
+    <span>"{percent(level)}%"</span>
   </label>
 }
 

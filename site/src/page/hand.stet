@@ -3,6 +3,7 @@ import shading { Vec2 }
 import widgets/toasts
 import ../picture/markers { Attention }
 import ../rules/mind { Taste }
+import ../survey/fears { Fear }
 import ./easel
 import ./game
 
@@ -18,6 +19,10 @@ pub var pointer: Vec2? = none
 pub var marked_cloud: Int? = none
 pub var watched_bird: Int? = none
 pub var shows_impostors = false
+pub var shows_fear = false
+
+// What the map of fear shows, while it's on.
+pub live mapped_fears: List<Fear>? = if @shows_fear { fears.of_pattern(game.valley, easel.pattern) } else { none }
 
 pub live attention = Attention {
   aim: @pointer.map(at => (at, @tool.reach)),
@@ -31,6 +36,8 @@ pub fn pick_up(chosen: Tool) { @tool = chosen }
 pub fn hover(at: Vec2?) { @pointer = at }
 
 pub fn show_impostors(shows: Bool) { @shows_impostors = shows }
+
+pub fn show_fear(shows: Bool) { @shows_fear = shows }
 
 pub fn toggle_mark(cloud: Int) {
   @marked_cloud = if @marked_cloud == cloud { none } else { cloud }

@@ -39,8 +39,10 @@ fn sector(wing: Wing, front: F32, back: F32, inner: F32, outer: F32) -> Text {
   "M" + corners.map(at => "{(at.x * 100).to_fixed(2)} {(at.y * 100).to_fixed(2)}").join("L") + "Z"
 }
 
-pub fn css_color(pigment: Pigment) -> colors.Color {
-  colors.rgb(u8.wrap(pigment.hex >> 16), u8.wrap(pigment.hex >> 8), u8.wrap(pigment.hex))
+pub fn css_color(pigment: Pigment) -> colors.Color { hex_color(pigment.hex) }
+
+pub fn hex_color(hex: u32) -> colors.Color {
+  colors.rgb(u8.wrap(hex >> 16), u8.wrap(hex >> 8), u8.wrap(hex))
 }
 
 // A small picture of a pattern.

@@ -2,16 +2,20 @@
 import browser
 import gpu
 import graphics
-import shading { Vec2, vec2 }
+import shading { Camera2d, Vec2, vec2 }
 import extra/gestures
 import extra/zoomable/buttons
 import ../picture/lens { Lens, closest_zoom }
 import ../picture/scene { Scene, Shot }
+import ./fear_key { FearKey }
 import ./game
 import ./hand
 
 var screen: HTMLCanvasElement? = none
 var lens = Lens()
+
+// What the last frame showed.
+var camera: Camera2d? = none
 
 // A mouse aims at the pixel that it's resting on, and the keyboard at the middle. The valley can
 // move under either, so `aim` runs at each frame.
@@ -51,8 +55,13 @@ task play {
     aim()
 
     graphics.resize_to_display(canvas)
-    camera = @lens.camera(vec2(F32(canvas.width), F32(canvas.height)))
-    shot = Shot { camera, attention: hand.attention, ahead: game.unspent_seconds }
+    shot = Shot {
+      camera: @lens.camera(vec2(F32(canvas.width), F32(canvas.height))),
+      attention: hand.attention,
+      fears: hand.mapped_fears,
+      ahead: game.unspent_seconds,
+    }
+    @camera = shot.camera
     scene.draw(canvas, game.valley, game.survey, shot)
   }
 }
@@ -122,7 +131,9 @@ pub view Stage(children: view()) {
       on.pointerdown={if event.button == 0 { @pointers.press(event) }}
       on.pointermove={
         if @pointers.move(event) is some(motion) { follow(motion) }
-        aim_with(if event.touch { :nobody } else { :mouse(pixel_of(event)) })
+
+        // A finger only aims to read the map of fear.
+        aim_with(if event.touch and not hand.shows_fear { :nobody } else { :mouse(pixel_of(event)) })
       }
       on.pointerleave={aim_with(:nobody)}
       on.pointerup={
@@ -132,6 +143,7 @@ pub view Stage(children: view()) {
       on.wheel.prevent={follow(gestures.wheel(event, always_zooms: true))}
     ></canvas>
     if @has_gpu == false { <p class="no-gpu">"This page needs WebGPU."</p> }
+    if hand.mapped_fears is some(all) and @camera is some(camera) { <FearKey all={all} camera={camera}/> }
     <buttons.Buttons
       can_zoom_in={@lens.zoom < closest_zoom}
       can_zoom_out={@lens.zoom > 1}

@@ -1,5 +1,5 @@
 // A cloud's story: its books, its numbers, its start, and what has become of its wings.
-import ../rules/mind { starving }
+import ../rules/mind { percent }
 import ../rules/wings { Wings, difference }
 import ../survey/stories { Story }
 import ./chart { area_under }
@@ -33,7 +33,7 @@ pub view CloudStory(story: Story) {
     <p class="facts">
       if is_alive { "It has lasted " } else { "It lasted " }
       <strong>{story.days()}</strong> ", with a peak of " <strong>"{story.peak}"</strong>
-      ". Its pattern was " <strong>"{story.cloud.risk * 100 / starving}% feared"</strong>
+      ". Its pattern was " <strong>"{percent(story.cloud.risk)}% feared"</strong>
       " where and when it was released."
     </p>
     <div class="likeness">

@@ -1,13 +1,13 @@
 // The tools, and a line that says what the chosen one would do.
 import icons { Icon }
-import ../rules/mind { starving }
+import ../rules/mind { percent }
 import ./easel
 import ./game
 import ./hand { Tool }
 
 pub view Toolbar() {
   // How risky the viewer's pattern looks to the bird that nests nearest the pointer.
-  live wariness = hand.pointer.map(at => game.valley.local_risk(easel.pattern, at) * 100 / starving)
+  live wariness = hand.pointer.map(at => percent(game.valley.local_risk(easel.pattern, at)))
 
   <footer class="toolbar">
     <div class="segmented" role="group" aria-label="Tools">
@@ -17,8 +17,8 @@ pub view Toolbar() {
       <ToolButton tool={:watch}><Icon name={icons.binoculars}/></ToolButton>
     </div>
     <p class="hint">
-      if hand.tool is :tasty | :bitter and @wariness is some(percent) {
-        "The bird that nests here is " <strong>"{percent}% wary"</strong> " of your pattern."
+      if (hand.tool is :tasty | :bitter or hand.shows_fear) and @wariness is some(wariness) {
+        "The bird that nests here is " <strong>"{wariness}% wary"</strong> " of your pattern."
       } else {
         {hand.tool.hint}
       }

@@ -1,14 +1,15 @@
 // Dyes the meadow like a patchwork quilt. Each patch has the color of the fashion that's commonest
 // there, its frontiers are seams, and it wears through in stripes where impostors abound.
 import gpu
-import shading { Rgb, Vec2, floor, fract, mix, noise, smoothstep, srgb, vec2, white }
-import ../life/land
+import math { tau }
+import shading { Rgb, Vec2, direction, floor, fract, mix, noise, smoothstep, srgb, vec2, white }
 import ../survey/fashions { keynote, slot_count }
 import ../survey/patchwork { Cell, cell_size, columns, rows }
 import ../survey/survey { Survey }
 import ./light { Light, cover }
 
 const linen: Rgb = srgb(0xfffbe8)
+const thread: Rgb = srgb(0x26202b)
 
 // Ground is left undyed unless some fashion is denser than this.
 const sparsest_crowd: F32 = 0.6
@@ -27,7 +28,7 @@ pub fn Cloth.new(survey: Survey) -> Cloth {
 data Patch { dye: Rgb, lead: F32, wear: F32 }
 
 pub fn Cloth.dyed(self, grass: Rgb, at: Vec2, light: Light) -> Rgb {
-  patch = @patch_at(at + (vec2(noise(at * 0.14), noise(at * 0.14 + 31)) - 0.5) * 3, grass * grass)
+  patch = @patch_at(wobbled(at), grass * grass)
 
   to_thread = (fract((at.x + at.y) / 3) - 0.5).abs() * 2.1
   worn = smoothstep(0.1, 0.3, patch.wear) * cover(to_thread - patch.wear * 0.75, light.pixel)
@@ -37,8 +38,25 @@ pub fn Cloth.dyed(self, grass: Rgb, at: Vec2, light: Light) -> Rgb {
   wash = linen.mix(patch.dye, depth * (1 - worn * 0.58) * (1 - light.darkness * 0.6))
 
   seam = cover(patch.lead - 0.03, light.pixel * 0.14)
-  grass.mix(wash.mix(white, seam * 0.9), smoothstep(4, -4, land.depth_in_forest(at)))
+  wash.mix(white, seam * 0.9) * light.color
 }
+
+// Only the frontiers, over some other color. They have dark edges, to show on pale ground too.
+pub fn Cloth.with_frontiers(self, ground: Rgb, at: Vec2, light: Light) -> Rgb {
+  lead = @lead_at(at)
+  if lead > 0.3 { return ground }
+
+  // The lead's slope tells how far off a frontier is, so lines stay thin where rivals mingle.
+  var rise: F32 = 0.0001
+  for k in 0..6 { rise = max(rise, @lead_at(at + direction(F32(k) * tau / 6) * 0.5) - lead) }
+  pixels = lead / rise * 0.5 / light.pixel
+  ground.mix(thread, cover(pixels - 1.7, 1) * 0.85).mix(white, cover(pixels - 0.6, 1))
+}
+
+fn Cloth.lead_at(self, at: Vec2) -> F32 { @patch_at(wobbled(at), white).lead }
+
+// Frontiers waver, as if they were sewn by hand.
+fn wobbled(at: Vec2) -> Vec2 { at + (vec2(noise(at * 0.14), noise(at * 0.14 + 31)) - 0.5) * 3 }
 
 fn Cloth.patch_at(self, at: Vec2, undyed: Rgb) -> Patch {
   cell = @blended_cell(at / cell_size - 0.5)

@@ -1,3 +1,4 @@
+import ../life/land
 import ../life/valley { Valley }
 import ../rules/wings { Pigment, Wings }
 

@@ -5,11 +5,13 @@ import graphics { Frame, RenderPass }
 import shading { Camera2d, Quad, Vec2, black }
 import ../life/land { Land }
 import ../life/valley { Valley }
+import ../survey/fears { Fear }
 import ../survey/survey { Survey }
 import ./birds
 import ./bites
 import ./butterflies
 import ./cloth { Cloth }
+import ./fear_map { FearMap }
 import ./fireflies
 import ./ground
 import ./light { Light }
@@ -23,23 +25,32 @@ pub fn Scene.new(land: Land) -> Scene {
   Scene { crowns: gpu.Buffer.of(plants.crowns(land)), flowers: gpu.Buffer.of(land.flowers) }
 }
 
-// What one frame shows. It falls `ahead` seconds after the valley's last tick.
-pub data Shot { camera: Camera2d, attention: Attention, ahead: F32 }
+// What one frame shows. It falls `ahead` seconds after the valley's last tick. If it has `fears`,
+// they shade the ground in place of the fashions' dye.
+pub data Shot { camera: Camera2d, attention: Attention, fears: List<Fear>?, ahead: F32 }
 
 pub fn Scene.draw(self, canvas: HTMLCanvasElement, valley: Valley, survey: Survey, shot: Shot) {
   frame = Frame.new(canvas)
   light = Light(valley.time, shot.ahead, shot.camera.size.y / F32(frame.height))
-  quilt = Cloth(survey)
   frame.render_to_screen(black, (edit pass) => {
     pass.camera = shot.camera
-    pass.fill(pixel => ground.color_at(pixel.position_2d(), quilt, light))
+    draw_ground(edit pass, Cloth(survey), shot, light)
     @draw_plants(edit pass, light)
     if light.darkness > 0 { draw_fireflies(edit pass, light) }
     draw_markers(edit pass, valley, shot, light)
-    draw_butterflies(edit pass, valley, shot.ahead, light)
+    draw_butterflies(edit pass, valley, shot, light)
     draw_bites(edit pass, valley, shot.ahead, light)
     draw_birds(edit pass, valley, shot.ahead, light)
   })
+}
+
+fn draw_ground(edit pass: RenderPass, quilt: Cloth, shot: Shot, light: Light) {
+  if shot.fears is some(all) {
+    map = FearMap(all)
+    pass.fill(pixel => ground.mapped(pixel.position_2d(), map, quilt, light))
+  } else {
+    pass.fill(pixel => ground.dyed(pixel.position_2d(), quilt, light))
+  }
 }
 
 fn Scene.draw_plants(self, edit pass: RenderPass, light: Light) {
@@ -78,9 +89,9 @@ fn draw_markers(edit pass: RenderPass, valley: Valley, shot: Shot, light: Light)
   )
 }
 
-fn draw_butterflies(edit pass: RenderPass, valley: Valley, ahead: F32, light: Light) {
+fn draw_butterflies(edit pass: RenderPass, valley: Valley, shot: Shot, light: Light) {
   figures = gpu.Buffer.of(
-    valley.population.butterflies.map(one => butterflies.Figure(one.wings, one.body, ahead))
+    valley.population.butterflies.map(one => butterflies.Figure(one.wings, one.body, shot.ahead))
   )
   pass.draw_quads(
     figures,
@@ -88,7 +99,9 @@ fn draw_butterflies(edit pass: RenderPass, valley: Valley, ahead: F32, light: Li
     figure => figure.shadow_quad(light),
     (pixel, _) => butterflies.shadow_color(pixel.uv, light),
   )
-  if light.darkness > 0 {
+
+  // The roosts' glow would falsify the map of fear.
+  if light.darkness > 0 and shot.fears is none {
     pass.draw_quads(
       figures,
       :add,

@@ -10,6 +10,9 @@ pub const starving = 1000
 
 pub type Hunger = Int where 0 <= it <= starving
 
+// A hunger or a risk, as the viewer is told it.
+pub fn percent(level: Int) -> Int { level * 100 / starving }
+
 // A bird gives any wings the benefit of the doubt, which counts for a quarter of a tasty meal.
 const doubt = 25
 
