@@ -149,6 +149,20 @@ test "at night the stream is dark, fireflies are out, and a roost shines in its 
   expect colors.sum(color => color.r) > 12 * 130 and colors.sum(color => color.b) < 12 * 80
 }
 
+test "at night the patches keep their colors" {
+  set_time_limit(5m)
+  var viewer = Viewer()
+  homes = [founders.tiger, founders.morpho].map(wings => heartland(viewer.twin, wings))
+  viewer.play(32s)
+  viewer.look()
+
+  // A roost's glow could pass for dye, so these places are out of its reach.
+  [amber, azure] = homes.map(home => viewer.color_at(clearing_near(viewer.twin, home, room: 8)))
+    else panic("there should be two")
+  expect amber.r > amber.b + 20 and azure.b > azure.r + 45
+  expect amber.g < 100 and azure.g < 100
+}
+
 test "time passes at thirty ticks a second, five times as fast, or not at all" {
   set_time_limit(5m)
   viewer = Viewer()

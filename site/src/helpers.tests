@@ -8,7 +8,13 @@ import ./life/valley { Valley }
 import ./picture/lens { Lens, closest_zoom }
 import ./survey/stories { Stories }
 
-pub data Viewer { tab: BrowserTab, canvas: Vec2, twin: Valley, stories: Stories = Stories(), lens: Lens = Lens() }
+pub data Viewer {
+  tab: BrowserTab,
+  canvas: Vec2,
+  twin: Valley,
+  stories: Stories = Stories(),
+  lens: Lens = Lens(),
+}
 
 // Opens the page, paused. Drawing is slow without a real GPU, so it's off except in `look`.
 pub fn Viewer.new(on_phone: Bool = false, seed: u32 = 1) -> Viewer {
@@ -126,10 +132,12 @@ pub fn Viewer.color_around(self, at: Vec2) -> TestColor {
   }
 }
 
-// How many of forty places within this radius have about this color.
-pub fn count_color(viewer: Viewer, center: Vec2, radius: F32, hex: u32) -> Int {
-  places =
-    List.filled_by(40, k => center + direction(F32(k) * 2.4) * ((F32(k) / 40).sqrt() * radius))
+// How many places within this radius have about this color.
+pub fn count_color(viewer: Viewer, center: Vec2, radius: F32, hex: u32, among: Int = 40) -> Int {
+  places = List.filled_by(
+    among,
+    k => center + direction(F32(k) * 2.4) * ((F32(k) / F32(among)).sqrt() * radius),
+  )
   places.count(at => is_close(viewer.color_at(at), hex))
 }
 
@@ -145,14 +153,15 @@ pub fn crowd_at(valley: Valley, at: Vec2, radius: F32) -> Int {
 
 pub fn is_central(at: Vec2) -> Bool { land.depth_in_forest(at) < -15 }
 
-// The nearest place that has no creature, plant or water within three units of it.
-pub fn clearing_near(valley: Valley, center: Vec2) -> Vec2 {
+// The nearest place that has no plant or water within three units of it, and this much room from
+// any creature.
+pub fn clearing_near(valley: Valley, center: Vec2, room: F32 = 4) -> Vec2 {
   spiral = List.filled_by(4000, k => center + direction(F32(k) * 2.4) * (F32(k).sqrt() * 0.6))
-  spiral.first_where(at => is_clear(valley, at)) else panic("there's no clearing")
+  spiral.first_where(at => is_clear(valley, at, room)) else panic("there's no clearing")
 }
 
-fn is_clear(valley: Valley, at: Vec2) -> Bool {
-  crowd_at(valley, at, 4) == 0
+fn is_clear(valley: Valley, at: Vec2, room: F32) -> Bool {
+  crowd_at(valley, at, room) == 0
     and land.distance_to_water(at) > 4
     and valley.land.flowers.all(flower => (flower - at).length() > 3)
     and valley.land.bushes.all(bush => (bush - at).length() > 5)

@@ -109,7 +109,11 @@ pub fn Valley.release(edit self, taste: Taste, wings: Wings, at: Vec2) -> Bool {
   if @population.butterflies.size + cloud_size > most_butterflies { return false }
 
   // The risk is the one that the viewer was shown, though a cloud can't come down in the forest.
-  @add_cloud(Flock { taste, wings, at: land.inside(at, 3), size: cloud_size }, @local_risk(wings, at), true)
+  @add_cloud(
+    Flock { taste, wings, at: land.inside(at, 3), size: cloud_size },
+    @local_risk(wings, at),
+    true,
+  )
   true
 }
 

@@ -7,7 +7,9 @@ pub fn run_for(edit valley: Valley, seconds: Int) {
 
 // Makes the butterflies in these wings die of age after this many more ticks.
 pub fn set_ticks_left(edit valley: Valley, wings: Wings, ticks: Int) {
-  valley.population.move_each((worn, edit body) => if worn == wings { body.lifespan = body.age + ticks })
+  valley.population.move_each((worn, edit body) => if worn == wings {
+    body.lifespan = body.age + ticks
+  })
 }
 
 // A valley with no birds and no butterflies yet, where a test decides who dies and when.
@@ -338,7 +340,11 @@ test "a copy with eight wrong panes is gone within two days" {
 
 test "a butterfly that's eaten in the moment that it would have died of age is counted once" {
   var valley = Valley.empty(1)
-  valley.add_cloud(Flock { taste: :tasty, wings: founders.tiger, at: land.size / 2, size: 1 }, 0, true)
+  valley.add_cloud(
+    Flock { taste: :tasty, wings: founders.tiger, at: land.size / 2, size: 1 },
+    0,
+    true,
+  )
   var rehearsal = copy valley
   while rehearsal.bites.is_empty() { rehearsal.step() }
 

@@ -62,7 +62,10 @@ pub view Census() {
 // Both tastes are drawn to one scale.
 fn area_under(history: [Headcount], taste: Taste) -> Text {
   peak = history.map(count => max(count.bitter, count.tasty)).max() else 0
-  chart.area_under(history.map(count => if taste == :bitter { count.bitter } else { count.tasty }), peak)
+  chart.area_under(
+    history.map(count => if taste == :bitter { count.bitter } else { count.tasty }),
+    peak,
+  )
 }
 
 expect area_under([Headcount { bitter: 127, tasty: 0 }, Headcount { bitter: 9, tasty: 64 }], :tasty)

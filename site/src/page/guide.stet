@@ -32,7 +32,7 @@ view Guide() {
     <li><strong>"Stripes"</strong> " show where impostors are wearing it thin."</li>
     <li><strong class="bitter">"A green ring"</strong> " and a green face mean a bitter bite."</li>
     <li><strong class="tasty">"A pink ring"</strong> " means a tasty one."</li>
-    <li><strong>"White discs"</strong> " mark your cloud and its descendants."</li>
+    <li><strong>"White rings"</strong> " mark your cloud and its descendants."</li>
   </ul>
   <h3>"Things to try"</h3>
   <ul>

@@ -22,7 +22,11 @@ pub var shows_impostors = false
 pub var shows_fear = false
 
 // What the map of fear shows, while it's on.
-pub live mapped_fears: List<Fear>? = if @shows_fear { fears.of_pattern(game.valley, easel.pattern) } else { none }
+pub live mapped_fears: List<Fear>? = if @shows_fear {
+  fears.of_pattern(game.valley, easel.pattern)
+} else {
+  none
+}
 
 pub live attention = Attention {
   aim: @pointer.map(at => (at, @tool.reach)),

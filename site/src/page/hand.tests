@@ -14,11 +14,14 @@ test "a tap releases the painted pattern under the pointer, ringed in white, and
   viewer.zoom_in(at)
   viewer.look()
   expect count_color(viewer, at, 3, 0x26202b) < 10
+  unmarked = count_color(viewer, at, 5, 0xffffff, among: 200)
 
   viewer.tap(at)
   viewer.look()
   expect count_color(viewer, at, 3, 0x26202b) > 15
-  expect count_color(viewer, at, 5, 0xffffff) > 8
+
+  // The rings show, but even a whole cloud of them doesn't whiten the ground.
+  expect unmarked + 10 < count_color(viewer, at, 5, 0xffffff, among: 200) < 50
 }
 
 test "a tap on a full valley is refused with a word, and adds nothing to the census" {

@@ -61,6 +61,7 @@ task play {
       fears: hand.mapped_fears,
       ahead: game.unspent_seconds,
     }
+
     @camera = shot.camera
     scene.draw(canvas, game.valley, game.survey, shot)
   }
@@ -133,7 +134,9 @@ pub view Stage(children: view()) {
         if @pointers.move(event) is some(motion) { follow(motion) }
 
         // A finger only aims to read the map of fear.
-        aim_with(if event.touch and not hand.shows_fear { :nobody } else { :mouse(pixel_of(event)) })
+        aim_with(
+          if event.touch and not hand.shows_fear { :nobody } else { :mouse(pixel_of(event)) }
+        )
       }
       on.pointerleave={aim_with(:nobody)}
       on.pointerup={
@@ -143,7 +146,9 @@ pub view Stage(children: view()) {
       on.wheel.prevent={follow(gestures.wheel(event, always_zooms: true))}
     ></canvas>
     if @has_gpu == false { <p class="no-gpu">"This page needs WebGPU."</p> }
-    if hand.mapped_fears is some(all) and @camera is some(camera) { <FearKey all={all} camera={camera}/> }
+    if hand.mapped_fears is some(all) and @camera is some(camera) {
+      <FearKey all={all} camera={camera}/>
+    }
     <buttons.Buttons
       can_zoom_in={@lens.zoom < closest_zoom}
       can_zoom_out={@lens.zoom > 1}

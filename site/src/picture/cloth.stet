@@ -33,12 +33,12 @@ pub fn Cloth.dyed(self, grass: Rgb, at: Vec2, light: Light) -> Rgb {
   to_thread = (fract((at.x + at.y) / 3) - 0.5).abs() * 2.1
   worn = smoothstep(0.1, 0.3, patch.wear) * cover(to_thread - patch.wear * 0.75, light.pixel)
 
-  // The dye pools along a frontier, and wherever the grass is darker.
+  // The dye pools along a frontier, and wherever the grass is darker. It deepens at night.
   depth = 0.3 + smoothstep(0.45, 0, patch.lead) * 0.22 + (1 - grass.r) * 0.4
-  wash = linen.mix(patch.dye, depth * (1 - worn * 0.58) * (1 - light.darkness * 0.6))
+  wash = linen.mix(patch.dye, mix(depth, 1, light.darkness * 0.45) * (1 - worn * 0.58))
 
   seam = cover(patch.lead - 0.03, light.pixel * 0.14)
-  wash.mix(white, seam * 0.9) * light.color
+  wash.mix(white, seam * 0.9) * light.on_dye()
 }
 
 // Only the frontiers, over some other color. They have dark edges, to show on pale ground too.
@@ -48,7 +48,10 @@ pub fn Cloth.with_frontiers(self, ground: Rgb, at: Vec2, light: Light) -> Rgb {
 
   // The lead's slope tells how far off a frontier is, so lines stay thin where rivals mingle.
   var rise: F32 = 0.0001
-  for k in 0..6 { rise = max(rise, @lead_at(at + direction(F32(k) * tau / 6) * 0.5) - lead) }
+  for k in 0..6 {
+    rise = max(rise, @lead_at(at + direction(F32(k) * tau / 6) * 0.5) - lead)
+  }
+
   pixels = lead / rise * 0.5 / light.pixel
   ground.mix(thread, cover(pixels - 1.7, 1) * 0.85).mix(white, cover(pixels - 0.6, 1))
 }
@@ -56,7 +59,9 @@ pub fn Cloth.with_frontiers(self, ground: Rgb, at: Vec2, light: Light) -> Rgb {
 fn Cloth.lead_at(self, at: Vec2) -> F32 { @patch_at(wobbled(at), white).lead }
 
 // Frontiers waver, as if they were sewn by hand.
-fn wobbled(at: Vec2) -> Vec2 { at + (vec2(noise(at * 0.14), noise(at * 0.14 + 31)) - 0.5) * 3 }
+fn wobbled(at: Vec2) -> Vec2 {
+  at + (vec2(noise(at * 0.14), noise(at * 0.14 + 31)) - 0.5) * 3
+}
 
 fn Cloth.patch_at(self, at: Vec2, undyed: Rgb) -> Patch {
   cell = @blended_cell(at / cell_size - 0.5)

@@ -53,5 +53,7 @@ fn with_stream(dry: Rgb, at: Vec2, blotches: F32, reediness: F32, light: Light) 
   downstream = vec2(at.x * 0.3 + light.seconds * 0.8, (at.y - land.stream_y(at.x)) * 1.7)
   glints = smoothstep(0.72, 0.8, noise(downstream)) * 0.4 + smoothstep(-0.4, -0.1, distance) * 0.7
   water = shallows.mix(deeps, smoothstep(0, -2.2, distance)).mix(foam, min(glints, 1))
-  dry.mix(reeds * light.color, smoothstep(4, -1, distance) * reediness).mix(water * light.color, cover(distance, light.pixel))
+  dry
+    .mix(reeds * light.color, smoothstep(4, -1, distance) * reediness)
+    .mix(water * light.color, cover(distance, light.pixel))
 }

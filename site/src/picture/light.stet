@@ -32,6 +32,9 @@ pub fn Light.new(time: Time, ahead: F32, pixel: F32) -> Light {
 // Wings stay bright at night, so that the roosts can be told apart.
 pub fn Light.on_wings(self) -> Rgb { @color.mix(rgb(0.85, 0.88, 1), @darkness * 0.85) }
 
+// The moon is whiter on the dye than on the grass, so that the patches keep their colors.
+pub fn Light.on_dye(self) -> Rgb { @color.mix(rgb(0.085, 0.1, 0.17), @darkness) }
+
 // A shadow that covers this much of a pixel.
 pub fn Light.shade(self, cover: F32) -> Rgba {
   (rgb(0.02, 0.07, 0.09) * @color).with_alpha(cover * 0.36)

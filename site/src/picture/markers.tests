@@ -1,4 +1,5 @@
 import shading { vec2 }
+import ../life/clock { Time }
 import ../life/founders
 import ../rules/mind { Taste }
 
@@ -36,4 +37,12 @@ test "whatever is marked, pink shows just the unmasked impostors, and white just
     expect colors.has(taste_color(:tasty)) == (shows_impostors and one.taste == :tasty)
     expect colors.has(white) == (cloud == one.cloud)
   }
+}
+
+test "a disc has a solid rim by day and night, and the ground shows through a pile of five" {
+  light = Light(Time { tick: each(300, 1000) }, 0, each(0.04, 0.3))
+  disc = halo(vec2(0, 0), 2.6, each(white, taste_color(:tasty)))
+  across = List.filled_by(26, k => disc.color_at(vec2(F32(k) / 10, 0), light))
+  expect across.any(color => color.a > 0.99 and (color.g - disc.rim.g).abs() < 0.05)
+  expect across[..17].all(color => (1 - color.a).powi(5) > 0.6)
 }
