@@ -43,7 +43,15 @@ aside > header > p { grid-column: 1 / -1; margin: 0; }
 /* These float over the valley. */
 .overlay { position: absolute; border-radius: 12px; background: #102724ee; box-shadow: 0 2px 12px #0004; }
 
-.toasts { --toasts-inset: auto auto 80px 352px; }
+/* News keeps to a box that the bird's card and the zoom buttons never enter, and that stands on the
+   legend. If there's too much of it, the oldest is cut off. The widget's own max-height is inline. */
+.toasts { --floor: 80px; --room: calc(100dvh - var(--floor) - 54px); --toasts-inset: auto auto var(--floor) 352px; max-width: min(336px, 100vw - 476px); max-height: var(--room) !important; overflow: hidden; }
+.toasts:popover-open { display: flex; flex-direction: column; justify-content: flex-end; }
+.toast { flex: none; }
+main:has(.legend) .toasts { --floor: 130px; }
+
+/* The look's own empty part is all but the color of the panels. */
+progress, progress::-webkit-progress-bar { background: #66857b; }
 
 .time-bar { top: 10px; left: 10px; display: flex; align-items: center; gap: 10px; padding: 4px 4px 4px 12px; }
 .time-bar strong { min-width: 3.2em; font-variant-numeric: tabular-nums; }
@@ -52,8 +60,8 @@ aside > header > p { grid-column: 1 / -1; margin: 0; }
 .legend { bottom: 8px; left: 10px; display: grid; grid-template-columns: auto 1fr auto; align-items: center; gap: 0 6px; width: 176px; margin: 0; padding: 4px 10px; font-size: 12px; pointer-events: none; }
 .legend figcaption { grid-column: 1 / -1; margin: 0; color: inherit; font-size: inherit; text-align: center; }
 .legend svg { width: 100%; height: 10px; border-radius: 3px; }
-.nest-fears { position: absolute; inset: 0; overflow: hidden; pointer-events: none; will-change: transform; }
-.nest-fears span { position: absolute; translate: -50% 4px; padding: 0 4px; border-radius: 6px; background: #102724cc; font-size: 11px; line-height: 14px; font-variant-numeric: tabular-nums; }
+.nest-fears { container-type: inline-size; position: absolute; inset: 0; overflow: hidden; pointer-events: none; will-change: transform; }
+.nest-fears span { position: absolute; translate: -50% 4px; padding: 0 0.35em; border-radius: 0.55em; background: #102724cc; line-height: 1.3; font-variant-numeric: tabular-nums; }
 
 .toolbar { display: flex; align-items: center; gap: 4px 16px; height: 56px; padding: 6px 12px 6px 0; }
 .toolbar .segmented { flex: none; }
@@ -142,8 +150,15 @@ aside > .notebook { flex: 1 0 auto; }
   main { grid-template: 58dvh minmax(0, 1fr) / minmax(0, 1fr); }
   aside { order: 1; }
   .stage { border-radius: 0; }
-  .toasts { --toasts-inset: auto 8px 8px 8px; }
+  .toasts { --toasts-inset: auto 8px 8px 8px; --room: calc(42dvh - 8px); max-width: calc(100vw - 16px); }
+  /* The card takes the bottom of the window, so news moves up, above the zoom buttons. */
+  main:has(.bird-card) .toasts { --toasts-inset: auto 8px calc(42dvh + 128px) 8px; --room: calc(58dvh - 182px); }
   .bird-card { right: 8px; width: auto; max-height: calc(42dvh - 8px); }
+}
+
+/* There's no room above them in so low a window, so it goes beside them. */
+@media (max-width: 720px) and (max-height: 480px) {
+  main:has(.bird-card) .toasts { --toasts-inset: auto auto 42dvh 8px; --room: calc(58dvh - 54px); max-width: calc(100vw - 132px); }
 }
 
 @media (max-width: 370px) {

@@ -261,3 +261,35 @@ test "in a window of any size, nothing hides a control, or the middle where a bi
     }
   }
 }
+
+test "in a window of any size, news is seen, and covers neither the bird's card nor the zoom buttons" {
+  set_time_limit(10m)
+  var viewer = Viewer()
+  viewer.play(50s)
+  veteran = viewer.twin.birds.first_where(bird => bird.mind.meals.size > 6 and is_central(bird.at))
+    else panic("no bird has two rows of meals")
+
+  // Once the valley is full, each release is refused with a notice.
+  while viewer.tab.count(css(".toast")) < 3 { viewer.tab.press_in(css("canvas"), "enter") }
+  expect_news_to_keep_clear(viewer, ["Zoom in"])
+  viewer.tab.click("Watch a bird")
+  viewer.tap(veteran.at)
+  expect_news_to_keep_clear(viewer, ["Zoom in", css(".bird-card"), css(".time-bar")])
+  viewer.tab.click("Show where your pattern is feared")
+  expect_news_to_keep_clear(viewer, ["Zoom in", css(".bird-card"), css(".time-bar")])
+}
+
+fn expect_news_to_keep_clear(viewer: Viewer, targets: [Text]) {
+  for width in [320, 390, 568, 720, 721, 844, 1000, 1001, 1920] {
+    for height in [320, 390, 480, 481, 800] {
+      viewer.tab.resize(width, height)
+      news = viewer.tab.bounding_box(css(".toasts"))
+      latest = viewer.tab.bounding_box(css(".toast:last-child"))
+      expect targets.all(target => not news.overlaps(viewer.tab.bounding_box(target)))
+      expect latest.y >= news.y - 1.0 and latest.y + latest.height <= news.y + news.height + 1.0
+      expect latest.x >= 0.0 and latest.x + latest.width <= news.x + news.width + 1.0
+    }
+  }
+
+  viewer.tab.resize(1100, 640)
+}

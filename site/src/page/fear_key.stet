@@ -5,10 +5,15 @@ import ../survey/fears { Fear }
 import ./specimen { hex_color }
 
 pub view FearKey(all: List<Fear>, camera: Camera2d) {
+  // In a very small picture the figures shrink with it, or they'd hide the map.
+  size = 620 / camera.size.x
+
   <div class="nest-fears" aria-hidden="true">
     for index, fear in all key index {
       place = (fear.nest - camera.top_left) / camera.size * 100
-      <span style.left="{place.x}%" style.top="{place.y}%">"{fear.percent}%"</span>
+      <span style.left="{place.x}%" style.top="{place.y}%" style.font-size="min(11px, {size}cqw)">
+        "{fear.percent}%"
+      </span>
     }
   </div>
   <figure class="overlay legend">
