@@ -207,6 +207,9 @@ test "news is shown as it happens" {
 test "the field guide opens and closes" {
   tab = open_tab("/")
   tab.click("Field guide")
+  expect tab.texts(css(".guide h3"))
+    == ["What you're seeing", "The map of fear", "Your clouds' stories", "Things to try"]
+  expect tab.has_text(css(".guide"), "A reload starts a new valley")
   expect tab.is_visible("Things to try")
   tab.click("Back to the valley")
   expect not tab.is_visible("Things to try")

@@ -34,8 +34,18 @@ view Guide() {
     <li><strong class="tasty">"A pink ring"</strong> " means a tasty one."</li>
     <li><strong>"White rings"</strong> " mark your cloud and its descendants."</li>
   </ul>
+  <h3>"The map of fear"</h3>
+  <p>
+    "Switch on “Show where your pattern is feared”, and each place shows how much the bird that nests nearest fears the wings on your easel. Darker ground is safer for a bluff. Each nest has its figure, or you can point or slide a finger anywhere. The lines are the fashions' frontiers."
+  </p>
+  <h3>"Your clouds' stories"</h3>
+  <p>
+    "Choose a cloud in the notebook to read how it and its descendants have fared: their births and deaths, their peak, how long they've lasted, and the wings that most of them now wear. Tap those to put them on your easel. Your longest-lasting tasty cloud holds the record."
+  </p>
+  <p>"A reload starts a new valley, with no stories. Only your easel is kept."</p>
   <h3>"Things to try"</h3>
   <ul>
+    <li>"Paint until the map darkens, release there, and try to beat your record."</li>
     <li>"Borrow a feared pattern, and release it on its own patch. Then try it next door."</li>
     <li>"Repaint it a pane at a time. How poor can a copy be and still work?"</li>
     <li>"Flood a fashion with impostors, and watch its neighbors take its ground."</li>
