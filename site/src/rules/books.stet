@@ -3,7 +3,9 @@
 pub data Ledger { released: Int = 0, born: Int = 0, killed: Int = 0, died_old: Int = 0 }
 
 // How many are alive, by the books.
-pub fn Ledger.balance(self) -> Int { @released + @born - @killed - @died_old }
+pub spec fn balance(ledger: Ledger) -> Int {
+  ledger.released + ledger.born - ledger.killed - ledger.died_old
+}
 
 fn Ledger.add(edit self, entry: Ledger) {
   @released += entry.released

@@ -1,7 +1,7 @@
 // The living butterflies, and the books that account for them. Other modules can only change a
 // Population through these methods, so the books balance whatever they do.
 import shading { Vec2 }
-import ./books { Books, Ledger, has_gained }
+import ./books { Books, Ledger, balance, has_gained }
 import ./mind { Meal, Mind, Taste, has_learned }
 import ./wings { Pane, Pigment, Wings, difference }
 
@@ -24,16 +24,16 @@ pub type Population<Body> {
   pub readonly next_id: Int = 0,
 }
   // Each population is exactly its releases and births minus its deaths.
-  claim @butterflies.count(one => one.taste == :bitter) == @bitter.total.balance()
-  claim @butterflies.count(one => one.taste == :tasty) == @tasty.total.balance()
+  claim @butterflies.count(one => one.taste == :bitter) == balance(@bitter.total)
+  claim @butterflies.count(one => one.taste == :tasty) == balance(@tasty.total)
   // So is each cloud.
   claim every cloud: Int {
     @butterflies.count(one => one.cloud == cloud and one.taste == :bitter)
-      == @bitter.of_cloud(cloud).balance()
+      == balance(@bitter.of_cloud(cloud))
   }
   claim every cloud: Int {
     @butterflies.count(one => one.cloud == cloud and one.taste == :tasty)
-      == @tasty.of_cloud(cloud).balance()
+      == balance(@tasty.of_cloud(cloud))
   }
   // The ids ascend, so no two butterflies share one.
   claim every one in @butterflies { one.id < @next_id }
@@ -67,13 +67,13 @@ pub fn Population.ledger<Body>(self, taste: Taste) -> Ledger { @books(taste).tot
 
 // Only the wild cloud has both tastes.
 pub fn Population.cloud_ledger<Body>(self, taste: Taste, cloud: Int) -> Ledger {
-  claim result.balance() == @butterflies.count(one => one.cloud == cloud and one.taste == taste)
+  claim balance(result) == @butterflies.count(one => one.cloud == cloud and one.taste == taste)
 
   @books(taste).of_cloud(cloud)
 }
 
 pub fn Population.alive<Body>(self, taste: Taste) -> Int {
-  claim result == @ledger(taste).balance()
+  claim result == balance(@ledger(taste))
 
   @butterflies.count(one => one.taste == taste)
 }

@@ -50,7 +50,7 @@ test "two clouds in one pattern keep their own books, which a bite that's surviv
 
   first = population.cloud_ledger(:bitter, 1)
   expect first == Ledger { released: 40, born: 25, killed: 30, died_old: 5 }
-  expect first.balance() == 30 and population.butterflies.count(one => one.cloud == 1) == 30
+  expect population.butterflies.count(one => one.cloud == 1) == 30
   expect population.cloud_ledger(:bitter, 2) == Ledger { released: 40, born: 7, killed: 3 }
   expect population.ledger(:bitter) == Ledger { released: 80, born: 32, killed: 33, died_old: 5 }
 }

@@ -68,6 +68,8 @@ pub fn look_alike(a: Wings, b: Wings) -> Bool { difference(a, b) <= 4 }
 
 pub proof fn closer_wings_are_more_alike(seen: Wings, near: Wings, far: Wings) {
   claim likeness(seen, seen) == 100
+  claim if difference(seen, near) <= 2 { likeness(seen, near) >= 95 }
+  claim if difference(seen, near) > 0 { likeness(seen, near) < 100 }
   claim likeness(seen, near) == likeness(near, seen)
   claim (likeness(seen, near) > 0) == (difference(seen, near) <= 7)
   claim if difference(seen, near) <= difference(seen, far) {

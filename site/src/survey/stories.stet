@@ -1,7 +1,7 @@
 // What has become of each of the viewer's clouds, counting all its descendants.
 import ../life/clock { ticks_a_day }
 import ../life/valley { Cloud, Valley }
-import ../rules/books { Ledger }
+import ../rules/books { Ledger, balance }
 import ../rules/wings { Wings, difference }
 import ./curve { Curve }
 
@@ -22,7 +22,11 @@ fn Story.new(cloud: Cloud) -> Story {
   story
 }
 
-pub fn Story.alive(self) -> Int { @books.balance() }
+pub fn Story.alive(self) -> Int {
+  claim result == balance(@books)
+
+  @books.released + @books.born - @books.killed - @books.died_old
+}
 
 // How long it has lasted, as in "2.3 days".
 pub fn Story.days(self) -> Text {
@@ -39,16 +43,16 @@ fn tenths_of_days(ticks: Int) -> Int {
 
 fn Story.follow(edit self, valley: Valley) {
   // A story ends with its cloud's last death.
-  claim if old @alive() == 0 { identical(self, old self) }
+  claim if balance(old @books) == 0 { identical(self, old self) }
   claim identical(@cloud, old @cloud)
 
   // Until then it has the cloud's own books, and they give the number that are really alive.
-  claim if old @alive() != 0 {
+  claim if balance(old @books) != 0 {
     @books == valley.population.cloud_ledger(@cloud.flock.taste, @cloud.id)
-      and @alive() == valley.population.butterflies.count(
+      and balance(@books) == valley.population.butterflies.count(
         one => one.cloud == @cloud.id and one.taste == @cloud.flock.taste
       )
-      and @peak == max(old @peak, @alive())
+      and @peak == max(old @peak, balance(@books))
       and @ticks == valley.time.tick - @cloud.time.tick
   }
 
@@ -71,8 +75,27 @@ fn Story.follow(edit self, valley: Valley) {
 // A tie goes to the wings nearer the painting, and then to those that come first. A cloud's
 // butterflies run from the oldest to the youngest.
 fn commonest(worn: [Wings], painting: Wings) -> Wings? {
+  claim (result is none) == worn.is_empty()
+  claim if result is some(best) {
+    worn.has(best) and every other in worn {
+      (most, rivals) = (worn.count(wings => wings == best), worn.count(wings => wings == other))
+      rivals < most
+        or (rivals == most and difference(best, painting) <= difference(other, painting))
+    }
+  }
+
   var wearers = Map<Wings, Int>()
-  for wings in worn { wearers.get_or_insert(wings, 0) += 1 }
+  for index, wings in worn {
+    invariant every seen in worn[..index] { wearers.has(seen) }
+    invariant every seen: Wings {
+      (wearers.get(seen) else 0) == worn[..index].count(other => other == seen)
+    }
+
+    invariant every seen, _ in wearers { worn.has(seen) }
+
+    wearers.get_or_insert(wings, 0) += 1
+  }
+
   wearers.keys().min_by(wings => (-wearers[wings], difference(wings, painting)))
 }
 
@@ -83,6 +106,20 @@ pub fn Stories.new() -> Stories { Stories {} }
 
 // Call this after each tick and each release.
 pub fn Stories.follow(edit self, valley: Valley) {
+  // No story is lost or moved, and one that has ended stays as it was.
+  claim @all.size >= old @all.size
+  claim every index, was in old @all {
+    identical(@all[index].cloud, was.cloud)
+      and (balance(was.books) != 0 or identical(@all[index], was))
+  }
+
+  // Every story that hasn't ended is up to date.
+  claim every story in @all {
+    balance(story.books) == 0
+      or (story.books == valley.population.cloud_ledger(story.cloud.flock.taste, story.cloud.id)
+        and story.ticks == valley.time.tick - story.cloud.time.tick)
+  }
+
   for cloud in valley.clouds[@clouds_seen..] {
     if cloud.is_viewers { @all.push(Story(cloud)) }
   }
