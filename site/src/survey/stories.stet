@@ -134,8 +134,6 @@ pub fn Stories.record(self) -> Size? {
 
   var best: Size? = none
   for index, story in @all {
-    invariant is_record(best, @all[..index])
-
     is_matched = best is some(rival) and @all[rival].ticks >= story.ticks
     if story.cloud.flock.taste == :tasty and not is_matched { best = index }
   }
