@@ -11,12 +11,14 @@ It's written in Stet, and needs a browser that has WebGPU.
 ## What you can do
 
 - Paint a wing pattern, or borrow one from any butterfly or fashion. The browser keeps it, and Undo goes back through those before it, until you reload or paint in another tab.
+- Show where your pattern is feared. The map has a legend, and a figure at each nest. While it's on, the hint gives the fear under the pointer or a sliding finger, whatever the tool.
 - Tap the valley to release forty tasty butterflies in it, and follow their descendants. Or release bitter ones, and start a fashion of your own.
+- Read a cloud's story: its books, a chart of its life, its peak, its days, how feared it was at first, and its painted wings beside its commonest. Tap either to put it on the easel. The marked cloud's story is the open one, so a release opens its own.
 - Watch a bird, to see its last twelve meals, its hunger and its fear of your pattern.
 - Unmask the tasty ones, read the census, pause or fast forward.
 - Drag and zoom. With the valley focused, the arrows, + and - do that too, and Enter taps its middle, where a hoop shows the aim.
 
-Borrowing and watching take the nearest butterfly or bird, however far it is from the tap. The notebook and the map follow eight fashions at a time, and a newcomer displaces one that's under three quarters of its size. The notebook lists every cloud of yours that's alive, and the latest twelve even if they aren't.
+Borrowing and watching take the nearest butterfly or bird, however far it is from the tap. The notebook and the patches follow eight fashions at a time, and a newcomer displaces one that's under three quarters of its size. The notebook lists every cloud of yours that's alive, and the latest twelve even if they aren't. It also keeps the record, and the cloud whose story is open.
 
 ## The rules
 
@@ -30,15 +32,13 @@ Borrowing and watching take the nearest butterfly or bird, however far it is fro
 - **A story counts a cloud and all its descendants.** Its peak is the most that were alive after any tick. Its days are rounded down to a tenth, and stop at its last death. Its fear is what the hint said at the tap that released it, even if that was in the forest and the cloud came down at the meadow's edge.
 - **A cloud's commonest wings** are those with the most living wearers. A tie goes to the wings nearer the painting, and then to those with the oldest wearer. A dead cloud keeps the last that it had.
 - **The record** is the viewer's longest-lasting tasty cloud, living or dead. It goes by the exact time, not the rounded days, and a tie goes to the earlier release.
-- **News never covers** the watched bird's card or the zoom buttons.
-
-Every cloud's living equal its releases and births minus its deaths. All clouds, with the wild and windblown butterflies, add up to each entry of the census. Looking at the map or a story never changes what happens in the valley.
+- **News never covers** the watched bird's card or the zoom buttons. If a window has no room for all of it, the oldest is cut off.
 
 ## What's proved and what's tested
 
 **A bird decides from markings, its hunger and its own meals, and can't see a taste.**
 - Proved: two populations that differ only in taste give exactly the same sightings. Each sighting has its butterfly's true wings and place, and those are what the birds are shown.
-- Proved: a bird fears just those wings that differ in at most seven panes from a bitter meal that it remembers. Closer wings never count as less alike.
+- Proved: a bird fears just those wings that differ in at most seven panes from a bitter meal that it remembers. Closer wings never count as less alike. Wings that are one or two panes off get at least 95% of a lesson, and only the same wings get all of it.
 - Proved: a bitter meal makes no wings look safer, and a tasty one makes none look riskier. The one exception is when it pushes out of a full memory a meal of the same taste that was more like those wings, which can't be so of the wings just bitten.
 - Proved: a full bird would attack nothing, and a starving one anything. So would a hungry one that remembers nothing bitter.
 - Proved: a warning works. A bird that remembers some wings as bitter, and nothing like them as tasty, wouldn't attack them until its hunger is over 80%.
@@ -62,13 +62,24 @@ Every cloud's living equal its releases and births minus its deaths. All clouds,
 - Only tested: that the page passes on the viewer's taste, pattern and place, and that the census shows the books.
 - The first butterflies count as releases. So do the small flocks that the wind brings every few days, which keep an unattended valley changing.
 
+**Every cloud's living equal its releases and births minus its deaths, and the clouds add up to the census.**
+- Proved: that's so of every cloud, whether it's the viewer's, the wind's or the wild butterflies', and together they add up to each entry of each taste's books. A release, birth or death is entered under its own cloud and no other, and a bite that's survived enters nothing.
+- Proved: each time that the stories are brought up to date, one that's still going gets its cloud's books and its age, and its peak rises to the number alive if that's more. One that has ended never changes, and none is lost. Days are rounded down to a tenth.
+- Proved: of the wings that it's given, the rule for the commonest picks the most worn, and of those the nearest the painting. The record is the first of the tasty stories that have lasted longest.
+- Only tested: that each of the viewer's clouds gets a story, which is brought up to date after every tick and release. So are the chart, the gathering of a cloud's wings, the tie that goes to the oldest wearer, the news, and what the notebook shows.
+
+**Looking at the map or a story never changes what happens in the valley.**
+- The compiler lets only page/game.stet change the valley, and that only does so by a tick or a release. The map and the stories are given it to read.
+- Tested: on a phone with the map on and a story open, a valley reaches day 10 with the same census as a twin that nobody looks at.
+- Proved: the map is given each bird's own fear of the pattern, at its nest, and that's 0% until the bird has eaten something bitter. That the ground between the nests agrees with the hint is only tested.
+
 It's also proved that no two fashions share a nickname.
 
 A proof covers the calls that return. Some indexes and counters are only checked at run time, and would panic if they were out of range. No proof says that a tick makes any butterfly move or breed.
 
-Everything else is only tested, on a few seeds: feeding, roosting, brood sizes, that a good copy shelters its wearers, that birds sample more as impostors multiply, and that a valley stays lively for sixty days. So is a frontier's moving: a fashion spreads when impostors join it, and then loses ground to its rivals, unless the test keeps the birds from finding them out.
+Everything else is only tested, on a few seeds: feeding, roosting, brood sizes, that a good copy shelters its wearers, how long rough copies last in twelve valleys, that birds sample more as impostors multiply, and that a valley stays lively for sixty days. So is a frontier's moving: a fashion spreads when impostors join it, and then loses ground to its rivals, unless the test keeps the birds from finding them out.
 
-The picture isn't proved either. Page tests run a twin of the page's valley, and look in the picture for each kind of thing where the twin says that it should be. They use a software GPU, and the page hasn't been tried on a real one. Taps, drags, pinches and finger painting are tested with Chromium's simulated touch, and not on a real phone.
+The picture isn't proved either, and the empty parts of the gauges were only checked by eye. Page tests run a twin of the page's valley, and look in the picture for each kind of thing where the twin says that it should be. They use a software GPU, and the page hasn't been tried on a real one. Taps, drags, pinches and finger painting are tested with Chromium's simulated touch, and not on a real phone.
 
 ## The code
 
@@ -76,12 +87,12 @@ It's in site/src, and each folder uses only those above it in this list.
 
 | Folder | What it has |
 |-|-|
-| rules/ | Wings, a bird's mind and the populations' books |
+| rules/ | Wings, a bird's mind and the books of the populations and their clouds |
 | life/ | The valley, which runs on the CPU. Start with valley.stet. Claims stand beside their code, except that those which compare two birds are in life/proofs/ |
-| survey/ | Fashions, their map and the news, which watch the valley and never affect it |
+| survey/ | Fashions and their patches, the birds' fears, the clouds' stories and the news, which watch the valley and never affect it |
 | picture/ | The shaders and the camera |
 | page/ | The easel, the tools and the notebook |
 
 saved/, at the top, records the type of the pattern that browsers keep. `stet accept` writes it.
 
-The page uses Stet's look, icons, tabs, dialog, toasts, tooltips, data table, gestures and zoom buttons. It leaves out `Zoomable`, which magnifies markup, where this canvas has to be drawn afresh at each zoom. It leaves out shortcuts too, since it has no keys but those of the focused control.
+The page uses Stet's look, icons, tabs, dialog, toasts, tooltips, data table, gestures and zoom buttons. It leaves out `Zoomable`, which magnifies markup, where this canvas has to be drawn afresh at each zoom. A story's books are one sum, and so aren't a data table. It leaves out shortcuts too, since it has no keys but those of the focused control.
