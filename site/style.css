@@ -33,6 +33,7 @@ aside > header > p { grid-column: 1 / -1; margin: 0; }
 .switches { display: grid; gap: 6px; }
 
 .guide { width: 36rem; }
+.guide h2 { outline: none; }
 .guide :is(p, ul) { margin: 6px 0 16px; }
 
 .field { display: grid; grid-template: minmax(0, 1fr) auto / minmax(0, 1fr); min-width: 0; }

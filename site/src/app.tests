@@ -215,6 +215,13 @@ test "the field guide opens and closes" {
   expect not tab.is_visible("Things to try")
 }
 
+test "on a phone, the field guide opens at its top" {
+  tab = open_tab("/")
+  tab.resize(390, 800)
+  tab.click("Field guide")
+  expect tab.bounding_box(css(".guide h2")).y > 0.0
+}
+
 test "a browser with no GPU is told why there's no valley" {
   expect open_tab("/").is_visible("This page needs WebGPU.")
 }

@@ -22,7 +22,8 @@ pub view GuideButton() {
 }
 
 view Guide() {
-  <h2>"A field guide"</h2>
+  // With the focus on its button, the guide would open scrolled to the end.
+  <h2 tabindex="-1" autofocus>"A field guide"</h2>
   <p>
     "No bird can see a taste. Each remembers its own last twelve meals, and fears wings that look like the bitter ones. Tasty butterflies breed faster, so a good bluff spreads until the birds have had too many good meals from it."
   </p>
@@ -30,9 +31,12 @@ view Guide() {
   <ul>
     <li><strong>"A patch of color"</strong> " is ground that one fashion holds."</li>
     <li><strong>"Stripes"</strong> " show where impostors are wearing it thin."</li>
-    <li><strong class="bitter">"A green ring"</strong> " and a green face mean a bitter bite."</li>
-    <li><strong class="tasty">"A pink ring"</strong> " means a tasty one."</li>
+    <li>
+      <strong class="bitter">"A green ripple"</strong> " and a green face mean a bitter bite."
+    </li>
+    <li><strong class="tasty">"A pink ripple"</strong> " means a tasty one."</li>
     <li><strong>"White rings"</strong> " mark your cloud and its descendants."</li>
+    <li><strong class="tasty">"Pink rings"</strong> " mark the tasty ones, if you unmask them."</li>
   </ul>
   <h3>"The map of fear"</h3>
   <p>
