@@ -14,6 +14,7 @@ It's written in Stet, and needs a browser that has WebGPU.
 - Show where your pattern is feared. The map has a legend, and a figure at each nest. While it's on, the hint gives the fear under the pointer or a sliding finger, whatever the tool.
 - Tap the valley to release forty tasty butterflies in it, and follow their descendants. Or release bitter ones, and start a fashion of your own.
 - Read a cloud's story: its books, a chart of its life, its peak, its days, how feared it was at first, and its painted wings beside its commonest. Tap either to put it on the easel. The marked cloud's story is the open one, so a release opens its own.
+- Take back a stray release, with the button in its story.
 - Watch a bird, to see its last twelve meals, its hunger and its fear of your pattern.
 - Unmask the tasty ones, read the census, pause or fast forward.
 - Drag and zoom. With the valley focused, the arrows, + and - do that too, and Enter taps its middle, where a hoop shows the aim.
@@ -32,6 +33,8 @@ Borrowing and watching take the nearest butterfly or bird, however far it is fro
 - **A story counts a cloud and all its descendants.** Its peak is the most that were alive after any tick. Its days are rounded down to a tenth, and stop at its last death. Its fear is what the hint said at the tap that released it, even if that was in the forest and the cloud came down at the meadow's edge.
 - **A cloud's commonest wings** are those with the most living wearers. A tie goes to the wings nearer the painting, and then to those with the oldest wearer. A dead cloud keeps the last that it had.
 - **The record** is the viewer's longest-lasting tasty cloud, living or dead. It goes by the exact time, not the rounded days, and a tie goes to the earlier release.
+- **A cloud can be taken back** if it's the viewer's, it's alive and its story doesn't yet read 1.0 days. That's the valley's time, so a pause uses none of it. The cloud and its descendants leave at once, with their story, rings and ripple, and their seats in the night's roosts are free again. No other cloud loses a butterfly. It never comes back, in the valley, in the list or as the record, and the news never says that it died out.
+- **The census forgets a cloud that's taken back.** Its births and deaths go with its forty, so the books still balance. What it did meanwhile stays done: birds remember their meals, and the census's chart keeps its past counts.
 - **News never covers** the watched bird's card or the zoom buttons. If a window has no room for all of it, the oldest is cut off.
 
 ## What's proved and what's tested
