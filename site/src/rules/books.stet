@@ -14,6 +14,13 @@ fn Ledger.add(edit self, entry: Ledger) {
   @died_old += entry.died_old
 }
 
+fn Ledger.subtract(edit self, entry: Ledger) {
+  @released -= entry.released
+  @born -= entry.born
+  @killed -= entry.killed
+  @died_old -= entry.died_old
+}
+
 pub spec fn has_gained(was: Ledger, now: Ledger, entry: Ledger) -> Bool {
   now.released == was.released + entry.released
     and now.born == was.born + entry.born
@@ -39,4 +46,17 @@ pub fn Books.enter(edit self, cloud: Int, entry: Ledger) {
 
   @total.add(entry)
   @by_cloud.get_or_insert(cloud, Ledger {}).add(entry)
+}
+
+// The cloud's ledger is blank, the total has lost just what was in it, and no other has changed.
+pub spec fn is_struck_out(was: Books, now: Books, cloud: Int) -> Bool {
+  now.of_cloud(cloud) == Ledger {}
+    and has_gained(now.total, was.total, was.of_cloud(cloud))
+    and every other: Int { other == cloud or now.of_cloud(other) == was.of_cloud(other) }
+}
+
+pub fn Books.strike_out(edit self, cloud: Int) {
+  claim is_struck_out(old self, self, cloud)
+
+  if @by_cloud.swap_remove(cloud) is some(ledger) { @total.subtract(ledger) }
 }

@@ -1,7 +1,7 @@
 // The living butterflies, and the books that account for them. Other modules can only change a
 // Population through these methods, so the books balance whatever they do.
 import shading { Vec2 }
-import ./books { Books, Ledger, balance, has_gained }
+import ./books { Books, Ledger, balance, has_gained, is_struck_out }
 import ./mind { Meal, Mind, Taste, has_learned }
 import ./wings { Pane, Pigment, Wings, difference }
 
@@ -173,6 +173,28 @@ pub fn Population.bite<Body>(
   edit accounts = if taste == :bitter { @bitter } else { @tasty }
   accounts.enter(cloud, Ledger { killed: 1 })
   true
+}
+
+// The cloud has left the population and its books, and every other is just as it was.
+pub spec fn is_withdrawn<Body>(
+  before: Population<Body>,
+  after: Population<Body>,
+  cloud: Int,
+) -> Bool {
+  identical(after.butterflies, before.butterflies.filter(one => one.cloud != cloud))
+    and after.next_id == before.next_id
+    and every taste: Taste {
+      is_struck_out(before.books(taste), after.books(taste), cloud)
+    }
+}
+
+// A cloud's births and deaths go with its releases, or the books wouldn't balance.
+pub fn Population.withdraw<Body>(edit self, cloud: Int) {
+  claim is_withdrawn(old self, self, cloud)
+
+  @butterflies.retain(one => one.cloud != cloud)
+  @bitter.strike_out(cloud)
+  @tasty.strike_out(cloud)
 }
 
 // `move` isn't told a butterfly's taste, so the way that one flies can't give it away.

@@ -54,3 +54,21 @@ test "two clouds in one pattern keep their own books, which a bite that's surviv
   expect population.cloud_ledger(:bitter, 2) == Ledger { released: 40, born: 7, killed: 3 }
   expect population.ledger(:bitter) == Ledger { released: 80, born: 32, killed: 33, died_old: 5 }
 }
+
+test "a cloud that's withdrawn takes its births and deaths with it, and leaves its lookalikes" {
+  taste = each(Taste.bitter, Taste.tasty)
+  var population = Population<Int>(), mind = Mind()
+  for cloud in [1, 2] {
+    for _ in 0..40 { population.release(taste, amber, cloud, 0) }
+  }
+
+  for parent in [0, 40, 0, 40, 0] { population.breed(parent, none, 0) }
+  for index in [40, 0, 0] { population.bite(index, edit mind, false) }
+  population.die_of_age(0)
+  others = population.butterflies.filter(one => one.cloud == 2)
+
+  population.withdraw(1)
+  expect population.butterflies == others and others.size == 41
+  expect population.cloud_ledger(taste, 1) == Ledger {}
+  expect population.ledger(taste) == Ledger { released: 40, born: 2, killed: 1 }
+}
