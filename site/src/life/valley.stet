@@ -1,10 +1,10 @@
 // The whole living valley. It knows nothing of the page or the GPU, and a seed decides all that
-// happens in it, apart from what the viewer releases.
+// happens in it, apart from what the viewer releases and takes back.
 import math { tau }
 import shading { Vec2, direction }
 import ../rules/books { Ledger }
 import ../rules/mind { Mind, Taste }
-import ../rules/population { Population, is_booked, is_same_butterfly, takes_after }
+import ../rules/population { Population, is_booked, is_same_butterfly, is_withdrawn, takes_after }
 import ../rules/wings { Wings }
 import ./bird { Bird }
 import ./breeding
@@ -36,6 +36,7 @@ pub const cloud_size = 40
 // The viewer can't add to a crowd beyond this, which keeps the page quick.
 pub const most_butterflies = 2400
 
+// A cloud whose id is in `taken_back` keeps its place in `clouds`, so no other is given that id.
 pub type Valley {
   pub readonly land: Land,
   pub readonly garden: Garden,
@@ -44,10 +45,14 @@ pub type Valley {
   pub readonly bites: List<Bite> = [],
   pub readonly time: Time = Time {},
   pub readonly clouds: List<Cloud> = [],
+  pub readonly taken_back: Set<Int> = Set(),
   roosts: Roosts,
   dice: Dice,
 }
   claim every bird in @birds { acts_on_its_judgment(bird, @population) }
+  // A cloud that was taken back never has a butterfly again.
+  claim every one in @population.butterflies { not @taken_back.has(one.cloud) }
+  claim every id in @taken_back { 1 <= id <= @clouds.size }
 
 pub fn Valley.new(seed: u32) -> Valley {
   var valley = Valley.empty(seed)
@@ -155,6 +160,44 @@ fn Valley.add_cloud(edit self, flock: Flock, risk: Int, is_viewers: Bool) {
     if @time.is_night() { body.go_to_bed(@roosts.take_seat(flock.wings, at, @land)) }
     @population.release(flock.taste, flock.wings, id, body)
   }
+}
+
+// The viewer has a day in which to take back a cloud, if it lives that long.
+pub fn Valley.can_take_back(self, id: Int) -> Bool {
+  // A day is 36 seconds, or 1,080 ticks.
+  claim result
+    == (1 <= id <= @clouds.size
+      and @clouds[id - 1].is_viewers
+      and @time.tick - @clouds[id - 1].time.tick < 1080
+      and any one in @population.butterflies { one.cloud == id })
+
+  cloud = @clouds.get(id - 1) else return false
+  cloud.is_viewers
+    and @time.tick - cloud.time.tick < clock.ticks_a_day
+    and @population.butterflies.any(one => one.cloud == id)
+}
+
+// Returns false if this cloud can't be taken back.
+pub fn Valley.take_back(edit self, id: Int) -> Bool {
+  claim result == old @can_take_back(id)
+  claim if not result { identical(self, old self) }
+  claim if result { is_withdrawn(old @population, @population, id) }
+  claim every other: Int {
+    @taken_back.has(other) == ((old @taken_back).has(other) or (result and other == id))
+  }
+
+  // No other cloud loses a butterfly, whatever it wears and wherever it is.
+  claim every one in old @population.butterflies {
+    one.cloud == id or any kept in @population.butterflies { identical(kept, one) }
+  }
+
+  // No bird forgets a meal, and no time passes.
+  claim identical(@birds, old @birds) and @time == old @time and identical(@clouds, old @clouds)
+
+  if not @can_take_back(id) { return false }
+  @population.withdraw(id)
+  @taken_back.add(id)
+  true
 }
 
 // How risky these wings look to the bird whose nest is nearest.
