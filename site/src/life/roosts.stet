@@ -27,10 +27,18 @@ const widest_radius: F32 = 70
 const golden_angle: F32 = 2.39996
 
 // The first butterfly to choose a roost sets its `look` for the night. `bush` is the one that it's
-// in, or else the nearest. `seats` counts those that have been taken or passed over.
-data Roost { at: Vec2, bush: Int, look: Wings? = none, sleepers: Int = 0, seats: Int = 0 }
+// in, or else the nearest. `seats` counts those that have been taken or passed over, and
+// `vacant` has those that were given up.
+data Roost {
+  at: Vec2,
+  bush: Int,
+  look: Wings? = none,
+  sleepers: Int = 0,
+  seats: Int = 0,
+  vacant: List<Seat> = [],
+}
 
-pub data Seat { bush: Int, at: Vec2, facing: Vec2 }
+pub data Seat { roost: Int, bush: Int, at: Vec2, facing: Vec2 }
 
 pub type Roosts { all: List<Roost> }
 
@@ -50,12 +58,20 @@ pub fn Roosts.take_seat(edit self, wings: Wings, from: Vec2, meadow: Land) -> Se
   if @all[chosen].look is none { @all[chosen].look = wings }
   @all[chosen].sleepers += 1
   loop {
-    seat = @all[chosen].next_seat()
+    seat = @all[chosen].next_seat(chosen)
     if land.depth_in_forest(seat.at) > 3 { continue }
     if @all[chosen].radius() > widest_radius or not @is_among_strangers(wings, seat.at) {
       return seat
     }
   }
+}
+
+// The next to come may have this seat, and a roost that's left empty may have any look.
+pub fn Roosts.give_up(edit self, seat: Seat) {
+  edit roost = @all[seat.roost]
+  roost.sleepers -= 1
+  roost.vacant.push(seat)
+  if roost.sleepers == 0 { roost = Roost { at: roost.at, bush: roost.bush } }
 }
 
 fn Roosts.is_among_strangers(self, wings: Wings, at: Vec2) -> Bool {
@@ -82,10 +98,11 @@ fn Roosts.room_at(self, at: Vec2) -> F32 {
   @all.map(roost => roost.distance_to(at)).min() else panic("a meadow has bushes")
 }
 
-fn Roost.next_seat(edit self) -> Seat {
+fn Roost.next_seat(edit self, roost: Int) -> Seat {
+  if not @vacant.is_empty() { return @vacant.remove(0) }
   @seats += 1
   facing = direction(F32(@seats) * golden_angle)
-  Seat { bush: @bush, at: @at + facing * @radius(), facing }
+  Seat { roost, bush: @bush, at: @at + facing * @radius(), facing }
 }
 
 fn Roost.radius(self) -> F32 { max(F32(@seats) - 0.6, 0).sqrt() * 1.55 }

@@ -41,3 +41,14 @@ test "a valleyful of strangers in one spot start few roosts, and none sleeps out
     expect seats.all(seat => land.depth_in_forest(seat.at) < 6)
   }
 }
+
+test "a seat that's given up goes to the next comer, and an emptied bush even to a stranger" {
+  meadow = Land { trees: [], bushes: [vec2(50, 50), vec2(60, 50)], flowers: [] }
+  var roosts = Roosts(meadow.bushes)
+  seats = List.filled_by(3, _ => roosts.take_seat(amber, vec2(50, 50), meadow))
+  roosts.give_up(seats[1])
+  expect roosts.take_seat(amber, vec2(50, 50), meadow) == seats[1]
+
+  for seat in seats { roosts.give_up(seat) }
+  expect roosts.take_seat(Wings.plain(:azure), vec2(50, 50), meadow) == seats[0]
+}

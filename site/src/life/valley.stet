@@ -195,6 +195,12 @@ pub fn Valley.take_back(edit self, id: Int) -> Bool {
   claim identical(@birds, old @birds) and @time == old @time and identical(@clouds, old @clouds)
 
   if not @can_take_back(id) { return false }
+  for one in @population.butterflies {
+    if one.cloud == id and one.body.errand is :homing(seat) | :sleeping(seat) {
+      @roosts.give_up(seat)
+    }
+  }
+
   @population.withdraw(id)
   @taken_back.add(id)
   true

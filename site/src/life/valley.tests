@@ -426,3 +426,31 @@ fn is_hunted(valley: Valley, cloud: Int) -> Bool {
       and valley.population.butterflies.any(one => one.id == prey and one.cloud == cloud)
   )
 }
+
+fn seats_of(valley: Valley) -> List<Vec2> {
+  valley.population.butterflies.map(one => {
+    :homing(seat) | :sleeping(seat) = one.body.errand else panic("it has no seat")
+    seat.at
+  })
+}
+
+test "however many strays are taken back in a night, the last sleeps as near as the first" {
+  set_time_limit(3m)
+  var valley = Valley(1)
+  run_for(edit valley, 28)
+  (residents, at) = (seats_of(valley), vec2(100, 75))
+  wings = each(founders.tiger, Wings.plain(:chalk))
+
+  // Each is taken back only once the next has come, so its seats aren't the outermost.
+  expect valley.release(:tasty, wings, at)
+  var distances = List<F32>()
+  for stray in 1..=200 {
+    expect valley.release(:tasty, wings, at) and valley.take_back(stray)
+    seats = seats_of(valley)
+    expect seats[..residents.size] == residents
+      and Set.of(seats.map(seat => "{seat.x} {seat.y}")).size == seats.size
+    distances.push(seats[residents.size..].sum(seat => (seat - at).length()) / 40)
+  }
+
+  expect distances.all(distance => distance < distances[0] + 5)
+}
