@@ -120,12 +120,24 @@ pub fn Stories.follow(edit self, valley: Valley) {
         and story.ticks == valley.time.tick - story.cloud.time.tick)
   }
 
+  // No story is started for a cloud that was taken back.
+  claim every index, story in @all {
+    index < old @all.size or not valley.taken_back.has(story.cloud.id)
+  }
+
   for cloud in valley.clouds[@clouds_seen..] {
-    if cloud.is_viewers { @all.push(Story(cloud)) }
+    if cloud.is_viewers and not valley.taken_back.has(cloud.id) { @all.push(Story(cloud)) }
   }
 
   @clouds_seen = valley.clouds.size
   for edit story in @all { story.follow(valley) }
+}
+
+// Call this as soon as a cloud is taken back, or its story would end as if it had died out.
+pub fn Stories.forget_taken_back(edit self, valley: Valley) {
+  claim identical(@all, (old @all).filter(story => not valley.taken_back.has(story.cloud.id)))
+
+  @all.retain(story => not valley.taken_back.has(story.cloud.id))
 }
 
 // The position of the longest-lasting tasty cloud, living or dead. A tie goes to the earlier.

@@ -1,7 +1,7 @@
 import shading { vec2 }
 import ../life/clock { ticks_a_second }
 import ../life/founders
-import ../life/valley { sanctuary, set_ticks_left }
+import ../life/valley { run_for, sanctuary, set_ticks_left }
 import ../rules/mind { Taste }
 import ./survey { Survey }
 
@@ -151,4 +151,68 @@ test "the record stands against shorter, equal and bitter clouds, until a tasty 
   valley.step()
   tales.follow(valley)
   expect tales.record() == 15 and tales.all[15].alive() > 0
+}
+
+test "when the record is taken back, it goes to the best tasty cloud that's left, living or dead" {
+  var valley = sanctuary(), tales = Stories()
+  watch_cloud(edit valley, edit tales, :tasty, 50, true)
+  watch_cloud(edit valley, edit tales, :tasty, 90, true)
+  watch_cloud(edit valley, edit tales, :bitter, 10, false)
+  watch_cloud(edit valley, edit tales, :tasty, 200, false)
+  watch_cloud(edit valley, edit tales, :tasty, 20, false)
+  expect tales.record() == 3
+  others = tales.all.filter(story => story.cloud.id != 4)
+
+  expect valley.take_back(4)
+  tales.forget_taken_back(valley)
+  expect tales.all == others and tales.record() == 1
+}
+
+type Move = release(Taste) | take_back(which: u8) | play(ticks: u8) | end_all
+
+test "whatever is released and taken back, the stories and the census tell of just the rest" (
+  moves: [Move; 24],
+) {
+  set_time_limit(5m)
+  var valley = sanctuary(), findings = Survey(valley), kept = List<Int>(), deaths_told = 0
+
+  // So that dusk and dawn both come soon.
+  run_for(edit valley, 24)
+  for move in moves {
+    match move {
+      :release(taste) => {
+        expect valley.release(taste, amber, vec2(100, 75))
+        findings.notice_release(valley)
+        kept.push(valley.clouds.size)
+      }
+      :take_back(which) => {
+        id = Int(which) % (valley.clouds.size + 1)
+        story = findings.stories.all.first_where(one => one.cloud.id == id)
+        is_offered = story is some(one) and one.alive() > 0 and one.days().starts_with("0.")
+        expect valley.take_back(id) == is_offered
+        findings.notice_take_back(valley)
+        if is_offered { kept.retain(other => other != id) }
+      }
+      :play(ticks) => for _ in 0..ticks {
+        valley.step()
+        deaths_told += findings.follow(valley).count(line => line.contains("died out"))
+      }
+      :end_all => set_ticks_left(edit valley, amber, 1)
+    }
+
+    all = findings.stories.all
+    expect all.map(story => story.cloud.id) == kept
+    expect deaths_told <= all.count(story => story.alive() == 0)
+    for cloud in valley.clouds.filter(one => one.is_viewers) {
+      alive = all.first_where(story => story.cloud.id == cloud.id)?.alive() else 0
+      expect valley.population.butterflies.count(one => one.cloud == cloud.id) == alive
+    }
+
+    for taste in Taste.all {
+      clouds = valley.clouds.filter(
+        one => one.flock.taste == taste and (kept.has(one.id) or not one.is_viewers)
+      )
+      expect valley.population.ledger(taste).released == clouds.sum(one => one.flock.size)
+    }
+  }
 }

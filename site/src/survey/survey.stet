@@ -48,6 +48,13 @@ pub fn Survey.notice_release(edit self, valley: Valley) {
   @stories.follow(valley)
 }
 
+pub fn Survey.notice_take_back(edit self, valley: Valley) {
+  @stories.forget_taken_back(valley)
+
+  // The first review frees the cloud's slot, and the second gives it to any crowd that was waiting.
+  for _ in 0..2 { @review_fashions(valley) }
+}
+
 // A fashion that ends takes its ground with it, so that the next in its slot starts with none.
 fn Survey.review_fashions(edit self, valley: Valley) {
   before = copy @fashions.current

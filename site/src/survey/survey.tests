@@ -148,3 +148,20 @@ test "whatever is released, birds only see through a bluff that they've tasted" 
     }
   }
 }
+
+test "a crowd that's waiting for a slot gets it as soon as a stray fashion is taken back" {
+  var valley = Valley(1), survey = Survey(valley)
+  for pigment in [Pigment.chalk, Pigment.ink, Pigment.ruby] {
+    expect valley.release(:bitter, Wings.plain(pigment), vec2(20, 20))
+    survey.notice_release(valley)
+  }
+
+  for _ in 0..3 { _ = watch_for_a_second(edit valley, edit survey) }
+  expect survey.fashions.slot_of(Wings.plain(:ruby)) is none and ground_of(survey, 6).size > 0
+
+  expect valley.take_back(1)
+  survey.notice_take_back(valley)
+  expect survey.fashions.current[6..].map(fashion => fashion.wings)
+    == [Wings.plain(:ink), Wings.plain(:ruby)]
+  expect survey.patchwork.cells.all(cell => cell.crowds[6] == 0)
+}
