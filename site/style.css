@@ -117,6 +117,10 @@ aside > .notebook { flex: 1 0 auto; }
 .books { display: flex; align-items: baseline; justify-content: space-between; gap: 2px; }
 .books span { display: grid; flex: 1; text-align: center; }
 .books strong { font-size: 15px; }
+/* The button stands beside the chart, since a phone has no room for another row. */
+.life { display: flex; align-items: center; gap: 10px; }
+.life .history { min-width: 0; }
+.life button { flex: none; border: 1px solid var(--input); }
 .likeness { display: grid; grid-template-columns: 1fr auto 1fr; align-items: center; }
 .likeness button { display: grid; justify-items: center; gap: 3px; padding: 4px 0; border-radius: 10px; text-align: center; }
 .likeness button:hover { background: #ffffff14; }

@@ -38,6 +38,12 @@ pub fn release(taste: Taste, wings: Wings, at: Vec2) -> Bool {
   true
 }
 
+pub fn take_back(cloud: Int) -> Bool {
+  if not @valley.take_back(cloud) { return false }
+  @survey.notice_take_back(@valley)
+  true
+}
+
 pub fn pass_time(seconds: F32) {
   @unspent_seconds += seconds * @pace.speed
   while @unspent_seconds >= tick_seconds {

@@ -1,6 +1,7 @@
 // The tool in the viewer's hand, and what a tap on the valley does with it.
 import shading { Vec2 }
 import widgets/toasts
+import ../life/valley { Cloud }
 import ../picture/markers { Attention }
 import ../rules/mind { Taste }
 import ../survey/fears { Fear }
@@ -45,6 +46,13 @@ pub fn show_fear(shows: Bool) { @shows_fear = shows }
 
 pub fn toggle_mark(cloud: Int) {
   @marked_cloud = if @marked_cloud == cloud { none } else { cloud }
+}
+
+// The button is in the marked cloud's story, which closes.
+pub fn take_back(cloud: Cloud) {
+  if not game.take_back(cloud.id) { return }
+  @marked_cloud = none
+  toasts.show("You took back your cloud from day {cloud.time.day()}.")
 }
 
 pub fn stop_watching() { @watched_bird = none }

@@ -4,6 +4,8 @@ import ../rules/wings { Wings, difference }
 import ../survey/stories { Story }
 import ./chart { area_under }
 import ./easel
+import ./game
+import ./hand
 import ./specimen { Specimen }
 
 pub view CloudStory(story: Story) {
@@ -19,17 +21,22 @@ pub view CloudStory(story: Story) {
       <Term count={books.died_old} label="died of age"/> " = "
       <Term count={story.alive()} label="alive"/>
     </p>
-    <svg
-      class="history"
-      viewBox="0 0 300 70"
-      role="img"
-      aria-label="Its numbers over its whole life"
-    >
-      <path
-        class={story.cloud.flock.taste.name}
-        d={area_under(story.curve.points + [story.alive()], story.peak)}
-      />
-    </svg>
+    <div class="life">
+      <svg
+        class="history"
+        viewBox="0 0 300 70"
+        role="img"
+        aria-label="Its numbers over its whole life"
+      >
+        <path
+          class={story.cloud.flock.taste.name}
+          d={area_under(story.curve.points + [story.alive()], story.peak)}
+        />
+      </svg>
+      if game.valley.can_take_back(story.cloud.id) {
+        <button class="small" on.click={hand.take_back(story.cloud)}>"Take back"</button>
+      }
+    </div>
     <p class="facts">
       if is_alive { "It has lasted " } else { "It lasted " }
       <strong>{story.days()}</strong> ", with a peak of " <strong>"{story.peak}"</strong>

@@ -1,5 +1,7 @@
-import test_tabs { BrowserTab, css }
-import ../helpers { Viewer }
+import shading { direction, vec2 }
+import test_tabs { BrowserTab, TestColor, css, open_tab, role, wait }
+import ../helpers { Viewer, count_color }
+import ../life/clock { ticks_a_day }
 import ../life/founders
 import ../picture/wing_shape { Part }
 import ./specimen { css_color }
@@ -93,4 +95,192 @@ test "on a phone, choosing a cloud brings its story into view, and it fits the w
     viewer.tab.resize(width, 800)
     expect ["html", "aside", ".story"].all(part => not viewer.tab.overflows_horizontally(css(part)))
   }
+}
+
+const forty_alive = "40 released + 0 born − 0 killed by birds − 0 died of age = 40 alive"
+
+fn release_in_the_middle(tab: BrowserTab) { tab.press_in(css("canvas"), "enter") }
+
+fn read_chapter(tab: BrowserTab, chapter: Str, part: Str) -> List<Text> {
+  tab.click(chapter)
+  tab.texts(css(part))
+}
+
+fn census(tab: BrowserTab) -> List<Text> { read_chapter(tab, "Census", "tbody tr") }
+
+fn take_back_open_cloud(tab: BrowserTab) {
+  tab.click("Your clouds")
+  tab.click("Take back")
+}
+
+fn news(tab: BrowserTab) -> List<Text> {
+  tab.texts(css(".toast")).map(line => line.replace(" ×", ""))
+}
+
+// The picture around the middle of the valley, out past a new cloud's rings and ripple.
+fn middle_colors(viewer: Viewer) -> List<TestColor> {
+  viewer.tab.focus("Pause")
+  viewer.look()
+  List.filled_by(120, k => viewer.color_at(vec2(100, 75) + direction(F32(k) * 2.4) * (F32(k) / 16)))
+}
+
+test "a cloud that's taken back leaves the census, the list and the picture as they were" {
+  set_time_limit(5m)
+  var viewer = Viewer()
+  viewer.zoom_in(vec2(100, 75))
+  (books, picture) = (census(viewer.tab), middle_colors(viewer))
+  expect (books[0], books[4]) == ("Released 760 101", "= Alive 760 101")
+
+  release_in_the_middle(viewer.tab)
+  expect census(viewer.tab) == [
+    "Released 760 141",
+    "+ Born 0 0",
+    "− Killed by birds 0 0",
+    "− Died of age 0 0",
+    "= Alive 760 141",
+  ]
+  expect middle_colors(viewer) != picture
+
+  take_back_open_cloud(viewer.tab)
+  expect viewer.tab.count(css(".entry")) == 0 and words(viewer.tab).is_empty()
+  expect news(viewer.tab) == ["You took back your cloud from day 1."]
+  expect census(viewer.tab) == books and middle_colors(viewer) == picture
+}
+
+test "when the first of two clouds on one spot is taken back, the second stays, with the record" {
+  set_time_limit(5m)
+  var viewer = Viewer()
+  viewer.zoom_in(vec2(100, 75))
+  for _ in 0..2 { release_in_the_middle(viewer.tab) }
+  expect read_chapter(viewer.tab, "Your clouds", ".lasted") == ["0.0 days", "0.0 days Record"]
+  viewer.tab.click(css("#cloud-1 .entry"))
+  viewer.tab.click("Take back")
+  expect viewer.tab.texts(css(".lasted")) == ["0.0 days Record"] and words(viewer.tab).is_empty()
+  viewer.look()
+  unmarked = count_color(viewer, vec2(100, 75), 5, 0xffffff, among: 200)
+
+  viewer.tab.click(css("#cloud-2 .entry"))
+  expect words(viewer.tab)[0] == forty_alive
+  viewer.look()
+  expect count_color(viewer, vec2(100, 75), 5, 0xffffff, among: 200) > unmarked + 10
+}
+
+test "a fashion goes with its cloud, the easel, tool and pace stay, and no news mourns it" {
+  set_time_limit(10m)
+  var viewer = Viewer()
+  (tab, first_pattern) = (viewer.tab, fills_on_easel(viewer.tab))
+  first_six = tab.texts(css(".entry"))
+  for button in ["Chalk", "Fill every pane", "Release bitter"] { tab.click(button) }
+  release_in_the_middle(tab)
+  expect first_six.size == 6 and tab.count(css(".entry")) == 7
+
+  take_back_open_cloud(tab)
+  expect read_chapter(tab, "Fashions", ".entry") == first_six
+  expect ["Pause", "Release bitter"].all(button => tab.attribute(button, "aria-pressed") == "true")
+  expect fills_on_easel(tab) == fills(Wings.plain(:chalk))
+  tab.click("Undo")
+  expect fills_on_easel(tab) == first_pattern
+
+  // News stays for five seconds, so none can slip between two looks.
+  var told = List<Text>()
+  tab.click("Fast forward")
+  while (viewer.shown_tick() else panic("the page shows no time")) < 10 * ticks_a_day {
+    wait(2s)
+    told += news(tab)
+  }
+
+  expect told.has("The wind has brought 16 impostors.")
+  expect told.all(line => not line.contains("died out"))
+  expect read_chapter(tab, "Your clouds", ".entry").is_empty()
+}
+
+test "taking back a cloud makes room in a full valley for just one more, with a story of its own" {
+  set_time_limit(5m)
+  tab = open_tab("/?seed=1")
+  refusal = "The valley is full. Give the birds a moment."
+  for _ in 0..38 { release_in_the_middle(tab) }
+  tab.click("Your clouds")
+  tab.click(css("#cloud-1 .entry"))
+  tab.click("Take back")
+
+  release_in_the_middle(tab)
+  expect not tab.is_visible(refusal) and tab.texts(css("#cloud-39 .books")) == [forty_alive]
+  release_in_the_middle(tab)
+  expect tab.is_visible(refusal) and tab.count(css("#cloud-1")) == 0
+  expect tab.texts(css(".entry .figure strong")) == List.filled(38, "40")
+}
+
+fn days_lasted(tab: BrowserTab) -> Text { tab.texts(css(".facts strong"))[0] }
+
+test "the button stays through a pause at 0.9 days, and is gone at 1.0" {
+  set_time_limit(10m)
+  var viewer = Viewer()
+  tab = viewer.tab
+  for button in ["Borrow from the Ruby heralds", "Release bitter", "Your clouds"] {
+    tab.click(button)
+  }
+
+  release_in_the_middle(tab)
+  viewer.play(34s)
+  expect days_lasted(tab) == "0.9 days" and tab.is_visible("Take back")
+  tab.set_frame_rate(1)
+  wait(5m)
+  expect days_lasted(tab) == "0.9 days" and tab.is_visible("Take back")
+
+  tab.set_frame_rate(10)
+  viewer.play(3s)
+  expect days_lasted(tab) == "1.0 days" and not tab.is_visible("Take back")
+}
+
+test "a cloud that died out in its first day has no button" {
+  set_time_limit(5m)
+  var viewer = Viewer(seed: 18)
+  for button in ["Chalk", "Fill every pane", "Your clouds"] { viewer.tab.click(button) }
+  release_in_the_middle(viewer.tab)
+  expect viewer.tab.is_visible("Take back")
+  viewer.play(30s)
+  expect words(viewer.tab)[1].starts_with("It lasted 0.6 days,")
+  expect not viewer.tab.is_visible("Take back")
+}
+
+test "the keyboard takes back yesterday's cloud as time runs, and the news gives its release's day" {
+  set_time_limit(5m)
+  var viewer = Viewer()
+  tab = viewer.tab
+  viewer.play(95s)
+  tab.click("Release bitter")
+  release_in_the_middle(tab)
+  viewer.play(20s)
+  expect tab.is_visible("Day 4")
+  tab.click("Your clouds")
+  tab.click("Play")
+
+  tab.focus(css(".entry"))
+  tab.press("tab")
+  expect tab.is_focused("Take back")
+  tab.press(each("enter", "space"))
+  expect tab.is_visible("You took back your cloud from day 3.") and tab.count(css(".entry")) == 0
+  expect tab.is_focused(role(:tabpanel)) and tab.attribute("Play", "aria-pressed") == "true"
+}
+
+test "on a phone at night, the button is in view with its cloud's entry, and a tap takes it back" {
+  set_time_limit(5m)
+  var viewer = Viewer(on_phone: true)
+  tab = viewer.tab
+  viewer.play(30s)
+  expect viewer.twin.time.is_night()
+  books = census(tab)
+  tab.tap(css("canvas"))
+  expect census(tab) != books
+
+  // The release opened the story, so this closes it and opens it again.
+  tab.tap("Your clouds")
+  for _ in 0..2 { tab.tap(css(".entry")) }
+  (button, entry) = (tab.bounding_box("Take back"), tab.bounding_box(css(".entry")))
+  expect button.x >= 0.0 and button.x + button.width <= 390.0 and button.y + button.height <= 800.0
+  expect entry.y >= tab.bounding_box(css("aside")).y - 1.0
+  expect ["html", "aside", ".story"].all(part => not tab.overflows_horizontally(css(part)))
+
+  tab.tap("Take back")
+  expect tab.count(css(".entry")) == 0 and census(tab) == books
 }

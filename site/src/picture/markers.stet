@@ -62,7 +62,7 @@ fn hoop(at: Vec2, radius: F32, color: Rgb, opacity: F32) -> Marker {
 fn release_ripples(valley: Valley, ahead: F32) -> List<Marker> {
   valley.clouds.filter_map(cloud => {
     progress = (F32(valley.time.tick - cloud.time.tick) * tick_seconds + ahead) / 2
-    if progress >= 1 { return none }
+    if progress >= 1 or valley.taken_back.has(cloud.id) { return none }
     radius = 20 - (1 - progress).powi(3) * 16
     hoop(cloud.flock.at, radius, taste_color(cloud.flock.taste), smoothstep(1, 0.2, progress))
   })

@@ -46,3 +46,12 @@ test "a disc has a solid rim by day and night, and the ground shows through a pi
   expect across.any(color => color.a > 0.99 and (color.g - disc.rim.g).abs() < 0.05)
   expect across[..17].all(color => (1 - color.a).powi(5) > 0.6)
 }
+
+test "a cloud that's taken back leaves neither its rings nor its ripple" {
+  var valley = Valley(1)
+  attention = Attention { aim: none, cloud: 1, bird: none, shows_impostors: false }
+  expect valley.release(:tasty, founders.tiger, vec2(100, 75))
+  expect all(valley, attention, 0).size == 41
+  expect valley.take_back(1)
+  expect all(valley, attention, 0).is_empty()
+}
