@@ -110,6 +110,7 @@ pub fn Valley.release(edit self, taste: Taste, wings: Wings, at: Vec2) -> Bool {
   }
 
   claim identical(@birds, old @birds)
+  claim identical(@taken_back, old @taken_back)
 
   if @population.butterflies.size + cloud_size > most_butterflies { return false }
 
@@ -254,6 +255,9 @@ pub fn Valley.step(edit self) {
       or (any index, bird in @birds { has_bitten((old @birds)[index], bird, resident) })
       or resident.body.age + 1 >= resident.body.lifespan
   }
+
+  // A cloud that was taken back stays so.
+  claim identical(@taken_back, old @taken_back)
 
   @time.tick += 1
   if @time.since_dawn() == clock.dusk { @gather_at_roosts() }
