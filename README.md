@@ -14,7 +14,7 @@ It's written in Stet, and needs a browser that has WebGPU.
 - Show where your pattern is feared. The map has a legend, and a figure at each nest. While it's on, the hint gives the fear under the pointer or a sliding finger, whatever the tool.
 - Tap the valley to release forty tasty butterflies in it, and follow their descendants. Or release bitter ones, and start a fashion of your own.
 - Read a cloud's story: its books, a chart of its life, its peak, its days, how feared it was at first, and its painted wings beside its commonest. Tap either to put it on the easel. The marked cloud's story is the open one, so a release opens its own.
-- Take back a stray release, with the button in its story.
+- Undo a stray release with “Take back” in its story, until that reads 1.0 days. The easel, the tool and the pace stay as they are.
 - Watch a bird, to see its last twelve meals, its hunger and its fear of your pattern.
 - Unmask the tasty ones, read the census, pause or fast forward.
 - Drag and zoom. With the valley focused, the arrows, + and - do that too, and Enter taps its middle, where a hoop shows the aim.
@@ -34,7 +34,7 @@ Borrowing and watching take the nearest butterfly or bird, however far it is fro
 - **A cloud's commonest wings** are those with the most living wearers. A tie goes to the wings nearer the painting, and then to those with the oldest wearer. A dead cloud keeps the last that it had.
 - **The record** is the viewer's longest-lasting tasty cloud, living or dead. It goes by the exact time, not the rounded days, and a tie goes to the earlier release.
 - **A cloud can be taken back** if it's the viewer's, it's alive and its story doesn't yet read 1.0 days. That's the valley's time, so a pause uses none of it. The cloud and its descendants leave at once, with their story, rings and ripple, and their seats in the night's roosts are free again. No other cloud loses a butterfly. It never comes back, in the valley, in the list or as the record, and the news never says that it died out.
-- **The census forgets a cloud that's taken back.** Its births and deaths go with its forty, so the books still balance. What it did meanwhile stays done: birds remember their meals, and the census's chart keeps its past counts.
+- **The census forgets a cloud that's taken back.** Its births and deaths go with its forty, so the books still balance. What it did meanwhile stays done: birds remember their meals, the census's chart keeps its past counts, and a fashion that it displaced can only come back as a newcomer.
 - **News never covers** the watched bird's card or the zoom buttons. If a window has no room for all of it, the oldest is cut off.
 
 ## What's proved and what's tested
@@ -59,7 +59,7 @@ Borrowing and watching take the nearest butterfly or bird, however far it is fro
 **Each population changes by exactly its releases and births minus its deaths.**
 - Proved: the number of living bitter butterflies, and of tasty ones, always equals that population's releases and births minus its deaths. Each release, birth or death adds one to its own entry in the books, and changes no other.
 - Proved: a tick books no release but a new cloud, at its full size and under its own taste.
-- Proved: a butterfly keeps its wings, taste and cloud through every tick and release, and dies only of a bite or of old age.
+- Proved: a butterfly keeps its wings, taste and cloud through every tick and release, and those only remove it if it dies of a bite or of old age.
 - Proved: a child has its parent's taste and cloud, and wings that differ in at most one pane.
 - Proved: the viewer's release adds exactly forty, as a new cloud with the given taste and wings. It's refused just if the crowd would pass 2,400, and then nothing in the valley changes.
 - Only tested: that the page passes on the viewer's taste, pattern and place, and that the census shows the books.
@@ -71,8 +71,16 @@ Borrowing and watching take the nearest butterfly or bird, however far it is fro
 - Proved: of the wings that it's given, the rule for the commonest picks the most worn, and of those the nearest the painting. The record is the first of the tasty stories that have lasted longest.
 - Only tested: that each of the viewer's clouds gets a story, which is brought up to date after every tick and release. So are the chart, the gathering of a cloud's wings, the tie that goes to the oldest wearer, the news, and what the notebook shows.
 
+**Taking a cloud back removes that cloud alone, and for good.**
+- Proved: the valley takes a cloud back just if it's the viewer's, has a living butterfly and is less than a day old. Otherwise nothing in the valley changes.
+- Proved: all of that cloud's butterflies go, and every other stays just as it was, whatever it wears and wherever it is. No bird changes, and no time passes.
+- Proved: the cloud's ledger is left blank, each taste's books lose just what was in it, and no other cloud's ledger changes.
+- Proved: no later tick or release gives that cloud a butterfly.
+- Proved: when the stories are told of it, they lose that cloud's story and no other, and they never start one for it again. So it can't hold the record.
+- Only tested: that the button shows when it should and tells the stories, and what then becomes of the list, the fashions, the rings, the roosts' seats and the news.
+
 **Looking at the map or a story never changes what happens in the valley.**
-- The compiler lets only page/game.stet change the valley, and that only does so by a tick or a release. The map and the stories are given it to read.
+- The compiler lets only page/game.stet change the valley, and that only does so by a tick, a release or taking a cloud back. The map and the stories are given it to read.
 - Tested: on a phone with the map on and a story open, a valley reaches day 10 with the same census as a twin that nobody looks at.
 - Proved: the map is given each bird's own fear of the pattern, at its nest, and that's 0% until the bird has eaten something bitter. That the ground between the nests agrees with the hint is only tested.
 

@@ -210,6 +210,7 @@ test "the field guide opens and closes" {
   expect tab.texts(css(".guide h3"))
     == ["What you're seeing", "The map of fear", "Your clouds' stories", "Things to try"]
   expect tab.has_text(css(".guide"), "A reload starts a new valley")
+  expect tab.has_text(css(".guide"), "press “Take back” in its story")
   expect tab.is_visible("Things to try")
   tab.click("Back to the valley")
   expect not tab.is_visible("Things to try")

@@ -46,6 +46,9 @@ view Guide() {
   <p>
     "Choose a cloud in the notebook to read how it and its descendants have fared: their births and deaths, their peak, how long they've lasted, and the wings that most of them now wear. Tap those to put them on your easel. Your longest-lasting tasty cloud holds the record."
   </p>
+  <p>
+    "If you let a cloud go by mistake, press “Take back” in its story, and it leaves the valley, the list and the census. The button is there while the cloud lives, until its story reads 1.0 days, and a pause uses none of that up. Birds still remember any that they bit."
+  </p>
   <p>"A reload starts a new valley, with no stories. Only your easel is kept."</p>
   <h3>"Things to try"</h3>
   <ul>
