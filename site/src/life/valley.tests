@@ -99,6 +99,10 @@ test "whatever is released, and wherever, no butterfly's seat touches a stranger
     valley.step()
   }
 
+  expect_strangers_to_sleep_apart(valley)
+}
+
+fn expect_strangers_to_sleep_apart(valley: Valley) {
   var seated = List<(Wings, Vec2)>()
   for one in valley.population.butterflies {
     :homing(seat) | :sleeping(seat) = one.body.errand else panic("it has no seat")
@@ -453,4 +457,20 @@ test "however many strays are taken back in a night, the last sleeps as near as 
   }
 
   expect distances.all(distance => distance < distances[0] + 5)
+}
+
+test "whichever clouds are taken back at night, no later seat touches a stranger's" (
+  seed: u32,
+  moves: [(Pigment, Bool); 10],
+) {
+  set_time_limit(3m)
+  var valley = Valley(seed)
+  valley.time.tick = clock.dusk - 1
+  valley.step()
+  for index, (pigment, takes_back_the_last) in moves {
+    expect valley.release(:tasty, Wings.plain(pigment), land.size / 2)
+    if index > 0 and takes_back_the_last { expect valley.take_back(index) }
+  }
+
+  expect_strangers_to_sleep_apart(valley)
 }
