@@ -41,24 +41,25 @@ Borrowing and watching take the nearest butterfly or bird, however far it is fro
 
 **A bird decides from markings, its hunger and its own meals, and can't see a taste.**
 - Proved: two populations that differ only in taste give exactly the same sightings. Each sighting has its butterfly's true wings and place, and those are what the birds are shown.
-- Proved: a bird fears just those wings that differ in at most seven panes from a bitter meal that it remembers. Closer wings never count as less alike. Wings that are one or two panes off get at least 95% of a lesson, and only the same wings get all of it.
-- Proved: a bitter meal makes no wings look safer, and a tasty one makes none look riskier. The one exception is when it pushes out of a full memory a meal of the same taste that was more like those wings, which can't be so of the wings just bitten.
+- Proved: two patterns count as similar just if they differ in at most seven panes. A bird fears just the wings that are similar to a bitter meal that it remembers.
+- A close copy is feared almost as much as its model. It's proved that wings one or two panes off count as 95% to 99% alike, and that closer wings never count as less alike. How much fear that likeness earns them is only tested.
+- Proved: a bitter meal never makes the bitten wings look safer, and a tasty one never makes them look riskier. That's so of all other wings too, unless the bird has to forget a meal of the same taste that was more like them.
 - Proved: a full bird would attack nothing, and a starving one anything. So would a hungry one that remembers nothing bitter.
-- Proved: a warning works. A bird that remembers some wings as bitter, and nothing like them as tasty, wouldn't attack them until its hunger is over 80%.
-- Proved: a bluff wears thin. If a bird remembers as many tasty meals in some wings as bitter ones in anything like them, it would attack them once its hunger is 50%.
+- Proved: a warning works. A bird that remembers some wings as bitter, and no similar ones as tasty, wouldn't attack them until its hunger is over 80%.
+- Proved: a bluff wears thin. If a bird remembers as many tasty meals in some wings as bitter meals in those or similar ones, it would attack them once its hunger is 50%.
 - Proved: when a bird looks about, it chases the nearest butterfly in sight whose wings it would attack, and it starts no other chase. It snaps only at that one, by day and within reach, and bites it if it's still alive.
 - Proved: a bird's meals are changed only by its own bite. That adds the true wings and taste once, and pushes out only the oldest of twelve meals.
-- Proved: in its turn, a bird flies the same way and bites the same wings whatever the butterflies taste like, and whatever it remembers. Giving them other ids changes nothing either.
-- Proved: the birds hunt once in a tick. The compiler checks that the functions that move a bird, teach it or make it hungrier are then called only in its turn.
-- Only tested: that no taste leaks through a tick in some other way, as by the dice or by replacing a bird. One test swaps every taste up to the first bite. Another follows experienced birds for a day, with new ids and every unbitten taste swapped. Taste does decide who survives a bite, how many children are born and whom the wind's impostors copy, and so who's there to be seen.
-- Only tested: that birds look about often, catch up with their prey, and bite more gently what they fear.
+- Proved: each bird has one turn in a tick, which is a thirtieth of a second. Changing the butterflies' tastes wouldn't change how it flies in that turn, or which wings it bites. Nor can it guess a taste from a butterfly's serial number.
+- The compiler checks that a tick calls the code that moves a bird, teaches it or makes it hungrier only in a bird's turn.
+- Only tested: that no taste leaks through a tick in some other way, as by the dice or by replacing a bird. One test swaps every taste up to the first bite. Another follows experienced birds for a day, with new serial numbers and every unbitten taste swapped. Taste does decide who survives a bite, how many children are born and whom the wind's impostors copy, and so who's there to be seen.
+- Only tested: that birds look about often, grow hungry, catch up with their prey, and bite more gently what they fear.
 
 **Identical wings always look equally risky.**
 - Proved: birds with the same meals give the same wings the same risk, and make the same choice if they're equally hungry.
 
 **Each population changes by exactly its releases and births minus its deaths.**
-- Proved: the number of living bitter butterflies, and of tasty ones, always equals that population's releases and births minus its deaths. Each release, birth or death adds one to its own entry in the books, and changes no other.
-- Proved: a tick books no release but a new cloud, at its full size and under its own taste.
+- Proved: the number of living bitter butterflies, and of tasty ones, always equals that population's releases and births minus its deaths. Each release, birth or death adds one to its own entry in the books, and changes no other. A cloud that's taken back is struck from the books, as if it had never been released.
+- Proved: as time passes, the count of releases only grows when a new cloud arrives, by that cloud's size and under its taste.
 - Proved: a butterfly keeps its wings, taste and cloud through every tick and release, and those only remove it if it dies of a bite or of old age.
 - Proved: a child has its parent's taste and cloud, and wings that differ in at most one pane.
 - Proved: the viewer's release adds exactly forty, as a new cloud with the given taste and wings. It's refused just if the crowd would pass 2,400, and then nothing in the valley changes.
@@ -67,26 +68,27 @@ Borrowing and watching take the nearest butterfly or bird, however far it is fro
 
 **Every cloud's living equal its releases and births minus its deaths, and the clouds add up to the census.**
 - Proved: that's so of every cloud, whether it's the viewer's, the wind's or the wild butterflies', and together they add up to each entry of each taste's books. A release, birth or death is entered under its own cloud and no other, and a bite that's survived enters nothing.
-- Proved: each time that the stories are brought up to date, one that's still going gets its cloud's books and its age, and its peak rises to the number alive if that's more. One that has ended never changes, and none is lost. Days are rounded down to a tenth.
-- Proved: of the wings that it's given, the rule for the commonest picks the most worn, and of those the nearest the painting. The record is the first of the tasty stories that have lasted longest.
-- Only tested: that each of the viewer's clouds gets a story, which is brought up to date after every tick and release. So are the chart, the gathering of a cloud's wings, the tie that goes to the oldest wearer, the news, and what the notebook shows.
+- Proved: updating a story gives it its cloud's books and age, and raises its peak to the number alive if that's more. An update loses no story, and changes none that has ended. Days are rounded down to a tenth.
+- A cloud's commonest wings are its most worn. Picking them from a list is proved, with a tie going to those nearest the painting. Making that list, and the tie that goes to the oldest wearer, are only tested.
+- Proved: the record is the tasty story that has lasted longest, and a tie goes to the earlier story.
+- Only tested: that each of the viewer's clouds gets a story, and that it's updated after every tick and release. So are its chart, how feared it was at first, the news, and what the notebook shows.
 
 **Taking a cloud back removes that cloud alone, and for good.**
 - Proved: the valley takes a cloud back just if it's the viewer's, has a living butterfly and is less than a day old. Otherwise nothing in the valley changes.
 - Proved: all of that cloud's butterflies go, and every other stays just as it was, whatever it wears and wherever it is. No bird changes, and no time passes.
 - Proved: the cloud's ledger is left blank, each taste's books lose just what was in it, and no other cloud's ledger changes.
 - Proved: no later tick or release gives that cloud a butterfly.
-- Proved: when the stories are told of it, they lose that cloud's story and no other, and they never start one for it again. So it can't hold the record.
-- Only tested: that the button shows when it should and tells the stories, and what then becomes of the list, the fashions, the rings, the roosts' seats and the news.
+- Its story goes, so it can't hold the record. It's proved that dropping that story drops no other, and that it's never started again. That the button drops it is only tested.
+- Only tested: that the button shows when it should, and what then becomes of the list, the fashions, the rings, the roosts' seats and the news. The fashions don't always go back to what they were, as REVIEWS.md shows.
 
 **Looking at the map or a story never changes what happens in the valley.**
-- The compiler lets only page/game.stet change the valley, and that only does so by a tick, a release or taking a cloud back. The map and the stories are given it to read.
-- Tested: on a phone with the map on and a story open, a valley reaches day 10 with the same census as a twin that nobody looks at.
-- Proved: the map is given each bird's own fear of the pattern, at its nest, and that's 0% until the bird has eaten something bitter. That the ground between the nests agrees with the hint is only tested.
+- This isn't proved. The compiler lets only page/game.stet change the valley, and all that it offers is a tick, a release and taking a cloud back. A tap still uses your tool while the map is on.
+- Only tested: on a phone with the map on and a story open, a valley reaches day 10 with the same census as a twin that nobody looks at.
+- Proved: the figure worked out for each nest is that bird's own fear, which is 0% if it remembers nothing bitter. That the map follows the easel, draws those figures and agrees with the hint is only tested.
 
-It's also proved that no two fashions share a nickname.
+It's also proved that no two fashions share a nickname at the same time.
 
-A proof covers the calls that return. Some indexes and counters are only checked at run time, and would panic if they were out of range. No proof says that a tick makes any butterfly move or breed.
+No proof says that the page can't stop with an error, since some indexes and counters are only checked as it runs. No proof says that a tick makes any butterfly move or breed.
 
 Everything else is only tested, on a few seeds: feeding, roosting, brood sizes, that a good copy shelters its wearers, how long rough copies last in twelve valleys, that birds sample more as impostors multiply, and that a valley stays lively for sixty days. So is a frontier's moving: a fashion spreads when impostors join it, and then loses ground to its rivals, unless the test keeps the birds from finding them out.
 
