@@ -37,3 +37,42 @@ These look deliberate, but could spoil an experiment.
 - **Should a displaced fashion get its place back?** README.md says that it returns only as a newcomer, so one with under 16 wearers doesn't return. With seed 4 on day 32, a stray that was taken back at once cost the 8 Amber sentinels their place, and the news said that they had gone out of fashion.
 - **Should taking back always make room?** The ticket says that "a full valley has room again", but births pass the limit. A valley that I filled at night had 2,692 after dawn. Taking a cloud back left 2,652, and the next release was refused.
 - **May news cover "Take back" on a phone?** At 390 by 800, three notices that the valley is full hid most of the button until they went.
+
+## 2027-01-08, a second look, at 41f0b09
+
+The code is as it was, so the two bugs above still stand. That review was mostly of taking back, and this one is of the rest.
+
+### What I tried
+
+The built page, in Chromium in real time, with a software GPU whose drawing was off except for pictures:
+- Fifty days of fast forward, after which the heap was 5 MB. A full valley of eight patterns on one spot kept up 142 of 150 ticks a second, and its worst frame took just under a second.
+- Slow clicks while time runs, two mouse buttons at once, a drag off the canvas, a click beside the field guide, huge turns of the wheel, a pinch from one point, three fingers, and windows from 1 by 1 to 5,000 by 3,000. Nothing panicked or upset the view.
+- Leaving the page, painting in another valley, and coming Back. The easel had the newer pattern, and Undo couldn't erase it.
+
+Without the page:
+- Six valleys filled to the limit. Each had room again within four days, and had bitter butterflies throughout the next twenty.
+- Sixty nights in each of six valleys, three of them with releases. Every bird got home, and so did every butterfly that was there at dusk. Under 0.2% slept next to wings that differ in eight panes or more.
+- The news against the list of fashions in 60 valleys left alone for 80 days, and each displacement against a fresh count in 40 valleys left alone for 60.
+
+I saw no proved rule fail.
+
+### Bugs
+
+Both were seen in the page, and neither needs "Take back". They upset the list, the patches and the news, and no butterfly is lost.
+
+**3. At dawn, a newcomer can displace a fashion that's larger than itself.**
+- Input: open `?seed=37`, and pause before the first tick, as a page test can. Choose "Release bitter". Fill every pane with chalk, and release by Enter in the middle. Do the same with ink, and then with jade. Play until day 3 dawns, at tick 2,160.
+- Right: the Chalk pipers keep their place. README.md says that a newcomer displaces a fashion "that's under three quarters of its size". "Your clouds" shows 56 alive in chalk, 51 in ink and 52 in jade, so chalk is the largest of the three.
+- Seen: "Jade dandies, 52 bitter" take the Chalk pipers' place, and the news says "The Chalk pipers have gone out of fashion.", just as they've grown from 38 to 56. Without the page, I saw that their patch is wiped too, and that they're back within a day as "Chalk sentinels".
+- The same three releases broke the three-quarters rule within five days in 12 of 20 valleys, always at dawn. It also happened in 2 of the 40 that were left alone. To see it with no timing, open `?seed=13` and fast forward to the dawn of day 54. There 27 Amber lancers displace the Jade pilgrims, of whom a twin valley counts 29.
+
+**4. The news can say that a fashion has gone while the notebook lists its name, with more wearers than before.** This is milder and rarer.
+- Input: open `?seed=13`, release nothing, and fast forward to the morning of day 50, when the wind brings settlers at tick 53,190.
+- Right: the settlers get a name other than that of the fashion which they displace, so that the news and the list agree.
+- Seen: "Ruby jesters, 11 bitter, 83% feared" give way to "Ruby jesters, 60 bitter, 0% feared", and at that moment the news says "The Ruby jesters have gone out of fashion."
+- It happened in 2 of the 60 valleys, and a viewer's release can do it too. The proof that no two fashions share a nickname still holds, since the two are never listed together.
+
+### For the owner to decide
+
+- **Should the hint fit a phone that's 320 wide?** With either release tool, its second line runs 12 pixels out of the toolbar, and lies under the title or the easel. It fits at 360.
+- **Should a claim say how fast a bird grows hungry?** "A warning works" holds until hunger is over 80%, which takes about six seconds of patrol. In a scratch copy I made a bird starve at its first pang, so that no warning would protect anyone, and mind.stet still proved. README.md does say that growing hungry is only tested.
