@@ -1,5 +1,6 @@
 import shading { vec2 }
 import ../life/valley { keep_birds_fooled }
+import ../rules/mind { Taste }
 import ../rules/wings { Pigment, Wings, look_alike }
 
 // The cells in which a fashion is commoner than any other, and dense enough to dye the ground.
@@ -164,4 +165,70 @@ test "a crowd that's waiting for a slot gets it as soon as a stray fashion is ta
   expect survey.fashions.current[6..].map(fashion => fashion.wings)
     == [Wings.plain(:ink), Wings.plain(:ruby)]
   expect survey.patchwork.cells.all(cell => cell.crowds[6] == 0)
+}
+
+// A valley and its survey, driven as the page drives them, with all the news so far.
+data Visit { valley: Valley, survey: Survey, news: List<Text> = [] }
+
+fn Visit.new(seed: u32) -> Visit {
+  valley = Valley(seed)
+  Visit { survey: Survey(valley), valley }
+}
+
+fn Visit.play(edit self, ticks: Int) {
+  for _ in 0..ticks {
+    @valley.step()
+    @news += @survey.follow(@valley)
+  }
+}
+
+// Releases a cloud in the middle, and returns its id.
+fn Visit.release(edit self, taste: Taste, wings: Wings) -> ignorable Int {
+  expect @valley.release(taste, wings, vec2(100, 75))
+  @survey.notice_release(@valley)
+  @valley.clouds.size
+}
+
+fn Visit.names(self) -> List<Text> { @survey.fashions.current.map(fashion => fashion.name()) }
+
+fn Visit.entries(self) -> List<Text> {
+  @survey.fashions.current.map(
+    fashion => "{fashion.name()}, {fashion.bitter} bitter, {fashion.tasty} tasty"
+  )
+}
+
+// The names that the news has called gone.
+fn Visit.mourned(self) -> List<Text> {
+  @news.filter_map(line => line.strip_prefix("The ")?.strip_suffix(" have gone out of fashion."))
+}
+
+test "a fashion that has grown at dawn isn't displaced by a crowd that's smaller" {
+  var visit = Visit(37)
+  founders = visit.names()
+  for pigment in [Pigment.chalk, :ink, :jade] { visit.release(:bitter, Wings.plain(pigment)) }
+  visit.play(2160)
+  expect visit.names()[..6] == founders
+  expect visit.entries()[6..]
+    == ["Chalk pipers, 56 bitter, 0 tasty", "Ink regents, 51 bitter, 0 tasty"]
+  expect ground_of(visit.survey, 6).size > 0 and visit.mourned().is_empty()
+}
+
+test "in sixty days left alone, each displaced fashion is under three quarters of its successor" {
+  set_time_limit(5m)
+  var visit = Visit(13), displacements = 0
+  while visit.valley.time.day() <= 60 {
+    before = copy visit.survey.fashions
+    visit.play(ticks_a_second)
+    for was in before.current {
+      successor = visit.survey.fashions.current.first_where(
+        fashion => fashion.slot == was.slot and fashion.id != was.id
+      ) else continue
+      wearers =
+        visit.valley.population.butterflies.count(one => before.slot_of(one.wings) == was.slot)
+      expect 4 * wearers < 3 * successor.wearers()
+      displacements += 1
+    }
+  }
+
+  expect displacements > 0
 }
