@@ -80,7 +80,29 @@ pub fn Fashions.review(edit self, valley: Valley) {
   @merge_twins()
 }
 
+// The fashion's wearers are under three quarters of the crowd that passes for no fashion, and is
+// within three panes of these wings.
+spec fn is_outgrown(
+  fashions: Fashions,
+  fashion: Fashion,
+  wings: Wings,
+  butterflies: [Butterfly<Body>],
+) -> Bool {
+  wearers = butterflies.count(one => fashions.slot_of(one.wings) == fashion.slot)
+  crowd = butterflies.count(
+    one => fashions.slot_of(one.wings) is none and difference(wings, one.wings) <= 3
+  )
+  4 * wearers < 3 * crowd
+}
+
 fn Fashions.notice_new(edit self, butterflies: [Butterfly<Body>]) {
+  // A fashion is only displaced by one that has outgrown it, counting those who are alive now.
+  claim every was in old @current {
+    any now in @current {
+      now.id == was.id or is_outgrown(old self, was, now.wings, butterflies)
+    }
+  }
+
   var misfits = Map<Wings, Int>()
   for one in butterflies {
     if @slot_of(one.wings) is none { misfits.get_or_insert(one.wings, 0) += 1 }
