@@ -103,22 +103,70 @@ fn Fashions.notice_new(edit self, butterflies: [Butterfly<Body>]) {
     }
   }
 
-  var misfits = Map<Wings, Int>()
-  for one in butterflies {
-    if @slot_of(one.wings) is none { misfits.get_or_insert(one.wings, 0) += 1 }
-  }
+  tally = @tally(butterflies)
+  var misfits = copy tally.misfits
 
+  // A new fashion may take wearers from the others, so the next review has to count them again.
+  var is_tally_fresh = true
   for wings in misfits.keys() {
+    invariant if is_tally_fresh {
+      identical(self, old self) and identical(misfits, tally.misfits)
+    }
+
+    invariant every was in old @current {
+      any now in @current {
+        now.id == was.id or is_outgrown(old self, was, now.wings, butterflies)
+      }
+    }
+
     wearers = following(wings, misfits)
     if wearers < wearers_to_start or not misfits.has(wings) { continue }
-    slot = @make_room(wearers) else continue
-    @start(wings, slot)
+    var slot = @free_slot()
+    if slot is none and is_tally_fresh { slot = @displace(wearers, tally.sizes) }
+    @start(wings, slot else continue)
+    is_tally_fresh = false
     misfits.retain((other, _) => not look_alike(wings, other))
   }
 }
 
+// `sizes` has each slot's number of wearers, and `misfits` that of each pattern that has no slot.
+data Tally { sizes: [Int; slot_count] = [0; slot_count], misfits: Map<Wings, Int> = Map() }
+
+spec fn is_tally_of(tally: Tally, fashions: Fashions, butterflies: [Butterfly<Body>]) -> Bool {
+  (every slot in 0..slot_count {
+    tally.sizes[slot] == butterflies.count(one => fashions.slot_of(one.wings) == slot)
+  })
+    and every wings: Wings {
+      tally.misfits.entry_list()
+          .sum(entry => if difference(wings, entry.key) <= 3 { entry.value } else { 0 })
+        == butterflies.count(
+          one => fashions.slot_of(one.wings) is none and difference(wings, one.wings) <= 3
+        )
+    }
+}
+
+fn Fashions.tally(self, butterflies: [Butterfly<Body>]) -> Tally {
+  claim is_tally_of(result, self, butterflies)
+
+  var tally = Tally {}
+  for index, one in butterflies {
+    invariant is_tally_of(tally, self, butterflies[..index])
+
+    match @slot_of(one.wings) {
+      some(slot) => tally.sizes[slot] += 1
+      none => tally.misfits.get_or_insert(one.wings, 0) += 1
+    }
+  }
+
+  tally
+}
+
 // There are more nicknames than slots, so one is always free.
 fn Fashions.start(edit self, wings: Wings, slot: Int) {
+  claim @current.last() is some(new)
+    and new.wings == wings
+    and identical(@current, old @current + [new])
+
   var fashion = Fashion { id: @next_id, slot, wings }
   while @current.any(other => other.nickname() == fashion.nickname()) { fashion.id += 1 }
   @next_id = fashion.id + 1
@@ -128,18 +176,30 @@ fn Fashions.start(edit self, wings: Wings, slot: Int) {
 expect nicknames.size > slot_count and Set.of(nicknames).size == nicknames.size
 
 fn following(wings: Wings, wearers: Map<Wings, Int>) -> Int {
+  claim result == wearers.entry_list()
+    .sum(entry => if difference(wings, entry.key) <= 3 { entry.value } else { 0 })
+
   wearers.map((other, count) => if difference(wings, other) <= 3 { count } else { 0 }).sum()
 }
 
-// Finds a slot for a newcomer with this many wearers. If they're all taken, it displaces a fashion
-// that's clearly smaller, though not another newcomer, whose wearers haven't been counted yet.
-fn Fashions.make_room(edit self, wearers: Int) -> Int? {
+fn Fashions.free_slot(self) -> Int? {
   for slot in 0..slot_count {
     if @current.all(fashion => fashion.slot != slot) { return slot }
   }
 
-  smallest = copy (try @current.min_by(fashion => fashion.wearers()))
-  if not (0 < smallest.wearers() < wearers * 3 / 4) { return none }
+  none
+}
+
+// Ends the smallest fashion and returns its slot, if it's clearly smaller than a newcomer with this
+// many wearers. `sizes` goes by slot.
+fn Fashions.displace(edit self, wearers: Int, sizes: [Int]) -> Int? {
+  claim every was in old @current {
+    (any now in @current { now.id == was.id })
+      or (result is not none and 4 * sizes[was.slot] < 3 * wearers)
+  }
+
+  smallest = copy (try @current.min_by(fashion => sizes[fashion.slot]))
+  if sizes[smallest.slot] >= wearers * 3 / 4 { return none }
   @current.retain(fashion => fashion.id != smallest.id)
   smallest.slot
 }
