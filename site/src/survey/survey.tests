@@ -1,7 +1,8 @@
 import shading { vec2 }
+import ../life/founders
 import ../life/valley { keep_birds_fooled }
 import ../rules/mind { Taste }
-import ../rules/wings { Pigment, Wings, look_alike }
+import ../rules/wings { Pane, Pigment, Wings, look_alike }
 
 // The cells in which a fashion is commoner than any other, and dense enough to dye the ground.
 fn ground_of(survey: Survey, id: Int) -> Set<Int> {
@@ -204,10 +205,10 @@ fn Visit.mourned(self) -> List<Text> {
 
 test "a fashion that has grown at dawn isn't displaced by a crowd that's smaller" {
   var visit = Visit(37)
-  founders = visit.names()
+  six = visit.names()
   for pigment in [Pigment.chalk, :ink, :jade] { visit.release(:bitter, Wings.plain(pigment)) }
   visit.play(2160)
-  expect visit.names()[..6] == founders
+  expect visit.names()[..6] == six
   expect visit.entries()[6..]
     == ["Chalk pipers, 56 bitter, 0 tasty", "Ink regents, 51 bitter, 0 tasty"]
   expect ground_of(visit.survey, 6).size > 0 and visit.mourned().is_empty()
@@ -231,4 +232,64 @@ test "in sixty days left alone, each displaced fashion is under three quarters o
   }
 
   expect displacements > 0
+}
+
+fn Visit.take_back(edit self, cloud: Int) {
+  expect @valley.take_back(cloud)
+  @survey.notice_take_back(@valley)
+}
+
+fn painted(wings: Wings, pigment: Pigment, panes: [Pane]) -> Wings {
+  var painting = wings
+  for pane in panes { painting = painting.repainted(pane, pigment) }
+  painting
+}
+
+test "a stray's fashion goes with it, though an earlier cloud looks like it" {
+  var visit = Visit(1)
+  bluff = painted(founders.tiger, :azure, [11, 5, 0])
+  visit.release(:tasty, bluff)
+  six = visit.names()
+  stray = visit.release(:tasty, painted(bluff, :azure, [1, 6]))
+  expect six.size == 6 and visit.names() == six + ["Amber pipers"]
+
+  ticks = each(0, 60)
+  visit.play(ticks)
+  visit.take_back(stray)
+  expect visit.names() == six
+  if ticks == 0 {
+    expect visit.entries()[2] == "Amber admirals, 100 bitter, 110 tasty"
+  }
+
+  impostors = visit.valley.population.butterflies.count(
+    one => one.taste == :tasty and (one.cloud == 1 or one.wings == founders.tiger)
+  )
+  expect visit.survey.fashions.current[2].tasty == impostors
+}
+
+test "a stray's fashion stays, with its ground, if a second cloud would have started it" {
+  var visit = Visit(1)
+  for _ in 0..2 { visit.release(:bitter, Wings.plain(:chalk)) }
+  expect visit.entries()[6..] == ["Chalk pipers, 80 bitter, 0 tasty"]
+
+  // A bird kills one of the second cloud in its first two seconds.
+  (ticks, alive) = each((0, 40), (60, 39))
+  visit.play(ticks)
+  ground = ground_of(visit.survey, 6)
+  visit.take_back(1)
+  expect visit.valley.population.cloud_ledger(:bitter, 2).killed == 40 - alive
+  expect visit.entries()[6..] == ["Chalk pipers, {alive} bitter, 0 tasty"]
+  expect ground_of(visit.survey, 6) == ground
+  visit.play(60)
+  expect visit.mourned().is_empty()
+}
+
+test "a stray's fashion doesn't stay with a crowd that was too small to get a slot without it" {
+  var visit = Visit(1)
+  for pigment in [Pigment.chalk, :ink, :ruby] { visit.release(:bitter, Wings.plain(pigment)) }
+  stray = visit.release(:bitter, Wings.plain(:ruby))
+  expect visit.names()[6..] == ["Ink regents", "Ruby dandies"]
+  visit.play(30)
+  visit.take_back(stray)
+  expect visit.names()[6..] == ["Ink regents", "Chalk sentinels"]
 }
