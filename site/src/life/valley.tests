@@ -15,6 +15,10 @@ pub fn set_ticks_left(edit valley: Valley, wings: Wings, ticks: Int) {
 // A valley with no birds and no butterflies yet, where a test decides who dies and when.
 pub fn sanctuary() -> Valley { Valley { ..Valley.empty(1), birds: [] } }
 
+pub fn add_wild_crowd(edit valley: Valley, wings: Wings, size: Int) {
+  valley.settle(:bitter, wings, land.size / 2, size)
+}
+
 // A control for experiments: any bird that has just eaten an impostor in wings like these remembers
 // it as bitter, so their bluff can never wear thin.
 pub fn keep_birds_fooled(edit valley: Valley, wings: Wings) {

@@ -1,8 +1,10 @@
 import shading { vec2 }
+import ../life/dice { Dice }
 import ../life/founders
-import ../life/valley { keep_birds_fooled }
+import ../life/valley { add_wild_crowd, keep_birds_fooled, sanctuary }
 import ../rules/mind { Taste }
-import ../rules/wings { Pane, Pigment, Wings, look_alike }
+import ../rules/wings { Pane, Pigment, Wings, look_alike, pane_count }
+import ./fashions { Fashion }
 
 // The cells in which a fashion is commoner than any other, and dense enough to dye the ground.
 fn ground_of(survey: Survey, id: Int) -> Set<Int> {
@@ -292,4 +294,78 @@ test "a stray's fashion doesn't stay with a crowd that was too small to get a sl
   visit.play(30)
   visit.take_back(stray)
   expect visit.names()[6..] == ["Ink regents", "Chalk sentinels"]
+}
+
+// Wings that are up to seven panes off some living butterfly's.
+fn draw_wings(valley: Valley, edit dice: Dice) -> Wings {
+  living = valley.population.butterflies
+  model = if living.is_empty() { founders.tiger } else { living[dice.below(living.size)].wings }
+  (first, count) = (dice.below(pane_count), dice.below(8))
+  pigment = Pigment.all[dice.below(Pigment.all.size)]
+  painted(model, pigment, List.filled_by(count, k => Pane((first + k) % pane_count)))
+}
+
+// A valley of small crowds and young clouds in related patterns, whose fashions are easily upset.
+fn draw_visit(edit dice: Dice) -> Visit {
+  var valley = sanctuary()
+  for _ in 0..dice.below(40) {
+    add_wild_crowd(edit valley, draw_wings(valley, edit dice), 1 + dice.below(20))
+  }
+
+  var visit = Visit { survey: Survey(valley), valley }
+  for _ in 0..dice.below(3) { visit.release(:tasty, draw_wings(visit.valley, edit dice)) }
+
+  // Each review can move the fashions on a step, and these let them come to rest.
+  for _ in 0..8 { visit.survey.review_fashions(visit.valley) }
+  visit.play(ticks_a_second)
+  visit
+}
+
+// A stray has been taken back in `visit`. `control` has surveyed the same valley without ever
+// seeing it. `before` and `during` have the fashions as it was released, and as it was taken back.
+data Experiment { visit: Visit, control: Survey, before: List<Fashion>, during: List<Fashion> }
+
+fn without(valley: Valley, cloud: Int) -> Valley {
+  var rest = copy valley
+  expect rest.take_back(cloud)
+  rest
+}
+
+fn draw_experiment(edit dice: Dice, later_clouds: Int) -> Experiment {
+  var visit = draw_visit(edit dice), control = copy visit.survey
+  before = copy control.fashions.current
+  stray = visit.release(:tasty, draw_wings(visit.valley, edit dice))
+  for _ in 0..later_clouds {
+    visit.release(:tasty, draw_wings(visit.valley, edit dice))
+    control.notice_release(without(visit.valley, stray))
+  }
+
+  for _ in 0..dice.below(3) * ticks_a_second {
+    visit.play(1)
+    _ = control.follow(without(visit.valley, stray))
+  }
+
+  during = copy visit.survey.fashions.current
+  visit.take_back(stray)
+  control.notice_take_back(visit.valley)
+  Experiment { visit, control, before, during }
+}
+
+fn lists(listed: [Fashion], fashion: Fashion) -> Bool {
+  listed.any(other => other.id == fashion.id)
+}
+
+test "a stray's fashion outlasts it only if a like one starts where the stray is never seen" (
+  seed: u32,
+) {
+  set_time_limit(5m)
+  var dice = Dice(seed)
+  for _ in 0..40 {
+    Experiment { visit, control, before, during } = draw_experiment(edit dice, dice.below(2))
+    started_anyway = control.fashions.current.filter(fashion => not lists(before, fashion))
+    for fashion in visit.survey.fashions.current {
+      if lists(before, fashion) or not lists(during, fashion) { continue }
+      expect started_anyway.any(other => look_alike(other.wings, fashion.wings))
+    }
+  }
 }
