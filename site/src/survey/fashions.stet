@@ -20,7 +20,8 @@ const nicknames = [
 // `wings` has its wearers' commonest color in each pane. `wariness` is the mean risk that they seem
 // to pose to the birds that nest nearest them, as a percentage. `has_tasted_good` is whether some
 // bird remembers a tasty meal in such wings. A fashion keeps its `slot` for as long as it lasts,
-// and then another may have it.
+// and then another may have it. `founders` has the clouds that helped to start it, for as long as
+// they can be taken back.
 pub data Fashion {
   key id: Int,
   slot: Int,
@@ -29,6 +30,7 @@ pub data Fashion {
   tasty: Int = 0,
   wariness: Int = 0,
   has_tasted_good: Bool = false,
+  founders: List<Int> = [],
 }
 
 pub fn Fashion.wearers(self) -> Int { @bitter + @tasty }
@@ -69,7 +71,9 @@ pub fn Fashions.slot_of(self, wings: Wings) -> Int? {
 }
 
 pub fn Fashions.review(edit self, valley: Valley) {
-  @notice_new(valley.population.butterflies)
+  young = valley.clouds.map(cloud => cloud.id).filter(id => valley.can_take_back(id))
+  for edit fashion in @current { fashion.founders.retain(id => young.has(id)) }
+  @notice_new(valley.population.butterflies, young)
   var wearers = List.filled(slot_count, List<Butterfly<Body>>())
   for one in valley.population.butterflies {
     if @slot_of(one.wings) is some(slot) { wearers[slot].push(one) }
@@ -78,6 +82,31 @@ pub fn Fashions.review(edit self, valley: Valley) {
   @current.retain(fashion => wearers[fashion.slot].size >= wearers_to_last)
   for edit fashion in @current { fashion.follow(wearers[fashion.slot], valley) }
   @merge_twins()
+}
+
+// Call this as soon as a cloud is taken back. A fashion that it helped to start ends, unless a like
+// one would start in its absence, and then it carries on as that one.
+pub fn Fashions.withdraw_founders(edit self, valley: Valley) {
+  orphans = @current
+    .filter(fashion => fashion.founders.any(id => valley.taken_back.has(id)))
+    .map(fashion => fashion.id)
+  if orphans.is_empty() { return }
+
+  // The first review fills the free slots, and the second lets a larger crowd displace a fashion.
+  var trial = copy self
+  trial.current.retain(fashion => not orphans.has(fashion.id))
+  for _ in 0..2 { trial.review(valley) }
+  heirs = trial.current.filter(fashion => fashion.id >= @next_id)
+
+  @current.retain(
+    fashion => not orphans.has(fashion.id)
+      or heirs.any(heir => look_alike(heir.wings, fashion.wings))
+  )
+  for edit fashion in @current {
+    if not orphans.has(fashion.id) { continue }
+    heir = heirs.min_by(heir => difference(heir.wings, fashion.wings)) else continue
+    (fashion.wings, fashion.founders) = (heir.wings, heir.founders)
+  }
 }
 
 // The fashion's wearers are under three quarters of the crowd that passes for no fashion, and is
@@ -95,7 +124,8 @@ spec fn is_outgrown(
   4 * wearers < 3 * crowd
 }
 
-fn Fashions.notice_new(edit self, butterflies: [Butterfly<Body>]) {
+// `young` has the clouds that can still be taken back.
+fn Fashions.notice_new(edit self, butterflies: [Butterfly<Body>], young: [Int]) {
   // A fashion is only displaced by one that has outgrown it, counting those who are alive now.
   claim every was in old @current {
     any now in @current {
@@ -123,7 +153,9 @@ fn Fashions.notice_new(edit self, butterflies: [Butterfly<Body>]) {
     if wearers < wearers_to_start or not misfits.has(wings) { continue }
     var slot = @free_slot()
     if slot is none and is_tally_fresh { slot = @displace(wearers, tally.sizes) }
-    @start(wings, slot else continue)
+    room = slot else continue
+    crowd = butterflies.filter(one => misfits.has(one.wings) and look_alike(wings, one.wings))
+    @start(wings, room, young.filter(id => crowd.any(one => one.cloud == id)))
     is_tally_fresh = false
     misfits.retain((other, _) => not look_alike(wings, other))
   }
@@ -162,12 +194,12 @@ fn Fashions.tally(self, butterflies: [Butterfly<Body>]) -> Tally {
 }
 
 // There are more nicknames than slots, so one is always free.
-fn Fashions.start(edit self, wings: Wings, slot: Int) {
+fn Fashions.start(edit self, wings: Wings, slot: Int, take founders: List<Int>) {
   claim @current.last() is some(new)
     and new.wings == wings
     and identical(@current, old @current + [new])
 
-  var fashion = Fashion { id: @next_id, slot, wings }
+  var fashion = Fashion { id: @next_id, slot, wings, founders }
   while @current.any(other => other.nickname() == fashion.nickname()) { fashion.id += 1 }
   @next_id = fashion.id + 1
   @current.push(fashion)

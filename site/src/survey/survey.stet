@@ -2,7 +2,7 @@
 import ../life/clock { ticks_a_day, ticks_a_second }
 import ../life/valley { Valley }
 import ./chronicle { Chronicle }
-import ./fashions { Fashions }
+import ./fashions { Fashion, Fashions }
 import ./patchwork { Patchwork }
 import ./stories { Stories }
 
@@ -50,15 +50,23 @@ pub fn Survey.notice_release(edit self, valley: Valley) {
 
 pub fn Survey.notice_take_back(edit self, valley: Valley) {
   @stories.forget_taken_back(valley)
+  before = copy @fashions.current
+  @fashions.withdraw_founders(valley)
+  @erase_ended(before)
 
-  // The first review frees the cloud's slot, and the second gives it to any crowd that was waiting.
+  // The first review may free more slots, and the second gives them to any crowds that were
+  // waiting.
   for _ in 0..2 { @review_fashions(valley) }
 }
 
-// A fashion that ends takes its ground with it, so that the next in its slot starts with none.
 fn Survey.review_fashions(edit self, valley: Valley) {
   before = copy @fashions.current
   @fashions.review(valley)
+  @erase_ended(before)
+}
+
+// A fashion that ends takes its ground with it, so that the next in its slot starts with none.
+fn Survey.erase_ended(edit self, before: [Fashion]) {
   for was in before {
     if @fashions.current.all(fashion => fashion.id != was.id) { @patchwork.erase(was.slot) }
   }
