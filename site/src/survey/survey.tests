@@ -296,6 +296,30 @@ test "a stray's fashion doesn't stay with a crowd that was too small to get a sl
   expect visit.names()[6..] == ["Ink regents", "Chalk sentinels"]
 }
 
+test "a stray that outnumbers the fashion which it joins leaves it its name and ground" {
+  set_time_limit(5m)
+  var night = Visit(9)
+  night.play(13_830)
+  night.news.clear()
+  for ticks in [0, 90] {
+    var visit = copy night
+    lancers = copy visit.survey.fashions.current[3]
+    stray = visit.release(:tasty, painted(lancers.wings, :amber, [1, 3, 8, 10]))
+    visit.play(ticks)
+    visit.take_back(stray)
+    expect visit.names() == [
+      "Azure heralds", "Jade jesters", "Lemon admirals", "Ruby lancers", "Violet hussars",
+      "Amber corsairs",
+    ]
+    expect visit.entries()[3] == "Ruby lancers, 11 bitter, 28 tasty"
+    expect visit.survey.patchwork.cells == night.survey.patchwork.cells
+    expect ground_of(visit.survey, lancers.id).size > 0
+
+    visit.play(60)
+    expect visit.news.all(line => not line.contains("lancers") and not line.contains("pipers"))
+  }
+}
+
 // Wings that are up to seven panes off some living butterfly's.
 fn draw_wings(valley: Valley, edit dice: Dice) -> Wings {
   living = valley.population.butterflies
