@@ -393,3 +393,25 @@ test "a stray's fashion outlasts it only if a like one starts where the stray is
     }
   }
 }
+
+test "an earlier fashion that a stray doesn't displace fares as it does where it's never seen" (
+  seed: u32,
+) {
+  set_time_limit(5m)
+  var dice = Dice(seed)
+  for _ in 0..5 {
+    Experiment { visit, control, before, during } = draw_experiment(edit dice, 0)
+    if before.size == fashions.slot_count and during.any(fashion => not lists(before, fashion)) {
+      continue
+    }
+
+    for fashion in control.fashions.current.filter(fashion => lists(before, fashion)) {
+      expect visit.survey.fashions.current.has(fashion) and not visit.mourned().has(fashion.name())
+
+      // What the stray added to its patch is left to fade.
+      for index, cell in control.patchwork.cells {
+        expect visit.survey.patchwork.cells[index].crowds[fashion.slot] >= cell.crowds[fashion.slot]
+      }
+    }
+  }
+}
