@@ -64,10 +64,19 @@ pub fn Fashions.new(valley: Valley) -> Fashions {
   fashions
 }
 
-// The slot of the fashion that's closest to these wings, if they'd pass for any.
-pub fn Fashions.slot_of(self, wings: Wings) -> Int? {
-  closest = try @current.min_by(fashion => difference(fashion.wings, wings))
-  if look_alike(closest.wings, wings) { closest.slot } else { none }
+// The slot of the fashion that's closest to these wings, if they'd pass for any. While a cloud can
+// be taken back, its fashion gets the butterflies of earlier clouds only if no other will have
+// them. The wild ones, of cloud 0, are the earliest.
+pub fn Fashions.slot_of(self, wings: Wings, cloud: Int = 0) -> Int? {
+  var slot: Int? = none, best = (0, 0)
+  for fashion in @current {
+    if not look_alike(fashion.wings, wings) { continue }
+    founder = fashion.founders.max() else 0
+    rank = (if cloud < founder { founder } else { 0 }, difference(fashion.wings, wings))
+    if slot is none or rank < best { (slot, best) = (some(fashion.slot), rank) }
+  }
+
+  slot
 }
 
 pub fn Fashions.review(edit self, valley: Valley) {
@@ -76,11 +85,11 @@ pub fn Fashions.review(edit self, valley: Valley) {
   @notice_new(valley.population.butterflies, young)
   var wearers = List.filled(slot_count, List<Butterfly<Body>>())
   for one in valley.population.butterflies {
-    if @slot_of(one.wings) is some(slot) { wearers[slot].push(one) }
+    if @slot_of(one.wings, one.cloud) is some(slot) { wearers[slot].push(one) }
   }
 
   @current.retain(fashion => wearers[fashion.slot].size >= wearers_to_last)
-  for edit fashion in @current { fashion.follow(wearers[fashion.slot], valley) }
+  for edit fashion in @current { fashion.follow(wearers[fashion.slot], valley, young) }
   @merge_twins()
 }
 
@@ -117,9 +126,9 @@ spec fn is_outgrown(
   wings: Wings,
   butterflies: [Butterfly<Body>],
 ) -> Bool {
-  wearers = butterflies.count(one => fashions.slot_of(one.wings) == fashion.slot)
+  wearers = butterflies.count(one => fashions.slot_of(one.wings, one.cloud) == fashion.slot)
   crowd = butterflies.count(
-    one => fashions.slot_of(one.wings) is none and difference(wings, one.wings) <= 3
+    one => fashions.slot_of(one.wings, one.cloud) is none and difference(wings, one.wings) <= 3
   )
   4 * wearers < 3 * crowd
 }
@@ -166,13 +175,14 @@ data Tally { sizes: [Int; slot_count] = [0; slot_count], misfits: Map<Wings, Int
 
 spec fn is_tally_of(tally: Tally, fashions: Fashions, butterflies: [Butterfly<Body>]) -> Bool {
   (every slot in 0..slot_count {
-    tally.sizes[slot] == butterflies.count(one => fashions.slot_of(one.wings) == slot)
+    tally.sizes[slot] == butterflies.count(one => fashions.slot_of(one.wings, one.cloud) == slot)
   })
     and every wings: Wings {
       tally.misfits.entry_list()
           .sum(entry => if difference(wings, entry.key) <= 3 { entry.value } else { 0 })
         == butterflies.count(
-          one => fashions.slot_of(one.wings) is none and difference(wings, one.wings) <= 3
+          one => fashions.slot_of(one.wings, one.cloud) is none
+            and difference(wings, one.wings) <= 3
         )
     }
 }
@@ -184,7 +194,7 @@ fn Fashions.tally(self, butterflies: [Butterfly<Body>]) -> Tally {
   for index, one in butterflies {
     invariant is_tally_of(tally, self, butterflies[..index])
 
-    match @slot_of(one.wings) {
+    match @slot_of(one.wings, one.cloud) {
       some(slot) => tally.sizes[slot] += 1
       none => tally.misfits.get_or_insert(one.wings, 0) += 1
     }
@@ -236,12 +246,10 @@ fn Fashions.displace(edit self, wearers: Int, sizes: [Int]) -> Int? {
   smallest.slot
 }
 
-fn Fashion.follow(edit self, wearers: [Butterfly<Body>], valley: Valley) {
-  for pane in 0..pane_count {
-    @wings.panes[pane] = Pigment.all.max_by(
-      pigment => wearers.count(one => one.wings.panes[pane] == pigment)
-    ) else :ink
-  }
+fn Fashion.follow(edit self, wearers: [Butterfly<Body>], valley: Valley, young: [Int]) {
+  // A cloud that could still be taken back mustn't lead an older fashion away from its own wearers.
+  leaders = wearers.filter(one => @founders.has(one.cloud) or not young.has(one.cloud))
+  if leaders.size >= wearers_to_last { @wings = commonest_colors(leaders) }
 
   @bitter = wearers.count(one => one.taste == :bitter)
   @tasty = wearers.size - @bitter
@@ -250,6 +258,17 @@ fn Fashion.follow(edit self, wearers: [Butterfly<Body>], valley: Valley) {
   @has_tasted_good = valley.birds.any(
     bird => bird.mind.meals.any(meal => meal.taste == :tasty and look_alike(meal.wings, @wings))
   )
+}
+
+fn commonest_colors(butterflies: [Butterfly<Body>]) -> Wings {
+  var colors = Wings.plain(:ink)
+  for pane in 0..pane_count {
+    colors.panes[pane] = Pigment.all.max_by(
+      pigment => butterflies.count(one => one.wings.panes[pane] == pigment)
+    ) else :ink
+  }
+
+  colors
 }
 
 // When two fashions have grown almost the same, the older one takes over both.

@@ -50,7 +50,7 @@ pub fn Patchwork.erase(edit self, slot: Int) {
 
 fn Patchwork.add_shift(edit self, valley: Valley, fashions: Fashions, shift: Int, weight: F32) {
   for one in valley.population.butterflies {
-    if one.id % shifts == shift and fashions.slot_of(one.wings) is some(slot) {
+    if one.id % shifts == shift and fashions.slot_of(one.wings, one.cloud) is some(slot) {
       @add(one.body.at, slot, one.taste, weight)
     }
   }

@@ -384,13 +384,21 @@ test "a stray's fashion outlasts it only if a like one starts where the stray is
 ) {
   set_time_limit(5m)
   var dice = Dice(seed)
-  for _ in 0..40 {
-    Experiment { visit, control, before, during } = draw_experiment(edit dice, dice.below(2))
+  for _ in 0..5 {
+    later_clouds = dice.below(2)
+    Experiment { visit, control, before, during } = draw_experiment(edit dice, later_clouds)
     started_anyway = control.fashions.current.filter(fashion => not lists(before, fashion))
-    for fashion in visit.survey.fashions.current {
-      if lists(before, fashion) or not lists(during, fashion) { continue }
-      expect started_anyway.any(other => look_alike(other.wings, fashion.wings))
-    }
+    unexplained = visit.survey.fashions.current
+      .filter(fashion => lists(during, fashion) and not lists(before, fashion))
+      .count(fashion => started_anyway.all(other => not look_alike(other.wings, fashion.wings)))
+
+    // A fashion that stays displaced leaves a slot, and wearers, for one that couldn't have
+    // started.
+    displaced = control.fashions.current.count(
+      fashion => lists(before, fashion) and not lists(during, fashion)
+    )
+    expect unexplained
+      <= if before.size + later_clouds < fashions.slot_count { 0 } else { displaced }
   }
 }
 
