@@ -320,6 +320,41 @@ test "a stray that outnumbers the fashion which it joins leaves it its name and 
   }
 }
 
+test "a fashion that a stray displaced is back, with its ground, if no time has passed" {
+  set_time_limit(5m)
+  var visit = Visit(4)
+  visit.play(33_780)
+  visit.news.clear()
+  (eight, before) = (visit.entries(), copy visit.survey)
+  smallest = before.fashions.current.min_by(fashion => fashion.wearers()) else panic("no fashions")
+  expect eight.size == 8 and (smallest.bitter, smallest.tasty) == (8, 0)
+
+  stray = visit.release(:tasty, Wings.plain(:chalk))
+  expect visit.survey.fashions.slot_of(Wings.plain(:chalk)) == smallest.slot
+  expect not visit.names().has(smallest.name())
+  visit.take_back(stray)
+  expect visit.entries() == eight and visit.survey.patchwork.cells == before.patchwork.cells
+  visit.play(60)
+  expect visit.mourned().is_empty()
+}
+
+test "a displaced fashion is back even if an earlier cloud was taken back before the stray" {
+  var visit = Visit(1)
+  for pigment in [Pigment.chalk, :ink, :ruby] { visit.release(:bitter, Wings.plain(pigment)) }
+  earlier = visit.release(:tasty, founders.tiger)
+  visit.play(30)
+  ground = ground_of(visit.survey, 7)
+  stray = visit.release(:bitter, Wings.plain(:ruby))
+  expect visit.names()[6..] == ["Chalk pipers", "Ruby dandies"]
+  visit.take_back(earlier)
+  visit.take_back(stray)
+  expect visit.names()[6..] == ["Chalk pipers", "Ink regents"]
+  expect ground.size > 0 and ground_of(visit.survey, 7) == ground
+  expect visit.survey.fashions.current[2].tasty == visit.valley.population.butterflies.count(
+    one => one.taste == :tasty and one.wings == founders.tiger
+  )
+}
+
 // Wings that are up to seven panes off some living butterfly's.
 fn draw_wings(valley: Valley, edit dice: Dice) -> Wings {
   living = valley.population.butterflies
