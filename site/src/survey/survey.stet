@@ -1,6 +1,9 @@
 // All that's worked out about the valley for the viewer's sake.
+import shading { Vec2 }
 import ../life/clock { ticks_a_day, ticks_a_second }
 import ../life/valley { Valley }
+import ../rules/mind { Taste }
+import ../rules/wings { Wings }
 import ./chronicle { Chronicle }
 import ./fashions { Fashion, Fashions }
 import ./patchwork { Patchwork }
@@ -74,4 +77,29 @@ fn Survey.erase_ended(edit self, before: [Fashion]) {
 
 fn count_heads(valley: Valley) -> Headcount {
   Headcount { bitter: valley.population.alive(:bitter), tasty: valley.population.alive(:tasty) }
+}
+
+// This is only here to be proved. Releasing any cloud and taking it straight back changes nothing
+// about the fashions, their patches or what the news has noted of them.
+pub fn a_stray_leaves_no_trace(
+  take survey: Survey,
+  take valley: Valley,
+  taste: Taste,
+  wings: Wings,
+  at: Vec2,
+) -> ProofOnly<Bool> {
+  claim result
+
+  before = copy survey
+  if valley.release(taste, wings, at) {
+    survey.notice_release(valley)
+    _ = valley.take_back(valley.clouds.size)
+    survey.notice_take_back(valley)
+  }
+
+  proof_only(
+    identical(survey.fashions, before.fashions)
+      and identical(survey.patchwork, before.patchwork)
+      and identical(survey.chronicle, before.chronicle)
+  )
 }
