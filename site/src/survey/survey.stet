@@ -15,12 +15,17 @@ const kept_counts = 6 * 30
 
 pub data Headcount { bitter: Int, tasty: Int }
 
+// How things stood just before this cloud's release, when this many others had been taken back.
+data Snapshot { cloud: Int, taken_back: Size, fashions: Fashions, patchwork: Patchwork }
+
+// There's a `snapshot` from the latest release until the next tick.
 pub type Survey {
   pub readonly history: List<Headcount>,
   pub readonly fashions: Fashions,
   pub readonly patchwork: Patchwork,
   pub readonly stories: Stories = Stories(),
   chronicle: Chronicle = Chronicle(),
+  snapshot: Snapshot? = none,
 }
 
 pub fn Survey.new(valley: Valley) -> Survey {
@@ -34,6 +39,7 @@ pub fn Survey.new(valley: Valley) -> Survey {
 
 // Call this after each of the valley's ticks. It returns any news.
 pub fn Survey.follow(edit self, valley: Valley) -> List<Text> {
+  @snapshot = none
   @patchwork.follow(valley, @fashions)
   @stories.follow(valley)
   if valley.time.tick % ticks_between_counts == 0 { @history.push(count_heads(valley)) }
@@ -47,12 +53,41 @@ pub fn Survey.follow(edit self, valley: Valley) -> List<Text> {
 
 // If the valley is paused, no tick will come to count the newcomers.
 pub fn Survey.notice_release(edit self, valley: Valley) {
+  claim @snapshot is some(snapshot)
+    and snapshot.cloud == valley.clouds.size
+    and snapshot.taken_back == valley.taken_back.size
+    and identical(snapshot.fashions, old @fashions)
+    and identical(snapshot.patchwork, old @patchwork)
+  claim identical(@chronicle, old @chronicle)
+
+  @snapshot = Snapshot {
+    cloud: valley.clouds.size,
+    taken_back: valley.taken_back.size,
+    fashions: @fashions,
+    patchwork: @patchwork,
+  }
+
   @review_fashions(valley)
   @stories.follow(valley)
 }
 
 pub fn Survey.notice_take_back(edit self, valley: Valley) {
+  claim if old @snapshot is some(snapshot)
+      and valley.taken_back.has(snapshot.cloud)
+      and valley.taken_back.size == snapshot.taken_back + 1 {
+    identical(@fashions, snapshot.fashions) and identical(@patchwork, snapshot.patchwork)
+  }
+
+  claim identical(@chronicle, old @chronicle)
+
   @stories.forget_taken_back(valley)
+  if @snapshot is some(snapshot) and valley.taken_back.has(snapshot.cloud) {
+    is_only_change = valley.taken_back.size == snapshot.taken_back + 1
+    (@fashions, @patchwork) = (snapshot.fashions, snapshot.patchwork)
+    @snapshot = none
+    if is_only_change { return }
+  }
+
   before = copy @fashions.current
   @fashions.withdraw_founders(valley)
   @erase_ended(before)
@@ -93,7 +128,13 @@ pub fn a_stray_leaves_no_trace(
   before = copy survey
   if valley.release(taste, wings, at) {
     survey.notice_release(valley)
+    prove valley.population.butterflies[valley.population.butterflies.size - 1].cloud
+      == valley.clouds.size
+    prove valley.can_take_back(valley.clouds.size)
+    prove not valley.taken_back.has(valley.clouds.size)
+    spec earlier = valley.taken_back.size
     _ = valley.take_back(valley.clouds.size)
+    prove valley.taken_back.size == earlier + 1
     survey.notice_take_back(valley)
   }
 

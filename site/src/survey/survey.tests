@@ -241,6 +241,11 @@ fn Visit.take_back(edit self, cloud: Int) {
   @survey.notice_take_back(@valley)
 }
 
+// A slot's layer of the map, which is there even where a denser fashion holds the ground.
+fn Visit.density(self, slot: Int) -> List<F32> {
+  @survey.patchwork.cells.map(cell => cell.crowds[slot])
+}
+
 fn painted(wings: Wings, pigment: Pigment, panes: [Pane]) -> Wings {
   var painting = wings
   for pane in panes { painting = painting.repainted(pane, pigment) }
@@ -277,11 +282,11 @@ test "a stray's fashion stays, with its ground, if a second cloud would have sta
   // A bird kills one of the second cloud in its first two seconds.
   (ticks, alive) = each((0, 40), (60, 39))
   visit.play(ticks)
-  ground = ground_of(visit.survey, 6)
+  density = visit.density(6)
   visit.take_back(1)
   expect visit.valley.population.cloud_ledger(:bitter, 2).killed == 40 - alive
   expect visit.entries()[6..] == ["Chalk pipers, {alive} bitter, 0 tasty"]
-  expect ground_of(visit.survey, 6) == ground
+  expect density.any(crowd => crowd > 0) == (ticks > 0) and visit.density(6) == density
   visit.play(60)
   expect visit.mourned().is_empty()
 }
@@ -342,14 +347,14 @@ test "a displaced fashion is back even if an earlier cloud was taken back before
   var visit = Visit(1)
   for pigment in [Pigment.chalk, :ink, :ruby] { visit.release(:bitter, Wings.plain(pigment)) }
   earlier = visit.release(:tasty, founders.tiger)
-  visit.play(30)
-  ground = ground_of(visit.survey, 7)
+  visit.play(120)
+  density = visit.density(6)
   stray = visit.release(:bitter, Wings.plain(:ruby))
-  expect visit.names()[6..] == ["Chalk pipers", "Ruby dandies"]
+  expect visit.names()[6..] == ["Ink regents", "Ruby dandies"]
   visit.take_back(earlier)
   visit.take_back(stray)
   expect visit.names()[6..] == ["Chalk pipers", "Ink regents"]
-  expect ground.size > 0 and ground_of(visit.survey, 7) == ground
+  expect density.any(crowd => crowd > 0) and visit.density(6) == density
   expect visit.survey.fashions.current[2].tasty == visit.valley.population.butterflies.count(
     one => one.taste == :tasty and one.wings == founders.tiger
   )
