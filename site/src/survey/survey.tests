@@ -216,12 +216,19 @@ test "a fashion that has grown at dawn isn't displaced by a crowd that's smaller
   expect ground_of(visit.survey, 6).size > 0 and visit.mourned().is_empty()
 }
 
-test "in sixty days left alone, each displaced fashion is under three quarters of its successor" {
+test "in sixty days alone, only a much smaller fashion is displaced, and its name goes with it" {
   set_time_limit(5m)
   var visit = Visit(13), displacements = 0
   while visit.valley.time.day() <= 60 {
     before = copy visit.survey.fashions
+    visit.news.clear()
     visit.play(ticks_a_second)
+    expect visit.mourned().all(name => not visit.names().has(name))
+    if visit.valley.time.tick == 53_190 {
+      expect visit.mourned() == ["Ruby jesters"]
+      expect visit.survey.fashions.current.last()?.bitter == 60
+    }
+
     for was in before.current {
       successor = visit.survey.fashions.current.first_where(
         fashion => fashion.slot == was.slot and fashion.id != was.id
