@@ -37,12 +37,26 @@ pub fn Chronicle.fashion_news(edit self, current: [Fashion]) -> List<Text> {
     notes[fashion.id] = Note { name: fashion.name(), standing: now }
   }
 
-  for id, note in @notes {
-    if not notes.has(id) { news.push("The {note.name} have gone out of fashion.") }
-  }
-
+  for name in @departed(current) { news.push("The {name} have gone out of fashion.") }
   @notes = notes
   news
+}
+
+// The names of the fashions that have ended since the last news.
+fn Chronicle.departed(self, current: [Fashion]) -> List<Text> {
+  // None is a name that's listed, and no other is left out.
+  claim every fashion in current { not result.has(fashion.name()) }
+  claim every id, note in @notes {
+    result.has(note.name)
+      or any fashion in current { fashion.id == id or fashion.name() == note.name }
+  }
+
+  var names = List<Text>()
+  for id, note in @notes {
+    if current.all(fashion => fashion.id != id) { names.push(note.name) }
+  }
+
+  names
 }
 
 fn standing(fashion: Fashion) -> Standing? {

@@ -470,3 +470,24 @@ test "an earlier fashion that a stray doesn't displace fares as it does where it
     }
   }
 }
+
+test "as clouds come and go, a name isn't listed in the five seconds that its end is in the news" (
+  seed: u32,
+) {
+  set_time_limit(5m)
+  var dice = Dice(seed), visit = draw_visit(edit dice), showing = List<List<Text>>()
+  for _ in 0..20 {
+    cloud = visit.release(:bitter, draw_wings(visit.valley, edit dice))
+    visit.news.clear()
+    visit.play(ticks_a_second)
+    showing.push(visit.mourned())
+    if showing.size > 5 { _ = showing.remove(0) }
+    var listed = visit.names()
+    if dice.chance(0.7) {
+      visit.take_back(cloud)
+      listed += visit.names()
+    }
+
+    expect showing.all(names => names.all(name => not listed.has(name)))
+  }
+}
