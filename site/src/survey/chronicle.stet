@@ -42,7 +42,8 @@ pub fn Chronicle.fashion_news(edit self, current: [Fashion]) -> List<Text> {
   news
 }
 
-// The names of the fashions that have ended since the last news.
+// The names of the fashions that have ended since the last news. So many can come and go in a pause
+// that one's name is in use again.
 fn Chronicle.departed(self, current: [Fashion]) -> List<Text> {
   // None is a name that's listed, and no other is left out.
   claim every fashion in current { not result.has(fashion.name()) }
@@ -53,7 +54,9 @@ fn Chronicle.departed(self, current: [Fashion]) -> List<Text> {
 
   var names = List<Text>()
   for id, note in @notes {
-    if current.all(fashion => fashion.id != id) { names.push(note.name) }
+    if current.all(fashion => fashion.id != id and fashion.name() != note.name) {
+      names.push(note.name)
+    }
   }
 
   names

@@ -17,6 +17,9 @@ const nicknames = [
   "dandies", "sentinels", "pilgrims", "rogues", "minstrels",
 ]
 
+// As many nicknames rest as can be spared, so that a name isn't back while its end is in the news.
+const resting_count = nicknames.size - slot_count
+
 // `wings` has its wearers' commonest color in each pane. `wariness` is the mean risk that they seem
 // to pose to the birds that nest nearest them, as a percentage. `has_tasted_good` is whether some
 // bird remembers a tasty meal in such wings. A fashion keeps its `slot` for as long as it lasts,
@@ -48,7 +51,12 @@ pub fn keynote(wings: Wings) -> Pigment {
   ) else :ink
 }
 
-pub type Fashions { pub readonly current: List<Fashion> = [], next_id: Int = 0 }
+// `resting` has the nicknames of the last few fashions that ended.
+pub type Fashions {
+  pub readonly current: List<Fashion> = [],
+  next_id: Int = 0,
+  resting: List<Int> = [],
+}
   // No two share a nickname, so their names differ however their colors drift.
   claim have_own_nicknames(@current)
 
@@ -88,7 +96,7 @@ pub fn Fashions.review(edit self, valley: Valley) {
     if @slot_of(one.wings, one.cloud) is some(slot) { wearers[slot].push(one) }
   }
 
-  @current.retain(fashion => wearers[fashion.slot].size >= wearers_to_last)
+  @keep_only(fashion => wearers[fashion.slot].size >= wearers_to_last)
   for edit fashion in @current { fashion.follow(wearers[fashion.slot], valley, young) }
   @merge_twins()
 }
@@ -107,7 +115,7 @@ pub fn Fashions.withdraw_founders(edit self, valley: Valley) {
   for _ in 0..2 { trial.review(valley) }
   heirs = trial.current.filter(fashion => fashion.id >= @next_id)
 
-  @current.retain(
+  @keep_only(
     fashion => not orphans.has(fashion.id)
       or heirs.any(heir => look_alike(heir.wings, fashion.wings))
   )
@@ -203,16 +211,30 @@ fn Fashions.tally(self, butterflies: [Butterfly<Body>]) -> Tally {
   tally
 }
 
-// There are more nicknames than slots, so one is always free.
+// A slot is free, so a nickname is too.
 fn Fashions.start(edit self, wings: Wings, slot: Int, take founders: List<Int>) {
   claim @current.last() is some(new)
     and new.wings == wings
     and identical(@current, old @current + [new])
 
   var fashion = Fashion { id: @next_id, slot, wings, founders }
-  while @current.any(other => other.nickname() == fashion.nickname()) { fashion.id += 1 }
+  while @resting.has(fashion.nickname())
+      or @current.any(other => other.nickname() == fashion.nickname()) {
+    fashion.id += 1
+  }
+
   @next_id = fashion.id + 1
   @current.push(fashion)
+}
+
+// Ends every other fashion.
+fn Fashions.keep_only(edit self, is_kept: pure fn(Fashion) -> Bool) {
+  for fashion in @current {
+    if not is_kept(fashion) { @resting.push(fashion.nickname()) }
+  }
+
+  while @resting.size > resting_count { _ = @resting.remove(0) }
+  @current.retain(is_kept)
 }
 
 expect nicknames.size > slot_count and Set.of(nicknames).size == nicknames.size
@@ -242,7 +264,7 @@ fn Fashions.displace(edit self, wearers: Int, sizes: [Int]) -> Int? {
 
   smallest = copy (try @current.min_by(fashion => sizes[fashion.slot]))
   if sizes[smallest.slot] >= wearers * 3 / 4 { return none }
-  @current.retain(fashion => fashion.id != smallest.id)
+  @keep_only(fashion => fashion.id != smallest.id)
   smallest.slot
 }
 
@@ -274,13 +296,9 @@ fn commonest_colors(butterflies: [Butterfly<Body>]) -> Wings {
 // When two fashions have grown almost the same, the older one takes over both.
 fn Fashions.merge_twins(edit self) {
   var kept = List<Fashion>()
-  for index, fashion in @current {
-    invariant every older in kept {
-      any was in @current[..index] { was.id == older.id }
-    }
-
+  for fashion in @current {
     if kept.all(older => difference(older.wings, fashion.wings) > 2) { kept.push(fashion) }
   }
 
-  @current = kept
+  @keep_only(fashion => kept.has(fashion))
 }

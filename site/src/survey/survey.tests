@@ -246,6 +246,7 @@ test "in sixty days alone, only a much smaller fashion is displaced, and its nam
 fn Visit.take_back(edit self, cloud: Int) {
   expect @valley.take_back(cloud)
   @survey.notice_take_back(@valley)
+  @news.push("You took back your cloud from day {@valley.clouds[cloud - 1].time.day()}.")
 }
 
 // A slot's layer of the map, which is there even where a denser fashion holds the ground.
@@ -471,23 +472,23 @@ test "an earlier fashion that a stray doesn't displace fares as it does where it
   }
 }
 
-test "as clouds come and go, a name isn't listed in the five seconds that its end is in the news" (
+// The page shows the latest three notices.
+fn Visit.shows_a_listed_name_as_gone(self) -> Bool {
+  showing = @news[max(@news.size - 3, 0)..]
+  @names().any(name => showing.has("The {name} have gone out of fashion."))
+}
+
+test "as clouds come and go, a name isn't listed while the notice of its end can be showing" (
   seed: u32,
 ) {
   set_time_limit(5m)
-  var dice = Dice(seed), visit = draw_visit(edit dice), showing = List<List<Text>>()
+  var dice = Dice(seed), visit = draw_visit(edit dice)
   for _ in 0..20 {
     cloud = visit.release(:bitter, draw_wings(visit.valley, edit dice))
-    visit.news.clear()
+    expect not visit.shows_a_listed_name_as_gone()
     visit.play(ticks_a_second)
-    showing.push(visit.mourned())
-    if showing.size > 5 { _ = showing.remove(0) }
-    var listed = visit.names()
-    if dice.chance(0.7) {
-      visit.take_back(cloud)
-      listed += visit.names()
-    }
-
-    expect showing.all(names => names.all(name => not listed.has(name)))
+    expect not visit.shows_a_listed_name_as_gone()
+    if dice.chance(0.7) { visit.take_back(cloud) }
+    expect not visit.shows_a_listed_name_as_gone()
   }
 }
