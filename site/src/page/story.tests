@@ -194,6 +194,23 @@ test "a fashion goes with its cloud, the easel, tool and pace stay, and no news 
   expect read_chapter(tab, "Your clouds", ".entry").is_empty()
 }
 
+test "the notebook lists a displaced fashion again when the stray is taken straight back" {
+  set_time_limit(5m)
+  tab = open_tab("/?seed=1")
+  tab.click("Release bitter")
+  for pigment in ["Chalk", "Ink", "Ruby"] {
+    for button in [pigment, "Fill every pane"] { tab.click(button) }
+    release_in_the_middle(tab)
+  }
+
+  eight = tab.texts(css(".entry"))
+  expect tab.texts(css(".entry .words > strong"))[6..] == ["Chalk pipers", "Ink regents"]
+  release_in_the_middle(tab)
+  expect tab.texts(css(".entry .words > strong"))[6..] == ["Ink regents", "Ruby dandies"]
+  take_back_open_cloud(tab)
+  expect read_chapter(tab, "Fashions", ".entry") == eight
+}
+
 test "taking back a cloud makes room in a full valley for just one more, with a story of its own" {
   set_time_limit(5m)
   tab = open_tab("/?seed=1")
