@@ -2,7 +2,7 @@
 
 A valley where tasty butterflies shelter behind the patterns of bitter ones, until there are so many impostors that the birds start sampling again. Butterflies feed by day, roost with their apparent kind at night, and pass on slightly altered wings at dawn. Each fashion dyes the ground that it holds, and the dye wears into stripes where its own impostors abound, so you can watch the frontiers move.
 
-It's written in Stet, and needs a browser that has WebGPU.
+It's written in Stet, and needs a browser that has WebGPU. The page is made for widths from 360 pixels.
 
     stet run     # serves it at http://127.0.0.1:8080. Add ?seed=7 to get the same valley each time.
     stet prove
@@ -19,7 +19,7 @@ It's written in Stet, and needs a browser that has WebGPU.
 - Unmask the tasty ones, read the census, pause or fast forward.
 - Drag and zoom. With the valley focused, the arrows, + and - do that too, and Enter taps its middle, where a hoop shows the aim.
 
-Borrowing and watching take the nearest butterfly or bird, however far it is from the tap. The notebook and the patches follow eight fashions at a time, and a newcomer displaces one that's under three quarters of its size. The notebook lists every cloud of yours that's alive, and the latest twelve even if they aren't. It also keeps the record, and the cloud whose story is open.
+Borrowing and watching take the nearest butterfly or bird, however far it is from the tap. The notebook and the patches follow eight fashions at a time, and a newcomer displaces only one that's under three quarters of its size, with both counted at that moment. The notebook lists every cloud of yours that's alive, and the latest twelve even if they aren't. It also keeps the record, and the cloud whose story is open.
 
 ## The rules
 
@@ -27,15 +27,19 @@ Borrowing and watching take the nearest butterfly or bird, however far it is fro
 - **A valley, with its stories, lasts for one visit.** A reload starts a new one, and only the easel's pattern is kept.
 - **A tie in distance goes to the first,** whether it's between two butterflies or two nests.
 - **A population may die out.** Nothing prevents it, though the wind brings more.
-- **A crowded spot refuses nothing, and may sleep badly.** One spot takes releases up to the valley's limit of 2,400. If they're of several patterns, hundreds then sleep beside strangers or don't reach a roost by dawn.
+- **A crowded spot refuses nothing, and may sleep badly.** One spot takes releases up to the valley's limit of 2,400. If they're of several patterns, hundreds then sleep beside strangers or don't reach a roost by dawn. Births can pass 2,400, so taking a cloud back doesn't always make room for another.
 - **A rough copy gets a chance.** An azure copy with two wrong panes, released among its models on day 2, is alive six days later in at least half of all valleys. An exact copy does best on average, and one with eight wrong panes is nearly always gone within two days.
 - **The map of fear** shows, at each place, how much the bird that nests nearest fears the easel's pattern. It gives the same figure as the hint and that bird's card, and follows every meal and every change at the easel, even while paused.
 - **A story counts a cloud and all its descendants.** Its peak is the most that were alive after any tick. Its days are rounded down to a tenth, and stop at its last death. Its fear is what the hint said at the tap that released it, even if that was in the forest and the cloud came down at the meadow's edge.
 - **A cloud's commonest wings** are those with the most living wearers. A tie goes to the wings nearer the painting, and then to those with the oldest wearer. A dead cloud keeps the last that it had.
 - **The record** is the viewer's longest-lasting tasty cloud, living or dead. It goes by the exact time, not the rounded days, and a tie goes to the earlier release.
 - **A cloud can be taken back** if it's the viewer's, it's alive and its story doesn't yet read 1.0 days. That's the valley's time, so a pause uses none of it. The cloud and its descendants leave at once, with their story, rings and ripple, and their seats in the night's roosts are free again. No other cloud loses a butterfly. It never comes back, in the valley, in the list or as the record, and the news never says that it died out.
-- **The census forgets a cloud that's taken back.** Its births and deaths go with its forty, so the books still balance. What it did meanwhile stays done: birds remember their meals, the census's chart keeps its past counts, and a fashion that it displaced can only come back as a newcomer.
-- **News never covers** the watched bird's card or the zoom buttons. If a window has no room for all of it, the oldest is cut off.
+- **The census forgets a cloud that's taken back.** Its births and deaths go with its forty, so the books still balance. What it did meanwhile stays done: birds remember their meals, its stripes fade as usual, and the census's chart keeps its past counts.
+- **A cloud that's taken straight back leaves no trace on the fashions.** Their names, patterns, order, counts and patches are as they were, even if it displaced one, and there's no news of them. Once time has passed or another cloud has been released, a displaced fashion can only come back as a newcomer. That's also so if the stray only took the last free place, and a later crowd did the displacing.
+- **A stray costs no earlier fashion its name or ground,** unless it displaces it. A cloud is counted at once, but while it can be taken back it doesn't change an older fashion's pattern, and a fashion that it starts takes no earlier butterfly from another.
+- **A stray's fashion goes with it,** unless the butterflies that are left would start a like one. Then it keeps its name and ground.
+- **The news never says that a listed name has gone.** A newcomer doesn't get the nickname, such as “jesters”, of any of the last five fashions to end.
+- **News never covers** the watched bird's card or the zoom buttons. If a window has no room for all of it, the oldest is cut off. On a phone, it may cover the notebook.
 
 ## What's proved and what's tested
 
@@ -79,14 +83,19 @@ Borrowing and watching take the nearest butterfly or bird, however far it is fro
 - Proved: the cloud's ledger is left blank, each taste's books lose just what was in it, and no other cloud's ledger changes.
 - Proved: no later tick or release gives that cloud a butterfly.
 - Its story goes, so it can't hold the record. It's proved that dropping that story drops no other, and that it's never started again. That the button drops it is only tested.
-- Only tested: that the button shows when it should, and what then becomes of the list, the fashions, the rings, the roosts' seats and the news. The fashions don't always go back to what they were, as REVIEWS.md shows.
+- Only tested: that the button shows when it should, and what then becomes of the list of clouds, the rings, the roosts' seats and the news.
+
+**Fashions keep their names and ground.**
+- Proved: releasing any cloud and taking it straight back leaves the fashions, their patches and what the news has noted of them exactly as they were. That the page reports each release and take-back to the survey is only tested.
+- Proved: a newcomer only displaces a fashion whose living wearers are under three quarters of its own crowd, which is those that pass for no fashion and are within three panes of its wings. Which fashion a butterfly passes for, and that a large enough crowd does get a place, are only tested.
+- Proved: no two fashions share a nickname at the same time.
+- Proved: the names that are picked for the news as gone include none that's listed, and every other that has ended. Their wording is only tested, and so is that a name doesn't come back while its notice is showing.
+- Only tested: what a stray leaves once time has passed or another cloud has come. Drawn valleys are compared with a survey that never sees the stray.
 
 **Looking at the map or a story never changes what happens in the valley.**
 - This isn't proved. The compiler lets only page/game.stet change the valley, and all that it offers is a tick, a release and taking a cloud back. A tap still uses your tool while the map is on.
 - Only tested: on a phone with the map on and a story open, a valley reaches day 10 with the same census as a twin that nobody looks at.
 - Proved: the figure worked out for each nest is that bird's own fear, which is 0% if it remembers nothing bitter. That the map follows the easel, draws those figures and agrees with the hint is only tested.
-
-It's also proved that no two fashions share a nickname at the same time.
 
 No proof says that the page can't stop with an error, since some indexes and counters are only checked as it runs. No proof says that a tick makes any butterfly move or breed.
 
