@@ -1,5 +1,7 @@
 # Reviews
 
+Bugs 1 to 4 below have since been fixed. README.md has today's rules, and the limits that the owner chose to keep.
+
 ## 2027-01-08, at 64720c5
 
 ### What I tried

@@ -20,11 +20,11 @@ const nicknames = [
 // As many nicknames rest as can be spared, so that a name isn't back while its end is in the news.
 const resting_count = nicknames.size - slot_count
 
-// `wings` has its wearers' commonest color in each pane. `wariness` is the mean risk that they seem
-// to pose to the birds that nest nearest them, as a percentage. `has_tasted_good` is whether some
-// bird remembers a tasty meal in such wings. A fashion keeps its `slot` for as long as it lasts,
-// and then another may have it. `founders` has the clouds that helped to start it, for as long as
-// they can be taken back.
+// `wings` has its established wearers' commonest color in each pane. `wariness` is the mean risk
+// that they seem to pose to the birds that nest nearest them, as a percentage. `has_tasted_good` is
+// whether some bird remembers a tasty meal in such wings. A fashion keeps its `slot` for as long as
+// it lasts, and then another may have it. `founders` has the clouds that helped to start it, for as
+// long as they can be taken back.
 pub data Fashion {
   key id: Int,
   slot: Int,

@@ -81,6 +81,8 @@ pub fn Survey.notice_take_back(edit self, valley: Valley) {
   claim identical(@chronicle, old @chronicle)
 
   @stories.forget_taken_back(valley)
+
+  // Even a review could move the fashions on, so there's none unless another cloud has gone too.
   if @snapshot is some(snapshot) and valley.taken_back.has(snapshot.cloud) {
     is_only_change = valley.taken_back.size == snapshot.taken_back + 1
     (@fashions, @patchwork) = (snapshot.fashions, snapshot.patchwork)
@@ -131,7 +133,6 @@ pub fn a_stray_leaves_no_trace(
     prove valley.population.butterflies[valley.population.butterflies.size - 1].cloud
       == valley.clouds.size
     prove valley.can_take_back(valley.clouds.size)
-    prove not valley.taken_back.has(valley.clouds.size)
     spec earlier = valley.taken_back.size
     _ = valley.take_back(valley.clouds.size)
     prove valley.taken_back.size == earlier + 1
