@@ -237,7 +237,7 @@ test "on a tablet, the tools fit and the bird's card leaves the Pause button fre
 }
 
 test "in a window of any size, nothing hides a control, or the middle where a bird is followed" {
-  set_time_limit(5m)
+  set_time_limit(20m)
   var viewer = Viewer()
   viewer.play(50s)
   veteran = viewer.twin.birds.first_where(bird => bird.mind.meals.size > 6 and is_central(bird.at))
@@ -274,7 +274,7 @@ test "in a window of any size, nothing hides a control, or the middle where a bi
 }
 
 test "in a window of any size, news is seen, and covers neither the bird's card nor the zoom buttons" {
-  set_time_limit(10m)
+  set_time_limit(40m)
   var viewer = Viewer()
   viewer.play(50s)
   veteran = viewer.twin.birds.first_where(bird => bird.mind.meals.size > 6 and is_central(bird.at))

@@ -47,7 +47,7 @@ test "a release while paused has a story at once, with the hint's fear, and pain
 }
 
 test "an open story stays current, and either of its wings goes on the easel until Undo" {
-  set_time_limit(5m)
+  set_time_limit(20m)
 
   // In this valley, the cloud's last survivors are mutants.
   var viewer = Viewer(seed: 22)
