@@ -1,9 +1,8 @@
-import shading { vec2 }
 import ../life/clock { ticks_a_second }
 import ../life/founders
-import ../life/valley { run_for, sanctuary, set_ticks_left }
+import ../life/valley { sanctuary, set_ticks_left }
 import ../rules/mind { Taste }
-import ./survey { Survey }
+import ./visit { Visit }
 
 const amber = Wings.plain(:amber)
 const one_off = amber.repainted(0, :jade)
@@ -34,30 +33,26 @@ test "the commonest wings are the most worn, then the nearer the painting, then 
 }
 
 test "a story stops at its cloud's last death, and the news gives the same days" {
-  var valley = sanctuary(), findings = Survey(valley), news = List<Text>()
-  while valley.time.tick < 9 * ticks_a_second { valley.step() }
-  expect valley.release(:tasty, amber, vec2(100, 75))
-  findings.notice_release(valley)
-  while valley.time.tick < (2 * 36 + 21) * ticks_a_second {
-    expect findings.stories.all[0].alive() > 0
-    if valley.time.tick == (2 * 36 + 21) * ticks_a_second - 1 { end_cloud(edit valley, 1) }
-    valley.step()
-    news += findings.follow(valley)
+  var visit = Visit.to(sanctuary())
+  visit.play(9 * ticks_a_second)
+  cloud = visit.release(:tasty, amber)
+  last_tick = (2 * 36 + 21) * ticks_a_second
+  while visit.valley.time.tick < last_tick {
+    expect visit.stories()[0].alive() > 0
+    if visit.valley.time.tick == last_tick - 1 { end_cloud(edit visit.valley, cloud) }
+    visit.play(1)
   }
 
-  ended = copy findings.stories.all[0]
+  ended = copy visit.stories()[0]
   expect ended.alive() == 0 and ended.days() == "2.3 days" and ended.peak > 40
-  for _ in 0..10 * ticks_a_day {
-    valley.step()
-    news += findings.follow(valley)
-  }
-
-  expect findings.stories.all == [ended]
-  expect news.filter(line => line.starts_with("Your"))
+  visit.play(10 * ticks_a_day)
+  expect visit.stories() == [ended]
+  expect visit.news.filter(line => line.starts_with("Your"))
     == ["Your cloud from day 1 has died out, after 2.3 days."]
 }
 
-// The ticket's rule, by counting every pair and asking each butterfly its age.
+// The wings with the most living wearers, then those nearer the painting, then those with the
+// oldest wearer. It counts every pair, and asks each butterfly its age.
 fn plain_commonest(valley: Valley, cloud: Cloud) -> Wings? {
   living = valley.population.butterflies.filter(one => one.cloud == cloud.id)
   living
@@ -73,99 +68,88 @@ fn plain_commonest(valley: Valley, cloud: Cloud) -> Wings? {
 
 test "at every tick, each story agrees with a plain watch on its butterflies" {
   set_time_limit(5m)
-  var valley = Valley(each(1, 2, 3)), tales = Stories()
-  home = valley.population.butterflies.first_where(one => one.wings == founders.morpho)?.body.at
-    else panic("no morpho")
+  var visit = Visit(each(1, 2, 3))
+  home = copy visit.valley.population.butterflies.first_where(
+    one => one.wings == founders.morpho
+  )?.body.at else panic("no morpho")
   rough = founders.morpho.repainted(0, :ruby).repainted(1, :ruby).repainted(2, :ruby)
-  expect valley.release(:tasty, rough, home) and valley.release(:bitter, amber, home)
+  visit.release_unnoticed(:tasty, rough, home)
+  visit.release_unnoticed(:bitter, amber, home)
 
   var counts: List<List<Int>> = [[40], [40]], last_wings: List<Wings> = [rough, amber]
   for _ in 0..6 * ticks_a_day {
-    valley.step()
-    tales.follow(valley)
-    expect tales.all.map(story => story.cloud.id) == [1, 2]
-    for index, story in tales.all {
-      alive = valley.population.butterflies.count(one => one.cloud == story.cloud.id)
+    visit.play(1)
+    expect visit.stories().map(story => story.cloud.id) == [1, 2]
+    for index, story in visit.stories() {
+      alive = visit.valley.population.butterflies.count(one => one.cloud == story.cloud.id)
       if counts[index].last() != 0 { counts[index].push(alive) }
-      if plain_commonest(valley, story.cloud) is some(wings) { last_wings[index] = wings }
+      if plain_commonest(visit.valley, story.cloud) is some(wings) { last_wings[index] = wings }
       expect story.alive() == alive and story.ticks == counts[index].size - 1
       expect story.peak == counts[index].max() and story.peak == story.curve.points.max()
       expect story.commonest == last_wings[index]
     }
   }
 
-  expect tales.all[0].alive() == 0
+  expect visit.stories()[0].alive() == 0
 }
 
 test "a dead cloud keeps the last wings that it had, though they aren't the painting" {
-  var valley = sanctuary(), tales = Stories()
-  expect valley.release(:tasty, amber, vec2(100, 75))
-  while valley.time.day() == 1 { valley.step() }
-  mutant = copy valley.population.butterflies.first_where(one => one.wings != amber)?.wings
+  var visit = Visit.to(sanctuary())
+  visit.release(:tasty, amber)
+  visit.play(ticks_a_day)
+  mutant = copy visit.valley.population.butterflies.first_where(one => one.wings != amber)?.wings
     else panic("no child is a mutant")
-  for one in copy valley.population.butterflies {
-    set_ticks_left(edit valley, one.wings, if one.wings == mutant { 3 } else { 2 })
+  for one in copy visit.valley.population.butterflies {
+    set_ticks_left(edit visit.valley, one.wings, if one.wings == mutant { 3 } else { 2 })
   }
 
   for expected in [amber, mutant, mutant, mutant] {
-    valley.step()
-    tales.follow(valley)
-    expect tales.all[0].commonest == expected
+    visit.play(1)
+    expect visit.stories()[0].commonest == expected
   }
 
-  expect tales.all[0].alive() == 0
+  expect visit.stories()[0].alive() == 0
 }
 
 // Releases a cloud, and watches it for this many ticks. If it's doomed, they all die at the last.
-fn watch_cloud(
-  edit valley: Valley,
-  edit tales: Stories,
-  taste: Taste,
-  ticks: Int,
-  is_doomed: Bool,
-) {
-  expect valley.release(taste, amber, vec2(100, 75))
-  tales.follow(valley)
-  cloud = valley.clouds.size
-  for tick in 1..=ticks {
-    if is_doomed and tick == ticks { end_cloud(edit valley, cloud) }
-    valley.step()
-    tales.follow(valley)
-  }
+fn watch_cloud(edit visit: Visit, taste: Taste, ticks: Int, is_doomed: Bool = false) {
+  cloud = visit.release(taste, amber)
+  visit.play(ticks - 1)
+  if is_doomed { end_cloud(edit visit.valley, cloud) }
+  visit.play(1)
 }
 
 test "the record stands against shorter, equal and bitter clouds, until a tasty one outlasts it" {
   set_time_limit(3m)
-  var valley = sanctuary(), tales = Stories()
-  expect tales.record() is none
+  var visit = Visit.to(sanctuary())
+  expect visit.survey.stories.record() is none
 
   // So that no cloud ends at dawn, when children hatch.
-  valley.step()
-  watch_cloud(edit valley, edit tales, :tasty, 4 * ticks_a_day, true)
-  for _ in 0..13 { watch_cloud(edit valley, edit tales, :tasty, 50, true) }
-  watch_cloud(edit valley, edit tales, :bitter, 9 * ticks_a_day, true)
-  watch_cloud(edit valley, edit tales, :tasty, 4 * ticks_a_day, false)
-  expect [0, 14, 15].map(index => tales.all[index].days()) == ["4.0 days", "9.0 days", "4.0 days"]
-  expect tales.record() == 0
+  visit.play(1)
+  watch_cloud(edit visit, :tasty, 4 * ticks_a_day, is_doomed: true)
+  for _ in 0..13 { watch_cloud(edit visit, :tasty, 50, is_doomed: true) }
+  watch_cloud(edit visit, :bitter, 9 * ticks_a_day, is_doomed: true)
+  watch_cloud(edit visit, :tasty, 4 * ticks_a_day)
+  expect [0, 14, 15].map(index => visit.stories()[index].days())
+    == ["4.0 days", "9.0 days", "4.0 days"]
+  expect visit.survey.stories.record() == 0
 
-  valley.step()
-  tales.follow(valley)
-  expect tales.record() == 15 and tales.all[15].alive() > 0
+  visit.play(1)
+  expect visit.survey.stories.record() == 15 and visit.stories()[15].alive() > 0
 }
 
 test "when the record is taken back, it goes to the best tasty cloud that's left, living or dead" {
-  var valley = sanctuary(), tales = Stories()
-  watch_cloud(edit valley, edit tales, :tasty, 50, true)
-  watch_cloud(edit valley, edit tales, :tasty, 90, true)
-  watch_cloud(edit valley, edit tales, :bitter, 10, false)
-  watch_cloud(edit valley, edit tales, :tasty, 200, false)
-  watch_cloud(edit valley, edit tales, :tasty, 20, false)
-  expect tales.record() == 3
-  others = tales.all.filter(story => story.cloud.id != 4)
+  var visit = Visit.to(sanctuary())
+  watch_cloud(edit visit, :tasty, 50, is_doomed: true)
+  watch_cloud(edit visit, :tasty, 90, is_doomed: true)
+  watch_cloud(edit visit, :bitter, 10)
+  watch_cloud(edit visit, :tasty, 200)
+  watch_cloud(edit visit, :tasty, 20)
+  expect visit.survey.stories.record() == 3
+  others = visit.stories().filter(story => story.cloud.id != 4)
 
-  expect valley.take_back(4)
-  tales.forget_taken_back(valley)
-  expect tales.all == others and tales.record() == 1
+  visit.take_back(4)
+  expect visit.stories() == others and visit.survey.stories.record() == 1
 }
 
 type Move = release(Taste) | take_back(which: u8) | play(ticks: u8) | end_all
@@ -174,33 +158,29 @@ test "whatever is released and taken back, the stories and the census tell of ju
   moves: [Move; 24],
 ) {
   set_time_limit(5m)
-  var valley = sanctuary(), findings = Survey(valley), kept = List<Int>(), deaths_told = 0
+  var visit = Visit.to(sanctuary()), kept = List<Int>()
 
   // So that dusk and dawn both come soon.
-  run_for(edit valley, 24)
+  visit.play(24 * ticks_a_second)
   for move in moves {
     match move {
-      :release(taste) => {
-        expect valley.release(taste, amber, vec2(100, 75))
-        findings.notice_release(valley)
-        kept.push(valley.clouds.size)
-      }
+      :release(taste) => kept.push(visit.release(taste, amber))
       :take_back(which) => {
-        id = Int(which) % (valley.clouds.size + 1)
-        story = findings.stories.all.first_where(one => one.cloud.id == id)
-        is_offered = story is some(one) and one.alive() > 0 and one.days().starts_with("0.")
-        expect valley.take_back(id) == is_offered
-        findings.notice_take_back(valley)
-        if is_offered { kept.retain(other => other != id) }
+        id = Int(which) % (visit.valley.clouds.size + 1)
+        story = visit.stories().first_where(one => one.cloud.id == id)
+        if story is some(one) and one.alive() > 0 and one.days().starts_with("0.") {
+          visit.take_back(id)
+          kept.retain(other => other != id)
+        } else {
+          visit.fail_to_take_back(id)
+        }
       }
-      :play(ticks) => for _ in 0..ticks {
-        valley.step()
-        deaths_told += findings.follow(valley).count(line => line.contains("died out"))
-      }
-      :end_all => set_ticks_left(edit valley, amber, 1)
+      :play(ticks) => visit.play(ticks)
+      :end_all => set_ticks_left(edit visit.valley, amber, 1)
     }
 
-    all = findings.stories.all
+    (valley, all) = (visit.valley, visit.stories())
+    deaths_told = visit.news.count(line => line.contains("died out"))
     expect all.map(story => story.cloud.id) == kept
     expect deaths_told <= all.count(story => story.alive() == 0)
     for cloud in valley.clouds.filter(one => one.is_viewers) {

@@ -2,47 +2,35 @@ import shading { vec2 }
 import ../life/dice { Dice }
 import ../life/founders
 import ../life/valley { add_wild_crowd, keep_birds_fooled, sanctuary }
-import ../rules/mind { Taste }
 import ../rules/wings { Pane, Pigment, Wings, look_alike, pane_count }
 import ./fashions { Fashion }
-
-// The cells in which a fashion is commoner than any other, and dense enough to dye the ground.
-fn ground_of(survey: Survey, id: Int) -> Set<Int> {
-  var ground = Set<Int>()
-  slot = survey.fashions.current.first_where(fashion => fashion.id == id)?.slot else return ground
-  for index, cell in survey.patchwork.cells {
-    if cell.crowds[slot] > 0.6 and cell.crowds.max() == cell.crowds[slot] { ground.add(index) }
-  }
-
-  ground
-}
+import ./visit { Visit }
 
 data Fortune { wariness: Int, ground: Set<Int>, rivals_ground: List<Set<Int>> }
 
 // How the middle fashion stands after each of eleven days, if 120 impostors join it on the second.
 fn fortunes(seed: u32, can_wear_thin: Bool) -> List<Fortune> {
-  var valley = Valley(seed), survey = Survey(valley), days = List<Fortune>()
-  wings = copy survey.fashions.current[0].wings
+  var visit = Visit(seed), days = List<Fortune>()
+  wings = copy visit.survey.fashions.current[0].wings
   for day in 1..=11 {
     if day == 2 {
       for at in [vec2(90, 65), vec2(110, 65), vec2(100, 85)] {
-        _ = valley.release(:tasty, wings, at)
+        visit.release_unnoticed(:tasty, wings, at)
       }
     }
 
     for _ in 0..ticks_a_day {
-      valley.step()
-      if not can_wear_thin { keep_birds_fooled(edit valley, wings) }
-      _ = survey.follow(valley)
+      visit.play(1)
+      if not can_wear_thin { keep_birds_fooled(edit visit.valley, wings) }
     }
 
-    current = survey.fashions.current
+    current = visit.survey.fashions.current
     days.push(Fortune {
       wariness: current.first_where(fashion => fashion.id == 0)?.wariness else 0,
-      ground: ground_of(survey, 0),
+      ground: visit.ground_of(0),
       rivals_ground: current
         .filter(fashion => fashion.id != 0)
-        .map(fashion => ground_of(survey, fashion.id)),
+        .map(fashion => visit.ground_of(fashion.id)),
     })
   }
 
@@ -65,29 +53,18 @@ test "a fashion spreads while its bluff holds, and loses ground to rivals becaus
   expect fooled.wariness > 70 and fooled.ground.size > booming.ground.size
 }
 
-// Returns that second's news.
-fn watch_for_a_second(edit valley: Valley, edit survey: Survey) -> List<Text> {
-  var news = List<Text>()
-  for _ in 0..ticks_a_second {
-    valley.step()
-    news += survey.follow(valley)
-  }
-
-  news
-}
-
 test "a new fashion doesn't inherit the ground of the one that it displaces" {
-  var valley = Valley(1), survey = Survey(valley)
+  var visit = Visit(1)
   for (pigment, clouds, at) in [
     (Pigment.chalk, 1, vec2(20, 20)),
     (Pigment.ink, 2, vec2(180, 20)),
     (Pigment.ruby, 2, vec2(180, 130)),
   ] {
-    for _ in 0..clouds { expect valley.release(:bitter, Wings.plain(pigment), at) }
-    for _ in 0..3 { _ = watch_for_a_second(edit valley, edit survey) }
+    for _ in 0..clouds { visit.release_unnoticed(:bitter, Wings.plain(pigment), at) }
+    visit.play(3 * ticks_a_second)
   }
 
-  ground = ground_of(survey, 8)
+  ground = visit.ground_of(8)
   expect ground.size > 0
   expect ground.count(cell => cell / patchwork.columns < patchwork.rows / 2) == 0
 }
@@ -97,10 +74,10 @@ data Outing { is_tasty: Bool, x: u8, y: u8 }
 // The first two fill the slots, and the others are large enough to displace them.
 const crowds = [(Pigment.chalk, 1), (Pigment.ink, 1), (Pigment.ruby, 2), (Pigment.violet, 3)]
 
-fn Outing.release(self, edit valley: Valley, crowd: (Pigment, Int)) {
+fn Outing.release(self, edit visit: Visit, crowd: (Pigment, Int)) {
   (pigment, clouds) = crowd
   for _ in 0..clouds {
-    _ = valley.release(
+    visit.release_unnoticed(
       if @is_tasty { :tasty } else { :bitter },
       Wings.plain(pigment),
       vec2(F32(@x), F32(@y)),
@@ -112,16 +89,17 @@ test "wherever fashions come and go, the map has each only near its own wearers"
   outings: [Outing; 4],
 ) {
   set_time_limit(5m)
-  var valley = Valley(1), survey = Survey(valley)
+  var visit = Visit(1)
   for index, outing in outings {
-    outing.release(edit valley, crowds[index])
-    _ = watch_for_a_second(edit valley, edit survey)
+    outing.release(edit visit, crowds[index])
+    visit.play(ticks_a_second)
   }
 
   for slot in 0..fashions.slot_count {
-    wearers =
-      valley.population.butterflies.filter(one => survey.fashions.slot_of(one.wings) == slot)
-    for index, cell in survey.patchwork.cells {
+    wearers = visit.valley.population.butterflies.filter(
+      one => visit.survey.fashions.slot_of(one.wings) == slot
+    )
+    for index, cell in visit.survey.patchwork.cells {
       at = vec2(F32(index % patchwork.columns), F32(index / patchwork.columns))
         * patchwork.cell_size
       expect cell.crowds[slot] < 0.6 or wearers.any(one => (one.body.at - at).length() < 50)
@@ -131,78 +109,44 @@ test "wherever fashions come and go, the map has each only near its own wearers"
 }
 
 test "there's no news that the birds have seen through a bluff that came while they slept" {
-  var valley = Valley(1), survey = Survey(valley)
-  while not valley.time.is_night() { _ = watch_for_a_second(edit valley, edit survey) }
-  expect valley.release(:tasty, Wings.plain(:chalk), vec2(100, 75))
-  expect watch_for_a_second(edit valley, edit survey) == []
+  var visit = Visit(1)
+  while not visit.valley.time.is_night() { visit.play(ticks_a_second) }
+  visit.news.clear()
+  visit.release_unnoticed(:tasty, Wings.plain(:chalk))
+  visit.play(ticks_a_second)
+  expect visit.news == []
 }
 
 test "whatever is released, birds only see through a bluff that they've tasted" (
   outings: [Outing; 4],
 ) {
   set_time_limit(5m)
-  var valley = Valley(1), survey = Survey(valley)
+  var visit = Visit(1)
   for index, outing in outings {
-    outing.release(edit valley, crowds[index])
-    news = watch_for_a_second(edit valley, edit survey)
-    meals = valley.birds.flat_map(bird => bird.mind.meals)
-    for fashion in survey.fashions.current {
+    outing.release(edit visit, crowds[index])
+    visit.news.clear()
+    visit.play(ticks_a_second)
+    meals = visit.valley.birds.flat_map(bird => bird.mind.meals)
+    for fashion in visit.survey.fashions.current {
       is_tasted = meals.any(meal => meal.taste == :tasty and look_alike(meal.wings, fashion.wings))
-      expect is_tasted or not news.has("The birds have seen through the {fashion.name()}.")
+      expect is_tasted or not visit.news.has("The birds have seen through the {fashion.name()}.")
     }
   }
 }
 
 test "a crowd that's waiting for a slot gets it as soon as a stray fashion is taken back" {
-  var valley = Valley(1), survey = Survey(valley)
+  var visit = Visit(1)
   for pigment in [Pigment.chalk, Pigment.ink, Pigment.ruby] {
-    expect valley.release(:bitter, Wings.plain(pigment), vec2(20, 20))
-    survey.notice_release(valley)
+    visit.release(:bitter, Wings.plain(pigment), vec2(20, 20))
   }
 
-  for _ in 0..3 { _ = watch_for_a_second(edit valley, edit survey) }
-  expect survey.fashions.slot_of(Wings.plain(:ruby)) is none and ground_of(survey, 6).size > 0
+  visit.play(3 * ticks_a_second)
+  expect visit.survey.fashions.slot_of(Wings.plain(:ruby)) is none and visit.ground_of(6).size > 0
 
-  expect valley.take_back(1)
-  survey.notice_take_back(valley)
-  expect survey.fashions.current[6..].map(fashion => fashion.wings)
+  visit.take_back(1)
+  expect visit.survey.fashions.current[6..].map(fashion => fashion.wings)
     == [Wings.plain(:ink), Wings.plain(:ruby)]
-  expect survey.patchwork.cells.all(cell => cell.crowds[6] == 0)
-}
-
-// A valley and its survey, driven as the page drives them, with all the news so far.
-data Visit { valley: Valley, survey: Survey, news: List<Text> = [] }
-
-fn Visit.new(seed: u32) -> Visit {
-  valley = Valley(seed)
-  Visit { survey: Survey(valley), valley }
-}
-
-fn Visit.play(edit self, ticks: Int) {
-  for _ in 0..ticks {
-    @valley.step()
-    @news += @survey.follow(@valley)
-  }
-}
-
-// Releases a cloud in the middle, and returns its id.
-fn Visit.release(edit self, taste: Taste, wings: Wings) -> ignorable Int {
-  expect @valley.release(taste, wings, vec2(100, 75))
-  @survey.notice_release(@valley)
-  @valley.clouds.size
-}
-
-fn Visit.names(self) -> List<Text> { @survey.fashions.current.map(fashion => fashion.name()) }
-
-fn Visit.entries(self) -> List<Text> {
-  @survey.fashions.current.map(
-    fashion => "{fashion.name()}, {fashion.bitter} bitter, {fashion.tasty} tasty"
-  )
-}
-
-// The names that the news has called gone.
-fn Visit.mourned(self) -> List<Text> {
-  @news.filter_map(line => line.strip_prefix("The ")?.strip_suffix(" have gone out of fashion."))
+  expect visit.survey.patchwork.cells.all(cell => cell.crowds[6] == 0)
 }
 
 test "a fashion that has grown at dawn isn't displaced by a crowd that's smaller" {
@@ -213,7 +157,7 @@ test "a fashion that has grown at dawn isn't displaced by a crowd that's smaller
   expect visit.names()[..6] == six
   expect visit.entries()[6..]
     == ["Chalk pipers, 56 bitter, 0 tasty", "Ink regents, 51 bitter, 0 tasty"]
-  expect ground_of(visit.survey, 6).size > 0 and visit.mourned().is_empty()
+  expect visit.ground_of(6).size > 0 and visit.mourned().is_empty()
 }
 
 test "in sixty days alone, only a much smaller fashion is displaced, and its name goes with it" {
@@ -241,17 +185,6 @@ test "in sixty days alone, only a much smaller fashion is displaced, and its nam
   }
 
   expect displacements > 0
-}
-
-fn Visit.take_back(edit self, cloud: Int) {
-  expect @valley.take_back(cloud)
-  @survey.notice_take_back(@valley)
-  @news.push("You took back your cloud from day {@valley.clouds[cloud - 1].time.day()}.")
-}
-
-// A slot's layer of the map, which is there even where a denser fashion holds the ground.
-fn Visit.density(self, slot: Int) -> List<F32> {
-  @survey.patchwork.cells.map(cell => cell.crowds[slot])
 }
 
 fn painted(wings: Wings, pigment: Pigment, panes: [Pane]) -> Wings {
@@ -326,7 +259,7 @@ test "a stray that outnumbers the fashion which it joins leaves it its name and 
     ]
     expect visit.entries()[3] == "Ruby lancers, 11 bitter, 28 tasty"
     expect visit.survey.patchwork.cells == night.survey.patchwork.cells
-    expect ground_of(visit.survey, lancers.id).size > 0
+    expect visit.ground_of(lancers.id).size > 0
 
     visit.play(60)
     expect visit.news.all(line => not line.contains("lancers") and not line.contains("pipers"))
@@ -384,7 +317,7 @@ fn draw_visit(edit dice: Dice) -> Visit {
     add_wild_crowd(edit valley, draw_wings(valley, edit dice), 1 + dice.below(20))
   }
 
-  var visit = Visit { survey: Survey(valley), valley }
+  var visit = Visit.to(valley)
   for _ in 0..dice.below(3) { visit.release(:tasty, draw_wings(visit.valley, edit dice)) }
 
   // Each review can move the fashions on a step, and these let them come to rest.
@@ -473,9 +406,9 @@ test "an earlier fashion that a stray doesn't displace fares as it does where it
 }
 
 // The page shows the latest three notices.
-fn Visit.shows_a_listed_name_as_gone(self) -> Bool {
-  showing = @news[max(@news.size - 3, 0)..]
-  @names().any(name => showing.has("The {name} have gone out of fashion."))
+fn shows_a_listed_name_as_gone(visit: Visit) -> Bool {
+  showing = visit.news[max(visit.news.size - 3, 0)..]
+  visit.names().any(name => showing.has("The {name} have gone out of fashion."))
 }
 
 test "as clouds come and go, a name isn't listed while the notice of its end can be showing" (
@@ -485,10 +418,10 @@ test "as clouds come and go, a name isn't listed while the notice of its end can
   var dice = Dice(seed), visit = draw_visit(edit dice)
   for _ in 0..20 {
     cloud = visit.release(:bitter, draw_wings(visit.valley, edit dice))
-    expect not visit.shows_a_listed_name_as_gone()
+    expect not shows_a_listed_name_as_gone(visit)
     visit.play(ticks_a_second)
-    expect not visit.shows_a_listed_name_as_gone()
+    expect not shows_a_listed_name_as_gone(visit)
     if dice.chance(0.7) { visit.take_back(cloud) }
-    expect not visit.shows_a_listed_name_as_gone()
+    expect not shows_a_listed_name_as_gone(visit)
   }
 }
