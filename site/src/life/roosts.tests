@@ -1,4 +1,5 @@
 import shading { vec2 }
+import ../rules/panes
 import ../rules/wings { Pigment, pane_count }
 import ./dice { Dice }
 
@@ -8,7 +9,7 @@ test "a butterfly passes an empty bush to join its kind, and leaves strangers fo
   meadow = Land { trees: [], bushes: [vec2(50, 50), vec2(60, 50), vec2(140, 50)], flowers: [] }
   var roosts = Roosts(meadow.bushes)
   first = roosts.take_seat(amber, vec2(50, 50), meadow)
-  cousin = roosts.take_seat(amber.repainted(3, :ink), vec2(60, 50), meadow)
+  cousin = roosts.take_seat(amber.repainted(panes.fore_front_tip, :ink), vec2(60, 50), meadow)
   stranger = roosts.take_seat(Wings.plain(:azure), vec2(50, 50), meadow)
   expect (first.bush, cousin.bush, stranger.bush) == (0, 0, 1)
   expect (first.at - cousin.at).length() > 2

@@ -1,4 +1,5 @@
 import shading { vec2 }
+import ../rules/panes { painted }
 import ../rules/wings { Pigment, look_alike }
 
 pub fn run_for(edit valley: Valley, seconds: Int) {
@@ -314,11 +315,22 @@ test "the wind brings settlers to an empty valley, and then impostors who look l
     == (60, 16)
 }
 
+const outermost_first = [
+  panes.fore_eyespot,
+  panes.hind_eyespot,
+  panes.fore_back_tip,
+  panes.hind_back_tip,
+  panes.fore_front_tip,
+  panes.hind_front_tip,
+  panes.fore_front_band,
+  panes.hind_front_band,
+]
+
 // How many of a tasty azure copy with this many wrong panes are alive some days after it's released
 // among its models, on day 2.
 fn survivors_of_copy(seed: u32, wrong_panes: Int, days: Int) -> Int {
-  var valley = Valley(seed), wings = founders.morpho
-  for pane in [5, 11, 4, 10, 3, 9, 1, 7][..wrong_panes] { wings = wings.repainted(pane, :amber) }
+  var valley = Valley(seed)
+  wings = painted(founders.morpho, :amber, outermost_first[..wrong_panes])
   run_for(edit valley, 40)
   models = valley.population.butterflies.filter(
     one => one.wings == founders.morpho and one.taste == :bitter

@@ -1,3 +1,5 @@
+import ./panes { painted }
+
 const amber = Wings.plain(:amber)
 const azure = Wings.plain(:azure)
 
@@ -24,7 +26,8 @@ test "one bitter meal makes its wings risky, and similar wings a little less so"
   var mind = Mind()
   feed(edit mind, 1, amber, :bitter)
   expect mind.risk(amber) == 800
-  expect mind.risk(amber.repainted(0, :ink).repainted(1, :ink).repainted(2, :ink)) == 705
+  three_off = painted(amber, :ink, [panes.fore_root, panes.fore_front_band, panes.fore_back_band])
+  expect mind.risk(three_off) == 705
   expect mind.risk(azure) == 0
 }
 

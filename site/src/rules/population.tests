@@ -1,3 +1,5 @@
+import ./panes
+
 const amber = Wings.plain(:amber)
 
 // Two bitter butterflies and then a tasty one, whose bodies are just numbers.
@@ -30,9 +32,9 @@ test "only a bitter butterfly survives a gentle bite, and the bird learns from b
 
 test "a mutant belongs to its parent's cloud, and has one new pane" {
   var population = trio()
-  population.breed(2, Mutation { pane: 5, pigment: :jade }, 0)
+  population.breed(2, Mutation { pane: panes.fore_eyespot, pigment: :jade }, 0)
   child = population.butterflies[3]
-  expect child.cloud == 1 and child.wings == amber.repainted(5, :jade)
+  expect child.cloud == 1 and child.wings == amber.repainted(panes.fore_eyespot, :jade)
 }
 
 test "two clouds in one pattern keep their own books, which a bite that's survived doesn't change" {

@@ -1,6 +1,7 @@
 import shading { vec2 }
 import ../life/clock
 import ../life/founders
+import ../rules/panes { painted }
 
 test "a new valley has its six founding fashions, which no bird is wary of yet" {
   current = Fashions(Valley(1)).current
@@ -13,7 +14,8 @@ test "a new valley has its six founding fashions, which no bird is wary of yet" 
 test "a near copy joins a fashion, and a new pattern starts its own" {
   var valley = Valley(1), fashions = Fashions(valley)
   first = copy fashions.current[0]
-  expect valley.release(:tasty, first.wings.repainted(0, :jade).repainted(1, :jade), vec2(50, 50))
+  near_copy = painted(first.wings, :jade, [panes.fore_root, panes.fore_front_band])
+  expect valley.release(:tasty, near_copy, vec2(50, 50))
   expect valley.release(:tasty, Wings.plain(:chalk), vec2(50, 50))
   fashions.review(valley)
   expect fashions.current[0] == Fashion { ..first, tasty: 40 }

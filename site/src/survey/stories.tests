@@ -2,12 +2,13 @@ import ../life/clock { ticks_a_second }
 import ../life/founders
 import ../life/valley { sanctuary, set_ticks_left }
 import ../rules/mind { Taste }
+import ../rules/panes { painted }
 import ./visit { Visit }
 
 const amber = Wings.plain(:amber)
-const one_off = amber.repainted(0, :jade)
-const other_one_off = amber.repainted(1, :jade)
-const two_off = one_off.repainted(1, :jade)
+const one_off = amber.repainted(panes.fore_root, :jade)
+const other_one_off = amber.repainted(panes.fore_front_band, :jade)
+const two_off = one_off.repainted(panes.fore_front_band, :jade)
 
 // All who wear this cloud's wings will die at the next tick, unless they're born in it.
 fn end_cloud(edit valley: Valley, cloud: Int) {
@@ -72,7 +73,8 @@ test "at every tick, each story agrees with a plain watch on its butterflies" {
   home = copy visit.valley.population.butterflies.first_where(
     one => one.wings == founders.morpho
   )?.body.at else panic("no morpho")
-  rough = founders.morpho.repainted(0, :ruby).repainted(1, :ruby).repainted(2, :ruby)
+  rough =
+    painted(founders.morpho, :ruby, [panes.fore_root, panes.fore_front_band, panes.fore_back_band])
   visit.release_unnoticed(:tasty, rough, home)
   visit.release_unnoticed(:bitter, amber, home)
 

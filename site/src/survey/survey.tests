@@ -2,6 +2,7 @@ import shading { vec2 }
 import ../life/dice { Dice }
 import ../life/founders
 import ../life/valley { add_wild_crowd, keep_birds_fooled, sanctuary }
+import ../rules/panes { painted }
 import ../rules/wings { Pane, Pigment, Wings, look_alike, pane_count }
 import ./fashions { Fashion }
 import ./visit { Visit }
@@ -187,18 +188,12 @@ test "in sixty days alone, only a much smaller fashion is displaced, and its nam
   expect displacements > 0
 }
 
-fn painted(wings: Wings, pigment: Pigment, panes: [Pane]) -> Wings {
-  var painting = wings
-  for pane in panes { painting = painting.repainted(pane, pigment) }
-  painting
-}
-
 test "a stray's fashion goes with it, though an earlier cloud looks like it" {
   var visit = Visit(1)
-  bluff = painted(founders.tiger, :azure, [11, 5, 0])
+  bluff = painted(founders.tiger, :azure, [panes.hind_eyespot, panes.fore_eyespot, panes.fore_root])
   visit.release(:tasty, bluff)
   six = visit.names()
-  stray = visit.release(:tasty, painted(bluff, :azure, [1, 6]))
+  stray = visit.release(:tasty, painted(bluff, :azure, [panes.fore_front_band, panes.hind_root]))
   expect six.size == 6 and visit.names() == six + ["Amber pipers"]
 
   ticks = each(0, 60)
@@ -250,7 +245,12 @@ test "a stray that outnumbers the fashion which it joins leaves it its name and 
   for ticks in [0, 90] {
     var visit = copy night
     lancers = copy visit.survey.fashions.current[3]
-    stray = visit.release(:tasty, painted(lancers.wings, :amber, [1, 3, 8, 10]))
+    stray = visit.release(:tasty, painted(lancers.wings, :amber, [
+      panes.fore_front_band,
+      panes.fore_front_tip,
+      panes.hind_back_band,
+      panes.hind_back_tip,
+    ]))
     visit.play(ticks)
     visit.take_back(stray)
     expect visit.names() == [
