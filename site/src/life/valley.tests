@@ -490,3 +490,16 @@ test "whichever clouds are taken back at night, no later seat touches a stranger
 
   expect_strangers_to_sleep_apart(valley)
 }
+
+test "once births have passed the limit, taking a cloud back doesn't make room for another" {
+  set_time_limit(3m)
+  var valley = Valley(1)
+  while valley.time.tick < 1000 { valley.step() }
+  while valley.release(:bitter, founders.tiger, vec2(100, 75)) {}
+  expect valley.clouds.size == 40 and valley.population.butterflies.size == 2372
+
+  while valley.time.tick < 1080 { valley.step() }
+  expect valley.population.butterflies.size == 2709
+  expect valley.take_back(40) and valley.population.butterflies.size == 2669
+  expect not valley.release(:bitter, founders.tiger, vec2(100, 75))
+}

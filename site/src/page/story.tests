@@ -260,6 +260,23 @@ test "a cloud that died out in its first day has no button" {
   expect not viewer.tab.is_visible("Take back")
 }
 
+test "when a cloud has died out, its books end at none alive, and its commonest wings are its last" {
+  set_time_limit(5m)
+  var viewer = Viewer(seed: 18)
+  tab = viewer.tab
+  for button in ["Chalk", "Fill every pane", "Your clouds"] { tab.click(button) }
+  release_in_the_middle(tab)
+  expect tab.texts(css(".likeness small")) == ["Painted", "Commonest now"]
+
+  tab.click("Watch a bird")
+  tab.press_in(css("canvas"), "enter")
+  expect tab.texts(css(".bird-card header strong")) == ["Swallow 18 is asleep"]
+
+  viewer.play(30s)
+  expect words(tab)[0] == "40 released + 0 born − 40 killed by birds − 0 died of age = 0 alive"
+  expect tab.texts(css(".likeness small")) == ["Painted", "Commonest at last"]
+}
+
 test "the keyboard takes back yesterday's cloud as time runs, and the news gives its release's day" {
   set_time_limit(5m)
   var viewer = Viewer()

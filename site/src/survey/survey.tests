@@ -1,9 +1,9 @@
 import shading { vec2 }
 import ../life/dice { Dice }
 import ../life/founders
-import ../life/valley { add_wild_crowd, keep_birds_fooled, sanctuary }
+import ../life/valley { add_wild_crowd, keep_birds_fooled, sanctuary, set_ticks_left }
 import ../rules/panes { painted }
-import ../rules/wings { Pane, Pigment, Wings, look_alike, pane_count }
+import ../rules/wings { Pane, Pigment, Wings, difference, look_alike, pane_count }
 import ./fashions { Fashion }
 import ./visit { Visit }
 
@@ -237,6 +237,16 @@ test "a stray's fashion doesn't stay with a crowd that was too small to get a sl
   expect visit.names()[6..] == ["Ink regents", "Chalk sentinels"]
 }
 
+// It still passes for these wings, but only just.
+fn four_panes_off(wings: Wings) -> Wings {
+  painted(wings, :amber, [
+    panes.fore_front_band,
+    panes.fore_front_tip,
+    panes.hind_back_band,
+    panes.hind_back_tip,
+  ])
+}
+
 test "a stray that outnumbers the fashion which it joins leaves it its name and ground" {
   set_time_limit(5m)
   var night = Visit(9)
@@ -245,12 +255,7 @@ test "a stray that outnumbers the fashion which it joins leaves it its name and 
   for ticks in [0, 90] {
     var visit = copy night
     lancers = copy visit.survey.fashions.current[3]
-    stray = visit.release(:tasty, painted(lancers.wings, :amber, [
-      panes.fore_front_band,
-      panes.fore_front_tip,
-      panes.hind_back_band,
-      panes.hind_back_tip,
-    ]))
+    stray = visit.release(:tasty, four_panes_off(lancers.wings))
     visit.play(ticks)
     visit.take_back(stray)
     expect visit.names() == [
@@ -424,4 +429,78 @@ test "as clouds come and go, a name isn't listed while the notice of its end can
     if dice.chance(0.7) { visit.take_back(cloud) }
     expect not shows_a_listed_name_as_gone(visit)
   }
+}
+
+test "a crowd of sixteen starts a fashion, which lasts until fewer than six are left" {
+  // Eleven are a pane off, each in its own way, so that they can be made to die one at a time.
+  chalk = Wings.plain(:chalk)
+  one_offs = List.filled_by(11, pane => chalk.repainted(Pane(pane), :ink))
+  var valley = sanctuary()
+  add_wild_crowd(edit valley, chalk, 4)
+  for wings in one_offs { add_wild_crowd(edit valley, wings, 1) }
+  var visit = Visit.to(valley)
+  visit.play(ticks_a_second)
+  expect visit.entries() == []
+
+  add_wild_crowd(edit visit.valley, chalk, 1)
+  visit.play(ticks_a_second)
+  expect visit.entries() == ["Chalk heralds, 16 bitter, 0 tasty"]
+
+  for wings in one_offs[..10] { set_ticks_left(edit visit.valley, wings, 1) }
+  visit.play(ticks_a_second)
+  expect visit.entries() == ["Chalk heralds, 6 bitter, 0 tasty"] and visit.news == []
+
+  set_ticks_left(edit visit.valley, one_offs[10], 1)
+  visit.play(ticks_a_second)
+  expect visit.entries() == [] and visit.news == ["The Chalk heralds have gone out of fashion."]
+}
+
+test "a cloud that's kept changes the pattern of the fashion that it joins only when its day is up" {
+  set_time_limit(5m)
+  var visit = Visit(9)
+  visit.play(13_830)
+  lancers = copy visit.survey.fashions.current[3]
+  visit.release(:bitter, four_panes_off(lancers.wings))
+
+  visit.play_until(14_880)
+  expect visit.entries()[3] == "Ruby lancers, 46 bitter, 10 tasty"
+  expect visit.survey.fashions.current[3].wings == lancers.wings
+
+  visit.play_until(14_910)
+  expect visit.entries()[3] == "Amber lancers, 46 bitter, 10 tasty"
+  expect difference(visit.survey.fashions.current[3].wings, lancers.wings) == 4
+  expect visit.mourned().all(name => not name.contains("lancers"))
+}
+
+test "when a cloud before the latest is taken back, a displaced fashion returns as a newcomer" {
+  var visit = Visit(1)
+  visit.release(:bitter, Wings.plain(:chalk))
+  ink = visit.release(:bitter, Wings.plain(:ink))
+  for _ in 0..2 { visit.release(:bitter, Wings.plain(:ruby)) }
+  expect visit.entries()[6..]
+    == ["Ink regents, 40 bitter, 0 tasty", "Ruby dandies, 80 bitter, 0 tasty"]
+
+  visit.take_back(ink)
+  expect visit.entries()[6..]
+    == ["Ruby dandies, 80 bitter, 0 tasty", "Chalk sentinels, 40 bitter, 0 tasty"]
+}
+
+fn chart_of(visit: Visit) -> List<(Int, Int)> {
+  visit.survey.history.map(count => (count.bitter, count.tasty))
+}
+
+test "the census's chart keeps its counts of a cloud that's taken back, and spans thirty days" {
+  set_time_limit(5m)
+  var visit = Visit(1)
+  stray = visit.release(:bitter, Wings.plain(:chalk))
+  visit.play(400)
+  counts: List<(Int, Int)> = [(760, 101), (765, 92), (750, 84)]
+  expect chart_of(visit) == counts and visit.valley.population.alive(:bitter) == 750
+
+  visit.take_back(stray)
+  expect chart_of(visit) == counts and visit.valley.population.alive(:bitter) == 716
+  visit.play_until(540)
+  expect chart_of(visit) == counts + [(711, 79)]
+  visit.play_until(40 * ticks_a_day)
+  expect chart_of(visit).size == 180
 }
