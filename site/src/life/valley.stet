@@ -19,7 +19,7 @@ import ./migrants { Flock }
 import ./roosts { Roosts }
 
 // The butterflies that the valley starts with belong to this cloud.
-const wild_cloud = 0
+pub const wild_cloud = 0
 
 // Some of the founding fashions have impostors already, and one is close to being found out.
 const first_impostors = [0, 0, 70, 25, 0, 6]

@@ -1,10 +1,12 @@
 // Sorts the butterflies into fashions, as a naturalist would. This only watches the valley: no bird
 // or butterfly knows which fashion anyone belongs to.
 import ../life/flight { Body }
-import ../life/valley { Valley }
+import ../life/valley { Valley, wild_cloud }
 import ../rules/mind { starving }
 import ../rules/population { Butterfly }
 import ../rules/wings { Pigment, Wings, difference, look_alike, pane_count }
+
+part strays
 
 pub const slot_count = 8
 
@@ -23,7 +25,7 @@ const resting_count = nicknames.size - slot_count
 // `wings` has its established wearers' commonest color in each pane. `wariness` is the mean risk
 // that they seem to pose to the birds that nest nearest them, as a percentage. `has_tasted_good` is
 // whether some bird remembers a tasty meal in such wings. A fashion keeps its `slot` for as long as
-// it lasts, and then another may have it. `founders` has the clouds that helped to start it, for as
+// it lasts, and then another may have it. `starters` has the clouds that helped to start it, for as
 // long as they can be taken back.
 pub data Fashion {
   key id: Int,
@@ -33,7 +35,7 @@ pub data Fashion {
   tasty: Int = 0,
   wariness: Int = 0,
   has_tasted_good: Bool = false,
-  founders: List<Int> = [],
+  starters: List<Int> = [],
 }
 
 pub fn Fashion.wearers(self) -> Int { @bitter + @tasty }
@@ -72,24 +74,29 @@ pub fn Fashions.new(valley: Valley) -> Fashions {
   fashions
 }
 
-// The slot of the fashion that's closest to these wings, if they'd pass for any. While a cloud can
-// be taken back, its fashion gets the butterflies of earlier clouds only if no other will have
-// them. The wild ones, of cloud 0, are the earliest.
-pub fn Fashions.slot_of(self, wings: Wings, cloud: Int = 0) -> Int? {
-  var slot: Int? = none, best = (0, 0)
+// The slot of the fashion that a butterfly of this cloud is counted with, if its wings would pass
+// for any. A tie goes to the older fashion.
+pub fn Fashions.slot_of(self, wings: Wings, cloud: Int) -> Int? {
+  var best: read Fashion? = none
   for fashion in @current {
     if not look_alike(fashion.wings, wings) { continue }
-    founder = fashion.founders.max() else 0
-    rank = (if cloud < founder { founder } else { 0 }, difference(fashion.wings, wings))
-    if slot is none or rank < best { (slot, best) = (some(fashion.slot), rank) }
+    if best is some(rival) and not fashion.wins_over(rival, wings, cloud) { continue }
+    best = fashion
   }
 
-  slot
+  best?.slot
+}
+
+// Of two fashions that a butterfly would pass for, the closer gets it, unless one has to give way.
+fn Fashion.wins_over(self, rival: Fashion, wings: Wings, cloud: Int) -> Bool {
+  if @gives_way_to(rival, cloud) { return false }
+  if rival.gives_way_to(self, cloud) { return true }
+  difference(@wings, wings) < difference(rival.wings, wings)
 }
 
 pub fn Fashions.review(edit self, valley: Valley) {
-  young = valley.clouds.map(cloud => cloud.id).filter(id => valley.can_take_back(id))
-  for edit fashion in @current { fashion.founders.retain(id => young.has(id)) }
+  young = young_clouds(valley)
+  for edit fashion in @current { fashion.forget_old_starters(young) }
   @notice_new(valley.population.butterflies, young)
   var wearers = List.filled(slot_count, List<Butterfly<Body>>())
   for one in valley.population.butterflies {
@@ -97,33 +104,12 @@ pub fn Fashions.review(edit self, valley: Valley) {
   }
 
   @keep_only(fashion => wearers[fashion.slot].size >= wearers_to_last)
-  for edit fashion in @current { fashion.follow(wearers[fashion.slot], valley, young) }
-  @merge_twins()
-}
-
-// Call this as soon as a cloud is taken back. A fashion that it helped to start ends, unless a like
-// one would start in its absence, and then it carries on as that one.
-pub fn Fashions.withdraw_founders(edit self, valley: Valley) {
-  orphans = @current
-    .filter(fashion => fashion.founders.any(id => valley.taken_back.has(id)))
-    .map(fashion => fashion.id)
-  if orphans.is_empty() { return }
-
-  // The first review fills the free slots, and the second lets a larger crowd displace a fashion.
-  var trial = copy self
-  trial.current.retain(fashion => not orphans.has(fashion.id))
-  for _ in 0..2 { trial.review(valley) }
-  heirs = trial.current.filter(fashion => fashion.id >= @next_id)
-
-  @keep_only(
-    fashion => not orphans.has(fashion.id)
-      or heirs.any(heir => look_alike(heir.wings, fashion.wings))
-  )
   for edit fashion in @current {
-    if not orphans.has(fashion.id) { continue }
-    heir = heirs.min_by(heir => difference(heir.wings, fashion.wings)) else continue
-    (fashion.wings, fashion.founders) = (heir.wings, heir.founders)
+    fashion.follow(fashion.pattern_setters(wearers[fashion.slot], young))
+    fashion.count(wearers[fashion.slot], valley)
   }
+
+  @merge_twins()
 }
 
 // The fashion's wearers are under three quarters of the crowd that passes for no fashion, and is
@@ -172,7 +158,7 @@ fn Fashions.notice_new(edit self, butterflies: [Butterfly<Body>], young: [Int]) 
     if slot is none and is_tally_fresh { slot = @displace(wearers, tally.sizes) }
     room = slot else continue
     crowd = butterflies.filter(one => misfits.has(one.wings) and look_alike(wings, one.wings))
-    @start(wings, room, young.filter(id => crowd.any(one => one.cloud == id)))
+    @start(wings, room, starters_among(crowd, young))
     is_tally_fresh = false
     misfits.retain((other, _) => not look_alike(wings, other))
   }
@@ -212,12 +198,12 @@ fn Fashions.tally(self, butterflies: [Butterfly<Body>]) -> Tally {
 }
 
 // A slot is free, so a nickname is too.
-fn Fashions.start(edit self, wings: Wings, slot: Int, take founders: List<Int>) {
+fn Fashions.start(edit self, wings: Wings, slot: Int, take starters: List<Int>) {
   claim @current.last() is some(new)
     and new.wings == wings
     and identical(@current, old @current + [new])
 
-  var fashion = Fashion { id: @next_id, slot, wings, founders }
+  var fashion = Fashion { id: @next_id, slot, wings, starters }
   while @resting.has(fashion.nickname())
       or @current.any(other => other.nickname() == fashion.nickname()) {
     fashion.id += 1
@@ -268,11 +254,12 @@ fn Fashions.displace(edit self, wearers: Int, sizes: [Int]) -> Int? {
   smallest.slot
 }
 
-fn Fashion.follow(edit self, wearers: [Butterfly<Body>], valley: Valley, young: [Int]) {
-  // A cloud that could still be taken back mustn't lead an older fashion away from its own wearers.
-  leaders = wearers.filter(one => @founders.has(one.cloud) or not young.has(one.cloud))
-  if leaders.size >= wearers_to_last { @wings = commonest_colors(leaders) }
+// A fashion's pattern drifts with its wearers', if there are enough of them to go by.
+fn Fashion.follow(edit self, wearers: [Butterfly<Body>]) {
+  if wearers.size >= wearers_to_last { @wings = commonest_colors(wearers) }
+}
 
+fn Fashion.count(edit self, wearers: [Butterfly<Body>], valley: Valley) {
   @bitter = wearers.count(one => one.taste == :bitter)
   @tasty = wearers.size - @bitter
   @wariness =

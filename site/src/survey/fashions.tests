@@ -30,10 +30,11 @@ test "when every slot is taken, a newcomer displaces only a much smaller fashion
     fashions.review(valley)
   }
 
-  expect fashions.slot_of(Wings.plain(:ruby)) is none
+  expect fashions.slot_of(Wings.plain(:ruby), wild_cloud) is none
   expect valley.release(:bitter, Wings.plain(:ruby), vec2(50, 50))
   fashions.review(valley)
-  expect fashions.slot_of(Wings.plain(:ruby)) == 6 and fashions.current.size == slot_count
+  expect fashions.slot_of(Wings.plain(:ruby), wild_cloud) == 6
+    and fashions.current.size == slot_count
 }
 
 test "a small crowd that's waiting for a slot doesn't hold up a large one" {
@@ -51,7 +52,7 @@ test "a small crowd that's waiting for a slot doesn't hold up a large one" {
     fashions.review(valley)
   }
 
-  expect fashions.slot_of(Wings.plain(:violet)) is not none
+  expect fashions.slot_of(Wings.plain(:violet), wild_cloud) is not none
 }
 
 test "whatever the order of releases, no crowd is left out for a much smaller one" (
@@ -65,7 +66,7 @@ test "whatever the order of releases, no crowd is left out for a much smaller on
     fashions.review(valley)
   }
 
-  for wings in patterns.filter(pattern => fashions.slot_of(pattern) is none) {
+  for wings in patterns.filter(pattern => fashions.slot_of(pattern, wild_cloud) is none) {
     crowd = valley.population.butterflies.count(one => one.wings == wings)
     expect crowd == 0 or fashions.current.size == slot_count
     expect fashions.current.all(fashion => fashion.wearers() >= crowd * 3 / 4)

@@ -91,7 +91,7 @@ pub fn Survey.notice_take_back(edit self, valley: Valley) {
   }
 
   before = copy @fashions.current
-  @fashions.withdraw_founders(valley)
+  @fashions.withdraw_strays(valley)
   @erase_ended(before)
 
   // The first review may free more slots, and the second gives them to any crowds that were

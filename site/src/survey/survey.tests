@@ -1,7 +1,7 @@
 import shading { vec2 }
 import ../life/dice { Dice }
 import ../life/founders
-import ../life/valley { add_wild_crowd, keep_birds_fooled, sanctuary, set_ticks_left }
+import ../life/valley { add_wild_crowd, keep_birds_fooled, sanctuary, set_ticks_left, wild_cloud }
 import ../rules/panes { painted }
 import ../rules/wings { Pane, Pigment, Wings, difference, look_alike, pane_count }
 import ./fashions { Fashion }
@@ -98,7 +98,7 @@ test "wherever fashions come and go, the map has each only near its own wearers"
 
   for slot in 0..fashions.slot_count {
     wearers = visit.valley.population.butterflies.filter(
-      one => visit.survey.fashions.slot_of(one.wings) == slot
+      one => visit.survey.fashions.slot_of(one.wings, one.cloud) == slot
     )
     for index, cell in visit.survey.patchwork.cells {
       at = vec2(F32(index % patchwork.columns), F32(index / patchwork.columns))
@@ -142,7 +142,8 @@ test "a crowd that's waiting for a slot gets it as soon as a stray fashion is ta
   }
 
   visit.play(3 * ticks_a_second)
-  expect visit.survey.fashions.slot_of(Wings.plain(:ruby)) is none and visit.ground_of(6).size > 0
+  expect visit.survey.fashions.slot_of(Wings.plain(:ruby), wild_cloud) is none
+    and visit.ground_of(6).size > 0
 
   visit.take_back(1)
   expect visit.survey.fashions.current[6..].map(fashion => fashion.wings)
@@ -178,8 +179,9 @@ test "in sixty days alone, only a much smaller fashion is displaced, and its nam
       successor = visit.survey.fashions.current.first_where(
         fashion => fashion.slot == was.slot and fashion.id != was.id
       ) else continue
-      wearers =
-        visit.valley.population.butterflies.count(one => before.slot_of(one.wings) == was.slot)
+      wearers = visit.valley.population.butterflies.count(
+        one => before.slot_of(one.wings, one.cloud) == was.slot
+      )
       expect 4 * wearers < 3 * successor.wearers()
       displacements += 1
     }
@@ -281,7 +283,7 @@ test "a fashion that a stray displaced is back, with its ground, if no time has 
   expect eight.size == 8 and (smallest.bitter, smallest.tasty) == (8, 0)
 
   stray = visit.release(:tasty, Wings.plain(:chalk))
-  expect visit.survey.fashions.slot_of(Wings.plain(:chalk)) == smallest.slot
+  expect visit.survey.fashions.slot_of(Wings.plain(:chalk), wild_cloud) == smallest.slot
   expect not visit.names().has(smallest.name())
   visit.take_back(stray)
   expect visit.entries() == eight and visit.survey.patchwork.cells == before.patchwork.cells
