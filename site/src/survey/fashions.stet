@@ -6,13 +6,21 @@ import ../rules/mind { starving }
 import ../rules/population { Butterfly }
 import ../rules/wings { Pigment, Wings, difference, look_alike, pane_count }
 
-part strays
+part newcomers, strays
 
 pub const slot_count = 8
 
 // It takes more wearers to start a fashion than to keep one, so that fashions don't flicker.
 const wearers_to_start = 16
 const wearers_to_last = 6
+
+// A butterfly passes for a fashion that's up to four panes off, by `look_alike`. The crowd that
+// starts one has to be a pane closer than that, so that it still passes if the pattern shifts by
+// one.
+const crowd_panes = 3
+
+// Birds all but overlook two wrong panes, so fashions that are this close are one warning to them.
+const twin_panes = 2
 
 const nicknames = [
   "heralds", "jesters", "admirals", "lancers", "hussars", "corsairs", "pipers", "regents",
@@ -97,7 +105,7 @@ fn Fashion.wins_over(self, rival: Fashion, wings: Wings, cloud: Int) -> Bool {
 pub fn Fashions.review(edit self, valley: Valley) {
   young = young_clouds(valley)
   for edit fashion in @current { fashion.forget_old_starters(young) }
-  @notice_new(valley.population.butterflies, young)
+  @admit_newcomers(valley.population.butterflies, young)
   var wearers = List.filled(slot_count, List<Butterfly<Body>>())
   for one in valley.population.butterflies {
     if @slot_of(one.wings, one.cloud) is some(slot) { wearers[slot].push(one) }
@@ -110,91 +118,6 @@ pub fn Fashions.review(edit self, valley: Valley) {
   }
 
   @merge_twins()
-}
-
-// The fashion's wearers are under three quarters of the crowd that passes for no fashion, and is
-// within three panes of these wings.
-spec fn is_outgrown(
-  fashions: Fashions,
-  fashion: Fashion,
-  wings: Wings,
-  butterflies: [Butterfly<Body>],
-) -> Bool {
-  wearers = butterflies.count(one => fashions.slot_of(one.wings, one.cloud) == fashion.slot)
-  crowd = butterflies.count(
-    one => fashions.slot_of(one.wings, one.cloud) is none and difference(wings, one.wings) <= 3
-  )
-  4 * wearers < 3 * crowd
-}
-
-// `young` has the clouds that can still be taken back.
-fn Fashions.notice_new(edit self, butterflies: [Butterfly<Body>], young: [Int]) {
-  // A fashion is only displaced by one that has outgrown it, counting those who are alive now.
-  claim every was in old @current {
-    any now in @current {
-      now.id == was.id or is_outgrown(old self, was, now.wings, butterflies)
-    }
-  }
-
-  tally = @tally(butterflies)
-  var misfits = copy tally.misfits
-
-  // A new fashion may take wearers from the others, so the next review has to count them again.
-  var is_tally_fresh = true
-  for wings in misfits.keys() {
-    invariant if is_tally_fresh {
-      identical(self, old self) and identical(misfits, tally.misfits)
-    }
-
-    invariant every was in old @current {
-      any now in @current {
-        now.id == was.id or is_outgrown(old self, was, now.wings, butterflies)
-      }
-    }
-
-    wearers = following(wings, misfits)
-    if wearers < wearers_to_start or not misfits.has(wings) { continue }
-    var slot = @free_slot()
-    if slot is none and is_tally_fresh { slot = @displace(wearers, tally.sizes) }
-    room = slot else continue
-    crowd = butterflies.filter(one => misfits.has(one.wings) and look_alike(wings, one.wings))
-    @start(wings, room, starters_among(crowd, young))
-    is_tally_fresh = false
-    misfits.retain((other, _) => not look_alike(wings, other))
-  }
-}
-
-// `sizes` has each slot's number of wearers, and `misfits` that of each pattern that has no slot.
-data Tally { sizes: [Int; slot_count] = [0; slot_count], misfits: Map<Wings, Int> = Map() }
-
-spec fn is_tally_of(tally: Tally, fashions: Fashions, butterflies: [Butterfly<Body>]) -> Bool {
-  (every slot in 0..slot_count {
-    tally.sizes[slot] == butterflies.count(one => fashions.slot_of(one.wings, one.cloud) == slot)
-  })
-    and every wings: Wings {
-      tally.misfits.entry_list()
-          .sum(entry => if difference(wings, entry.key) <= 3 { entry.value } else { 0 })
-        == butterflies.count(
-          one => fashions.slot_of(one.wings, one.cloud) is none
-            and difference(wings, one.wings) <= 3
-        )
-    }
-}
-
-fn Fashions.tally(self, butterflies: [Butterfly<Body>]) -> Tally {
-  claim is_tally_of(result, self, butterflies)
-
-  var tally = Tally {}
-  for index, one in butterflies {
-    invariant is_tally_of(tally, self, butterflies[..index])
-
-    match @slot_of(one.wings, one.cloud) {
-      some(slot) => tally.sizes[slot] += 1
-      none => tally.misfits.get_or_insert(one.wings, 0) += 1
-    }
-  }
-
-  tally
 }
 
 // A slot is free, so a nickname is too.
@@ -224,35 +147,6 @@ fn Fashions.keep_only(edit self, is_kept: pure fn(Fashion) -> Bool) {
 }
 
 expect nicknames.size > slot_count and Set.of(nicknames).size == nicknames.size
-
-fn following(wings: Wings, wearers: Map<Wings, Int>) -> Int {
-  claim result == wearers.entry_list()
-    .sum(entry => if difference(wings, entry.key) <= 3 { entry.value } else { 0 })
-
-  wearers.map((other, count) => if difference(wings, other) <= 3 { count } else { 0 }).sum()
-}
-
-fn Fashions.free_slot(self) -> Int? {
-  for slot in 0..slot_count {
-    if @current.all(fashion => fashion.slot != slot) { return slot }
-  }
-
-  none
-}
-
-// Ends the smallest fashion and returns its slot, if it's clearly smaller than a newcomer with this
-// many wearers. `sizes` goes by slot.
-fn Fashions.displace(edit self, wearers: Int, sizes: [Int]) -> Int? {
-  claim every was in old @current {
-    (any now in @current { now.id == was.id })
-      or (result is not none and 4 * sizes[was.slot] < 3 * wearers)
-  }
-
-  smallest = copy (try @current.min_by(fashion => sizes[fashion.slot]))
-  if sizes[smallest.slot] >= wearers * 3 / 4 { return none }
-  @keep_only(fashion => fashion.id != smallest.id)
-  smallest.slot
-}
 
 // A fashion's pattern drifts with its wearers', if there are enough of them to go by.
 fn Fashion.follow(edit self, wearers: [Butterfly<Body>]) {
@@ -284,7 +178,7 @@ fn commonest_colors(butterflies: [Butterfly<Body>]) -> Wings {
 fn Fashions.merge_twins(edit self) {
   var kept = List<Fashion>()
   for fashion in @current {
-    if kept.all(older => difference(older.wings, fashion.wings) > 2) { kept.push(fashion) }
+    if kept.all(older => difference(older.wings, fashion.wings) > twin_panes) { kept.push(fashion) }
   }
 
   @keep_only(fashion => kept.has(fashion))
