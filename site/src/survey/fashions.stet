@@ -1,12 +1,15 @@
 // Sorts the butterflies into fashions, as a naturalist would. This only watches the valley: no bird
 // or butterfly knows which fashion anyone belongs to.
+//
+// This file counts, merges and ends fashions. Its parts name them, start them, and keep a stray
+// from upsetting them.
 import ../life/flight { Body }
 import ../life/valley { Valley, wild_cloud }
 import ../rules/mind { starving }
 import ../rules/population { Butterfly }
 import ../rules/wings { Pigment, Wings, difference, look_alike, pane_count }
 
-part newcomers, strays
+part names, newcomers, strays
 
 pub const slot_count = 8
 
@@ -14,21 +17,12 @@ pub const slot_count = 8
 const wearers_to_start = 16
 const wearers_to_last = 6
 
-// A butterfly passes for a fashion that's up to four panes off, by `look_alike`. The crowd that
-// starts one has to be a pane closer than that, so that it still passes if the pattern shifts by
-// one.
+// A butterfly passes for a fashion that is up to four panes off, by `look_alike`. The crowd that
+// starts one has to be a pane closer, so that it all still passes if the pattern shifts by a pane.
 const crowd_panes = 3
 
 // Birds all but overlook two wrong panes, so fashions that are this close are one warning to them.
 const twin_panes = 2
-
-const nicknames = [
-  "heralds", "jesters", "admirals", "lancers", "hussars", "corsairs", "pipers", "regents",
-  "dandies", "sentinels", "pilgrims", "rogues", "minstrels",
-]
-
-// As many nicknames rest as can be spared, so that a name isn't back while its end is in the news.
-const resting_count = nicknames.size - slot_count
 
 // `wings` has its established wearers' commonest color in each pane. `wariness` is the mean risk
 // that they seem to pose to the birds that nest nearest them, as a percentage. `has_tasted_good` is
@@ -48,19 +42,6 @@ pub data Fashion {
 
 pub fn Fashion.wearers(self) -> Int { @bitter + @tasty }
 
-// Its position in `nicknames`.
-fn Fashion.nickname(self) -> Int { @id % nicknames.size }
-
-pub fn Fashion.name(self) -> Text { "{keynote(@wings).label} {nicknames[@nickname()]}" }
-
-// The color that a pattern is known by. That's only ink or chalk if it has little else.
-pub fn keynote(wings: Wings) -> Pigment {
-  Pigment.all.max_by(
-    pigment => wings.panes.count(pane => pane == pigment)
-      * (if pigment is :ink | :chalk { 1 } else { 4 })
-  ) else :ink
-}
-
 // `resting` has the nicknames of the last few fashions that ended.
 pub type Fashions {
   pub readonly current: List<Fashion> = [],
@@ -69,12 +50,6 @@ pub type Fashions {
 }
   // No two share a nickname, so their names differ however their colors drift.
   claim have_own_nicknames(@current)
-
-spec fn have_own_nicknames(fashions: [Fashion]) -> Bool {
-  every later in 0..fashions.size {
-    every earlier in 0..later { fashions[earlier].nickname() != fashions[later].nickname() }
-  }
-}
 
 pub fn Fashions.new(valley: Valley) -> Fashions {
   var fashions = Fashions {}
@@ -102,6 +77,7 @@ fn Fashion.wins_over(self, rival: Fashion, wings: Wings, cloud: Int) -> Bool {
   difference(@wings, wings) < difference(rival.wings, wings)
 }
 
+// Brings the fashions up to date with the living butterflies.
 pub fn Fashions.review(edit self, valley: Valley) {
   young = young_clouds(valley)
   for edit fashion in @current { fashion.forget_old_starters(young) }
@@ -120,33 +96,21 @@ pub fn Fashions.review(edit self, valley: Valley) {
   @merge_twins()
 }
 
-// A slot is free, so a nickname is too.
 fn Fashions.start(edit self, wings: Wings, slot: Int, take starters: List<Int>) {
   claim @current.last() is some(new)
     and new.wings == wings
     and identical(@current, old @current + [new])
 
-  var fashion = Fashion { id: @next_id, slot, wings, starters }
-  while @resting.has(fashion.nickname())
-      or @current.any(other => other.nickname() == fashion.nickname()) {
-    fashion.id += 1
-  }
-
-  @next_id = fashion.id + 1
-  @current.push(fashion)
+  id = @id_with_free_nickname()
+  @next_id = id + 1
+  @current.push(Fashion { id, slot, wings, starters })
 }
 
 // Ends every other fashion.
 fn Fashions.keep_only(edit self, is_kept: pure fn(Fashion) -> Bool) {
-  for fashion in @current {
-    if not is_kept(fashion) { @resting.push(fashion.nickname()) }
-  }
-
-  while @resting.size > resting_count { _ = @resting.remove(0) }
+  @rest_nicknames(@current.filter(fashion => not is_kept(fashion)))
   @current.retain(is_kept)
 }
-
-expect nicknames.size > slot_count and Set.of(nicknames).size == nicknames.size
 
 // A fashion's pattern drifts with its wearers', if there are enough of them to go by.
 fn Fashion.follow(edit self, wearers: [Butterfly<Body>]) {
