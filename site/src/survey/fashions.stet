@@ -96,6 +96,12 @@ pub fn Fashions.review(edit self, valley: Valley) {
   @merge_twins()
 }
 
+// A review can't both fill the free slots and displace a fashion, and it frees slots only after it
+// has admitted its newcomers. So when no tick may come to make another, a big change takes two.
+fn Fashions.review_twice(edit self, valley: Valley) {
+  for _ in 0..2 { @review(valley) }
+}
+
 fn Fashions.start(edit self, wings: Wings, slot: Int, take starters: List<Int>) {
   claim @current.last() is some(new)
     and new.wings == wings

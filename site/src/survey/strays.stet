@@ -38,9 +38,15 @@ fn Fashion.pattern_setters(
   wearers.filter(one => @starters.has(one.cloud) or not young.has(one.cloud))
 }
 
-// Call this as soon as a cloud is taken back. A fashion that it helped to start is an orphan. That
-// ends, unless a like one would start in its absence, and then it carries on as that heir.
+// Call this as soon as a cloud is taken back.
 pub fn Fashions.withdraw_strays(edit self, valley: Valley) {
+  @end_or_hand_on_orphans(valley)
+  @review_twice(valley)
+}
+
+// A fashion that a stray helped to start is an orphan. It ends, unless a like one would start in
+// its absence, and then it carries on as that heir.
+fn Fashions.end_or_hand_on_orphans(edit self, valley: Valley) {
   orphans = @current
     .filter(fashion => fashion.starters.any(id => valley.taken_back.has(id)))
     .map(fashion => fashion.id)
@@ -62,8 +68,6 @@ pub fn Fashions.withdraw_strays(edit self, valley: Valley) {
 fn Fashions.would_start_without(self, ids: [Int], valley: Valley) -> List<Fashion> {
   var trial = copy self
   trial.current.retain(fashion => not ids.has(fashion.id))
-
-  // The first review fills the free slots, and the second lets a larger crowd displace a fashion.
-  for _ in 0..2 { trial.review(valley) }
+  trial.review_twice(valley)
   trial.current.filter(fashion => fashion.id >= @next_id)
 }

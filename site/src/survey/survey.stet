@@ -90,23 +90,17 @@ pub fn Survey.notice_take_back(edit self, valley: Valley) {
     if is_only_change { return }
   }
 
-  before = copy @fashions.current
-  @fashions.withdraw_strays(valley)
-  @erase_ended(before)
-
-  // The first review may free more slots, and the second gives them to any crowds that were
-  // waiting.
-  for _ in 0..2 { @review_fashions(valley) }
+  @change_fashions((edit changing) => changing.withdraw_strays(valley))
 }
 
 fn Survey.review_fashions(edit self, valley: Valley) {
-  before = copy @fashions.current
-  @fashions.review(valley)
-  @erase_ended(before)
+  @change_fashions((edit changing) => changing.review(valley))
 }
 
 // A fashion that ends takes its ground with it, so that the next in its slot starts with none.
-fn Survey.erase_ended(edit self, before: [Fashion]) {
+fn Survey.change_fashions(edit self, change: fn(edit Fashions)) {
+  before = copy @fashions.current
+  change(edit @fashions)
   for was in before {
     if @fashions.current.all(fashion => fashion.id != was.id) { @patchwork.erase(was.slot) }
   }
