@@ -9,14 +9,13 @@ import ./fashions { Fashion, Fashions }
 import ./patchwork { Patchwork }
 import ./stories { Stories }
 
+part taking_back, proofs/survey
+
 // There are six counts a day, and those of the last thirty days are kept.
 const ticks_between_counts = ticks_a_day / 6
 const kept_counts = 6 * 30
 
 pub data Headcount { bitter: Int, tasty: Int }
-
-// How things stood just before this cloud's release, when this many others had been taken back.
-data Snapshot { cloud: Int, taken_back: Size, fashions: Fashions, patchwork: Patchwork }
 
 // There's a `snapshot` from the latest release until the next tick.
 pub type Survey {
@@ -55,42 +54,20 @@ pub fn Survey.follow(edit self, valley: Valley) -> List<Text> {
 pub fn Survey.notice_release(edit self, valley: Valley) {
   claim @snapshot is some(snapshot)
     and snapshot.cloud == valley.clouds.size
-    and snapshot.taken_back == valley.taken_back.size
+    and snapshot.strays_before == valley.taken_back.size
     and identical(snapshot.fashions, old @fashions)
     and identical(snapshot.patchwork, old @patchwork)
   claim identical(@chronicle, old @chronicle)
 
   @snapshot = Snapshot {
     cloud: valley.clouds.size,
-    taken_back: valley.taken_back.size,
+    strays_before: valley.taken_back.size,
     fashions: @fashions,
     patchwork: @patchwork,
   }
 
   @review_fashions(valley)
   @stories.follow(valley)
-}
-
-pub fn Survey.notice_take_back(edit self, valley: Valley) {
-  claim if old @snapshot is some(snapshot)
-      and valley.taken_back.has(snapshot.cloud)
-      and valley.taken_back.size == snapshot.taken_back + 1 {
-    identical(@fashions, snapshot.fashions) and identical(@patchwork, snapshot.patchwork)
-  }
-
-  claim identical(@chronicle, old @chronicle)
-
-  @stories.forget_taken_back(valley)
-
-  // Even a review could move the fashions on, so there's none unless another cloud has gone too.
-  if @snapshot is some(snapshot) and valley.taken_back.has(snapshot.cloud) {
-    is_only_change = valley.taken_back.size == snapshot.taken_back + 1
-    (@fashions, @patchwork) = (snapshot.fashions, snapshot.patchwork)
-    @snapshot = none
-    if is_only_change { return }
-  }
-
-  @change_fashions((edit changing) => changing.withdraw_strays(valley))
 }
 
 fn Survey.review_fashions(edit self, valley: Valley) {
@@ -108,34 +85,4 @@ fn Survey.change_fashions(edit self, change: fn(edit Fashions)) {
 
 fn count_heads(valley: Valley) -> Headcount {
   Headcount { bitter: valley.population.alive(:bitter), tasty: valley.population.alive(:tasty) }
-}
-
-// This is only here to be proved. Releasing any cloud and taking it straight back changes nothing
-// about the fashions, their patches or what the news has noted of them.
-pub fn a_stray_leaves_no_trace(
-  take survey: Survey,
-  take valley: Valley,
-  taste: Taste,
-  wings: Wings,
-  at: Vec2,
-) -> ProofOnly<Bool> {
-  claim result
-
-  before = copy survey
-  if valley.release(taste, wings, at) {
-    survey.notice_release(valley)
-    prove valley.population.butterflies[valley.population.butterflies.size - 1].cloud
-      == valley.clouds.size
-    prove valley.can_take_back(valley.clouds.size)
-    spec earlier = valley.taken_back.size
-    _ = valley.take_back(valley.clouds.size)
-    prove valley.taken_back.size == earlier + 1
-    survey.notice_take_back(valley)
-  }
-
-  proof_only(
-    identical(survey.fashions, before.fashions)
-      and identical(survey.patchwork, before.patchwork)
-      and identical(survey.chronicle, before.chronicle)
-  )
 }
