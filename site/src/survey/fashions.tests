@@ -1,7 +1,10 @@
 import shading { vec2 }
-import ../life/clock
+import ../life/clock { ticks_a_second }
 import ../life/founders
+import ../life/valley { add_wild_crowd, sanctuary, set_ticks_left }
 import ../rules/panes { painted }
+import ../rules/wings { Pane }
+import ./visit { Visit }
 
 test "a new valley has its six founding fashions, which no bird is wary of yet" {
   current = Fashions(Valley(1)).current
@@ -23,62 +26,28 @@ test "a near copy joins a fashion, and a new pattern starts its own" {
   expect fashions.current[6].name() == "Chalk pipers" and fashions.current[6].tasty == 40
 }
 
-test "when every slot is taken, a newcomer displaces only a much smaller fashion" {
-  var valley = Valley(1), fashions = Fashions(valley)
-  for pigment in [Pigment.chalk, Pigment.ink, Pigment.ruby] {
-    expect valley.release(:bitter, Wings.plain(pigment), vec2(50, 50))
-    fashions.review(valley)
-  }
+test "a crowd of sixteen starts a fashion, which lasts until fewer than six are left" {
+  // Eleven are a pane off, each in its own way, so that they can be made to die one at a time.
+  chalk = Wings.plain(:chalk)
+  one_offs = List.filled_by(11, pane => chalk.repainted(Pane(pane), :ink))
+  var valley = sanctuary()
+  add_wild_crowd(edit valley, chalk, 4)
+  for wings in one_offs { add_wild_crowd(edit valley, wings, 1) }
+  var visit = Visit.to(valley)
+  visit.play(ticks_a_second)
+  expect visit.entries() == []
 
-  expect fashions.slot_of(Wings.plain(:ruby), wild_cloud) is none
-  expect valley.release(:bitter, Wings.plain(:ruby), vec2(50, 50))
-  fashions.review(valley)
-  expect fashions.slot_of(Wings.plain(:ruby), wild_cloud) == 6
-    and fashions.current.size == slot_count
-}
+  add_wild_crowd(edit visit.valley, chalk, 1)
+  visit.play(ticks_a_second)
+  expect visit.entries() == ["Chalk heralds, 16 bitter, 0 tasty"]
 
-test "a small crowd that's waiting for a slot doesn't hold up a large one" {
-  var valley = Valley(1), fashions = Fashions(valley)
-  for (pigment, clouds) in [
-    (Pigment.chalk, 1),
-    (Pigment.ink, 1),
-    (Pigment.ruby, 1),
-    (Pigment.violet, 15),
-  ] {
-    for _ in 0..clouds {
-      expect valley.release(:bitter, Wings.plain(pigment), vec2(50, 50))
-    }
+  for wings in one_offs[..10] { set_ticks_left(edit visit.valley, wings, 1) }
+  visit.play(ticks_a_second)
+  expect visit.entries() == ["Chalk heralds, 6 bitter, 0 tasty"] and visit.news == []
 
-    fashions.review(valley)
-  }
-
-  expect fashions.slot_of(Wings.plain(:violet), wild_cloud) is not none
-}
-
-test "whatever the order of releases, no crowd is left out for a much smaller one" (
-  sizes: [u8; 8],
-) {
-  set_time_limit(3m)
-  var valley = Valley(1), fashions = Fashions(valley)
-  patterns = Pigment.all.map(pigment => Wings.plain(pigment))
-  for index, wings in patterns {
-    for _ in 0..sizes[index] % 5 { expect valley.release(:bitter, wings, vec2(50, 50)) }
-    fashions.review(valley)
-  }
-
-  for wings in patterns.filter(pattern => fashions.slot_of(pattern, wild_cloud) is none) {
-    crowd = valley.population.butterflies.count(one => one.wings == wings)
-    expect crowd == 0 or fashions.current.size == slot_count
-    expect fashions.current.all(fashion => fashion.wearers() >= crowd * 3 / 4)
-  }
-}
-
-test "when the nicknames come round again, a newcomer doesn't take one that's in use" {
-  var valley = Valley(1), fashions = Fashions { ..Fashions(valley), next_id: nicknames.size }
-  expect valley.release(:bitter, Wings.plain(:ruby), vec2(50, 50))
-  fashions.review(valley)
-  expect fashions.current[0].name() == "Ruby heralds"
-  expect fashions.current[6].name() == "Ruby pipers"
+  set_ticks_left(edit visit.valley, one_offs[10], 1)
+  visit.play(ticks_a_second)
+  expect visit.entries() == [] and visit.news == ["The Chalk heralds have gone out of fashion."]
 }
 
 test "the birds are soon wary of an honest fashion, and less so of one that's full of impostors" {
@@ -112,5 +81,3 @@ test "left alone for sixty days, a valley keeps several fashions, while impostor
 
   expect peak > 300 and has_crashed
 }
-
-expect founders.all.map(wings => keynote(wings)) == [:amber, :ruby, :azure, :lemon, :violet, :jade]
