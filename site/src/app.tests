@@ -1,6 +1,6 @@
 import shading { Vec2, direction, vec2 }
 import test_tabs { BoundingBox, css, open_tab, wait }
-import ./helpers { Viewer, clearing_near, crowd_at, is_central, is_close }
+import ./helpers { Viewer, clearing_near, crowd_at, is_central, is_close, press_enter_in_valley }
 import ./life/founders
 import ./life/land
 import ./life/valley { Valley }
@@ -190,9 +190,8 @@ test "news is shown as it happens" {
   var viewer = Viewer()
   viewer.tab.click("Chalk")
   viewer.tab.click("Fill every pane")
-  viewer.tab.press_in(css("canvas"), "enter")
   chalk = Wings.plain(:chalk)
-  expect viewer.twin.release(:tasty, chalk, viewer.lens.place_at(viewer.canvas / 2, viewer.canvas))
+  viewer.release_in_both(:tasty, chalk)
 
   news = "The birds have seen through the Chalk pipers."
   while viewer.twin.birds.all(bird => bird.mind.meals.all(meal => meal.wings != chalk)) {
@@ -231,7 +230,7 @@ test "on a tablet, the tools fit and the bird's card leaves the Pause button fre
   tab = open_tab("/")
   tab.resize(768, 1024)
   tab.click("Watch a bird")
-  tab.press_in(css("canvas"), "enter")
+  press_enter_in_valley(tab)
   expect not tab.bounding_box(css(".bird-card")).overlaps(tab.bounding_box("Pause"))
   expect not tab.overflows_horizontally(css("html"))
 }
@@ -281,7 +280,7 @@ test "in a window of any size, news is seen, and covers neither the bird's card 
     else panic("no bird has two rows of meals")
 
   // Once the valley is full, each release is refused with a notice.
-  while viewer.tab.count(css(".toast")) < 3 { viewer.tab.press_in(css("canvas"), "enter") }
+  while viewer.tab.count(css(".toast")) < 3 { press_enter_in_valley(viewer.tab) }
   expect_news_to_keep_clear(viewer, ["Zoom in"])
   viewer.tab.click("Watch a bird")
   viewer.tap(veteran.at)

@@ -1,13 +1,42 @@
-// For tests that look at the picture. A seed decides everything in a valley, so a test can run a
-// twin of the page's own, and learn from it where each thing ought to be drawn.
+// What the page's tests share.
 import shading { Vec2, direction, vec2 }
 import test_tabs { BrowserTab, TestColor, css, open_blank_tab, wait }
 import ./life/clock
+import ./life/founders
 import ./life/land
 import ./life/valley { Valley }
 import ./picture/lens { Lens, closest_zoom }
+import ./picture/wing_shape { Part }
+import ./rules/mind { Taste }
+import ./rules/panes
+import ./rules/wings { Wings }
 import ./survey/stories { Stories }
 
+// What the easel should show at a first visit. It isn't taken from the easel, so that it checks it.
+pub const first_pattern = founders.tiger.repainted(panes.hind_eyespot, :azure)
+
+pub const valley_is_full = "The valley is full. Give the birds a moment."
+
+// Each pane's fill, in the order of a pattern's panes.
+pub fn colors_on_easel(tab: BrowserTab) -> List<Text?> {
+  ["Forewing", "Hindwing"].flat_map(
+    wing => Part.all.map(part => tab.attribute("{wing} {part.label}", "fill"))
+  )
+}
+
+// Enter uses the tool that's in hand at the very middle of the view.
+pub fn press_enter_in_valley(tab: BrowserTab) { tab.press_in(css("canvas"), "enter") }
+
+// Opens a chapter of the notebook, and reads these parts of it.
+pub fn read_chapter(tab: BrowserTab, chapter: Str, parts: Str) -> List<Text> {
+  tab.click(chapter)
+  tab.texts(css(parts))
+}
+
+pub fn read_census(tab: BrowserTab) -> List<Text> { read_chapter(tab, "Census", "tbody tr") }
+
+// A seed decides everything in a valley, so a test can run a twin of the page's own, and learn from
+// it what the page ought to say, and where each thing ought to be drawn.
 pub data Viewer {
   tab: BrowserTab,
   canvas: Vec2,
@@ -47,6 +76,15 @@ pub fn Viewer.play(edit self, time: Duration) {
     @stories.follow(@twin)
   }
 }
+
+// Presses Enter, which should release this taste and these wings, and does just that in the twin.
+pub fn Viewer.release_in_both(edit self, taste: Taste, wings: Wings) {
+  press_enter_in_valley(@tab)
+  expect @twin.release(taste, wings, @middle())
+}
+
+// The place in the valley that's at the middle of the view.
+pub fn Viewer.middle(self) -> Vec2 { @lens.place_at(@canvas / 2, @canvas) }
 
 pub fn Viewer.shown_tick(self) -> Int? {
   day = try @tab.texts(css(".time-bar strong"))[0].strip_prefix("Day ")?.to_int()

@@ -1,8 +1,7 @@
 import shading { direction }
 import test_tabs { css }
-import ../helpers { Viewer }
+import ../helpers { Viewer, first_pattern }
 import ../life/bird { sight_radius }
-import ../life/founders
 
 with test_tabs
 
@@ -10,9 +9,8 @@ test "a watched bird is circled, and its card shows its own hunger, fear and mea
   set_time_limit(5m)
   var viewer = Viewer()
   viewer.play(20s)
-  pattern = founders.tiger.repainted(11, :azure)
   index = viewer.twin.birds.find_where(
-    one => one.mind.risk(pattern) > 500 and 50 < one.at.y < 130 and 20 < one.at.x < 180
+    one => one.mind.risk(first_pattern) > 500 and 50 < one.at.y < 130 and 20 < one.at.x < 180
   ) else panic("no bird knows tigers")
   watched = viewer.twin.birds[index]
   circle = List.filled_by(30, k => watched.at + direction(F32(k)) * (sight_radius - 0.15))
@@ -29,7 +27,7 @@ test "a watched bird is circled, and its card shows its own hunger, fear and mea
   bitter = meals.count(meal => meal.taste == :bitter)
   expect viewer.tab.has_text(css(".bird-card header"), "Swallow {index + 1} is")
   expect viewer.tab.texts(css(".gauge span"))
-    == ["{watched.mind.hunger / 10}%", "{watched.mind.risk(pattern) / 10}%"]
+    == ["{watched.mind.hunger / 10}%", "{watched.mind.risk(first_pattern) / 10}%"]
   expect viewer.tab.texts(css(".bird-card p"))
     == ["Its last meals: {bitter} bitter, {meals.size - bitter} tasty"]
   expect viewer.tab.count(css(".meals .bitter")) == bitter

@@ -5,7 +5,8 @@ import ../life/founders
 import ../rules/wings { Pigment, Wings }
 import ./specimen { PaintableSpecimen, css_color }
 
-// The first pattern is a fair copy of a wild one, so that a first release stands a chance.
+// The first pattern is a fair copy of a wild one, so that a first release stands a chance. Only the
+// hindwing's eyespot, which is the last pane, is wrong.
 const first_pattern = founders.tiger.repainted(11, :azure)
 
 // Every tab shares the easel, so Undo mustn't reach back past what another has painted.

@@ -1,5 +1,5 @@
-import test_tabs { BrowserTab, css, open_blank_tab, open_tab }
-import ../picture/wing_shape { Part }
+import test_tabs { css, open_blank_tab, open_tab }
+import ../helpers { colors_on_easel }
 
 with test_tabs
 
@@ -55,12 +55,6 @@ test "a right click paints nothing" {
 }
 
 type Stroke = dip(Pigment) | dab(on_forewing: Bool) | fill | borrow | right_click | undo | reload
-
-fn colors_on_easel(tab: BrowserTab) -> List<Text?> {
-  ["Forewing", "Hindwing"].flat_map(
-    wing => Part.all.map(part => tab.attribute("{wing} {part.label}", "fill"))
-  )
-}
 
 test "whatever is done at the easel, a reload keeps the pattern, and Undo goes back through each" (
   strokes: [Stroke; 10],

@@ -1,13 +1,12 @@
 import shading { Vec2, vec2 }
 import test_tabs { TestColor, css, wait }
-import ../helpers { Viewer, clearing_near, is_central }
+import ../helpers { Viewer, clearing_near, first_pattern, is_central, read_census }
 import ../life/founders
 import ../rules/mind { Meal, Taste }
 
 with test_tabs
 
 const switch = "Show where your pattern is feared"
-const first_pattern = founders.tiger.repainted(11, :azure)
 
 fn figures(viewer: Viewer) -> List<Text> { viewer.tab.texts(css(".nest-fears span")) }
 
@@ -120,12 +119,7 @@ test "with the map on and a story open, a valley reaches day 10 with the same ce
   viewer.tab.tap("Your clouds")
   for (tool, taste) in [("Release bitter", Taste.bitter), ("Release tasty", Taste.tasty)] {
     viewer.tab.tap(tool)
-    viewer.tab.press_in(css("canvas"), "enter")
-    expect viewer.twin.release(
-      taste,
-      first_pattern,
-      viewer.lens.place_at(viewer.canvas / 2, viewer.canvas),
-    )
+    viewer.release_in_both(taste, first_pattern)
     viewer.play(163s)
   }
 
@@ -138,5 +132,5 @@ test "with the map on and a story open, a valley reaches day 10 with the same ce
 
   // The twin has been neither mapped nor drawn.
   viewer.tab.tap("Census")
-  expect viewer.tab.texts(css("tbody tr")) == viewer.twins_census()
+  expect read_census(viewer.tab) == viewer.twins_census()
 }

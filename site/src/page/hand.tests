@@ -1,6 +1,8 @@
 import shading { direction, vec2 }
 import test_tabs { css }
-import ../helpers { Viewer, count_color, is_close }
+import ../helpers {
+  Viewer, count_color, first_pattern, is_close, press_enter_in_valley, read_census, valley_is_full,
+}
 import ../life/founders
 
 with test_tabs
@@ -27,16 +29,15 @@ test "a tap releases the painted pattern under the pointer, ringed in white, and
 test "a tap on a full valley is refused with a word, and adds nothing to the census" {
   set_time_limit(5m)
   viewer = Viewer()
-  refusal = "The valley is full. Give the birds a moment."
   viewer.tab.click("Census")
 
   // There are 861 founders, so there's room for 38 clouds.
-  for _ in 0..38 { viewer.tab.press_in(css("canvas"), "enter") }
-  census = viewer.tab.texts(css("tbody tr"))
-  expect census[4] == "= Alive 760 1621" and not viewer.tab.is_visible(refusal)
+  for _ in 0..38 { press_enter_in_valley(viewer.tab) }
+  census = read_census(viewer.tab)
+  expect census[4] == "= Alive 760 1621" and not viewer.tab.is_visible(valley_is_full)
 
-  viewer.tab.press_in(css("canvas"), "enter")
-  expect viewer.tab.is_visible(refusal) and viewer.tab.texts(css("tbody tr")) == census
+  press_enter_in_valley(viewer.tab)
+  expect viewer.tab.is_visible(valley_is_full) and read_census(viewer.tab) == census
 }
 
 test "borrowing copies the tapped butterfly to the easel, ready to release" {
@@ -55,9 +56,8 @@ test "the hint tells how wary the local bird is of the pattern on the easel" {
   set_time_limit(5m)
   var viewer = Viewer()
   viewer.play(20s)
-  pattern = founders.tiger.repainted(11, :azure)
-  wariest = viewer.twin.birds.max_by(bird => bird.mind.risk(pattern)) else panic("no birds")
-  percent = wariest.mind.risk(pattern) / 10
+  wariest = viewer.twin.birds.max_by(bird => bird.mind.risk(first_pattern)) else panic("no birds")
+  percent = wariest.mind.risk(first_pattern) / 10
   viewer.point_at(wariest.nest)
   expect percent > 50
   expect viewer.tab.texts(css(".hint strong")) == ["{percent}% wary"]

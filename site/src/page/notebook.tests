@@ -2,7 +2,7 @@ import shading { vec2 }
 import test_tabs { css, open_tab }
 import ../rules/mind { Taste }
 import ../rules/wings { Wings }
-import ../helpers { Viewer }
+import ../helpers { Viewer, first_pattern, press_enter_in_valley, read_census, read_chapter }
 import ../life/founders
 import ../life/valley { Valley, set_ticks_left }
 import ../survey/fashions { Fashions }
@@ -30,15 +30,9 @@ test "the viewer's clouds and the census show what really became of each release
   viewer.tab.click("Your clouds")
   expect viewer.tab.is_visible("Tap the valley to release your first cloud.")
 
-  // Enter releases at the very middle, where the twin can do exactly the same.
   for (tool, taste) in [("Release tasty", Taste.tasty), ("Release bitter", Taste.bitter)] {
     viewer.tab.click(tool)
-    viewer.tab.press_in(css("canvas"), "enter")
-    expect viewer.twin.release(
-      taste,
-      founders.tiger.repainted(11, :azure),
-      viewer.lens.place_at(viewer.canvas / 2, viewer.canvas),
-    )
+    viewer.release_in_both(taste, first_pattern)
   }
 
   viewer.play(45s)
@@ -49,24 +43,22 @@ test "the viewer's clouds and the census show what really became of each release
 
   expect viewer.tab.texts(css(".entry .lasted")) == ["1.2 days", "1.2 days Record"]
 
-  viewer.tab.click("Census")
+  census = read_census(viewer.tab)
   expect viewer.tab.bounding_boxes(css("td")).all(cell => cell.x + cell.width <= 340.0)
-  census = viewer.tab.texts(css("tbody tr"))
   expect census == viewer.twins_census() and census[0] == "Released 800 141"
 }
 
 test "the notebook still lists a living cloud after twelve more releases" {
   set_time_limit(5m)
   viewer = Viewer()
-  for _ in 0..13 { viewer.tab.press_in(css("canvas"), "enter") }
-  viewer.tab.click("Your clouds")
-  expect viewer.tab.texts(css(".entry .figure strong")) == List.filled(13, "40")
+  for _ in 0..13 { press_enter_in_valley(viewer.tab) }
+  expect read_chapter(viewer.tab, "Your clouds", ".entry .figure strong") == List.filled(13, "40")
 }
 
 test "the notebook counts a release under its fashion, though the valley is paused" {
   set_time_limit(5m)
   viewer = Viewer()
-  viewer.tab.press_in(css("canvas"), "enter")
+  press_enter_in_valley(viewer.tab)
   expect viewer.tab.texts(css(".entry .words > small"))[2] == "100 bitter, 110 tasty"
 }
 
@@ -80,16 +72,14 @@ test "after every release that there's room for, the chapters account for every 
   tab = open_tab("/?seed=1")
   for releases in 1..=38 {
     tab.click(if releases % 3 == 0 { "Release bitter" } else { "Release tasty" })
-    tab.press_in(css("canvas"), "enter")
-    tab.click("Your clouds")
-    expect total(tab.texts(css(".entry .figure strong"))) == releases * 40
+    press_enter_in_valley(tab)
+    expect total(read_chapter(tab, "Your clouds", ".entry .figure strong")) == releases * 40
 
     (bitter, tasty) = (760 + releases / 3 * 40, 101 + (releases - releases / 3) * 40)
     tab.click("Fashions")
     expect total(tab.texts(css(".entry small .bitter"))) == bitter
     expect total(tab.texts(css(".entry small .tasty"))) == tasty
-    tab.click("Census")
-    expect tab.texts(css("tbody tr"))[4] == "= Alive {bitter} {tasty}"
+    expect read_census(tab)[4] == "= Alive {bitter} {tasty}"
   }
 }
 

@@ -96,7 +96,7 @@ test "with only a keyboard, the viewer sees where Enter would release, and how w
   var viewer = Viewer()
   viewer.play(20s)
   viewer.tab.press_in("Borrow from the Ruby heralds", "enter")
-  middle = viewer.lens.place_at(viewer.canvas / 2, viewer.canvas)
+  middle = viewer.middle()
   hoop = List.filled_by(30, k => middle + direction(F32(k)) * (hand.Tool.tasty.reach - 0.15))
   viewer.look()
   unmarked = hoop.sum(at => viewer.color_at(at).r)

@@ -1,9 +1,10 @@
 import shading { direction, vec2 }
 import test_tabs { BrowserTab, TestColor, css, open_tab, role, wait }
-import ../helpers { Viewer, count_color }
+import ../helpers {
+  Viewer, colors_on_easel, count_color, first_pattern, press_enter_in_valley, read_census,
+  read_chapter, valley_is_full,
+}
 import ../life/clock { ticks_a_day }
-import ../life/founders
-import ../picture/wing_shape { Part }
 import ./specimen { css_color }
 
 with test_tabs
@@ -12,20 +13,13 @@ fn words(tab: BrowserTab) -> List<Text> { tab.texts(css(".story p")) }
 
 fn fills(wings: Wings) -> List<Text?> { wings.panes.map(pigment => "{css_color(pigment)}ff") }
 
-fn fills_on_easel(tab: BrowserTab) -> List<Text?> {
-  ["Forewing", "Hindwing"].flat_map(
-    wing => Part.all.map(part => tab.attribute("{wing} {part.label}", "fill"))
-  )
-}
-
 test "a release while paused has a story at once, with the hint's fear, and painting leaves it be" {
   set_time_limit(5m)
   var viewer = Viewer()
   viewer.play(20s)
-  pattern = founders.tiger.repainted(11, :azure)
-  at = viewer.twin.land.trees.first_where(nest => viewer.twin.local_risk(pattern, nest) > 500)
+  at = viewer.twin.land.trees.first_where(nest => viewer.twin.local_risk(first_pattern, nest) > 500)
     else panic("no bird knows tigers")
-  percent = viewer.twin.local_risk(pattern, at) / 10
+  percent = viewer.twin.local_risk(first_pattern, at) / 10
   viewer.tap(at)
   expect viewer.tab.texts(css(".hint strong")) == ["{percent}% wary"]
 
@@ -52,13 +46,7 @@ test "an open story stays current, and either of its wings goes on the easel unt
   // In this valley, the cloud's last survivors are mutants.
   var viewer = Viewer(seed: 22)
   viewer.tab.click("Your clouds")
-  painting = founders.tiger.repainted(11, :azure)
-  viewer.tab.press_in(css("canvas"), "enter")
-  expect viewer.twin.release(
-    :tasty,
-    painting,
-    viewer.lens.place_at(viewer.canvas / 2, viewer.canvas),
-  )
+  viewer.release_in_both(:tasty, first_pattern)
   viewer.play(144s)
 
   story = viewer.stories.all[0]
@@ -74,11 +62,11 @@ test "an open story stays current, and either of its wings goes on the easel unt
   expect line.starts_with("M-9 80V6.6L0 6.6L") and line.ends_with("L300 65.9H309V80Z")
 
   viewer.tab.click("Fill every pane")
-  for (button, wings) in [("Commonest now", story.commonest), ("Painted", painting)] {
+  for (button, wings) in [("Commonest now", story.commonest), ("Painted", first_pattern)] {
     viewer.tab.click(button)
-    expect fills_on_easel(viewer.tab) == fills(wings)
+    expect colors_on_easel(viewer.tab) == fills(wings)
     viewer.tab.click("Undo")
-    expect fills_on_easel(viewer.tab) == fills(Wings.plain(:azure))
+    expect colors_on_easel(viewer.tab) == fills(Wings.plain(:azure))
   }
 }
 
@@ -98,15 +86,6 @@ test "on a phone, choosing a cloud brings its story into view, and it fits the w
 }
 
 const forty_alive = "40 released + 0 born − 0 killed by birds − 0 died of age = 40 alive"
-
-fn release_in_the_middle(tab: BrowserTab) { tab.press_in(css("canvas"), "enter") }
-
-fn read_chapter(tab: BrowserTab, chapter: Str, part: Str) -> List<Text> {
-  tab.click(chapter)
-  tab.texts(css(part))
-}
-
-fn census(tab: BrowserTab) -> List<Text> { read_chapter(tab, "Census", "tbody tr") }
 
 fn take_back_open_cloud(tab: BrowserTab) {
   tab.click("Your clouds")
@@ -128,11 +107,11 @@ test "a cloud that's taken back leaves the census, the list and the picture as t
   set_time_limit(5m)
   var viewer = Viewer()
   viewer.zoom_in(vec2(100, 75))
-  (books, picture) = (census(viewer.tab), middle_colors(viewer))
+  (books, picture) = (read_census(viewer.tab), middle_colors(viewer))
   expect (books[0], books[4]) == ("Released 760 101", "= Alive 760 101")
 
-  release_in_the_middle(viewer.tab)
-  expect census(viewer.tab) == [
+  press_enter_in_valley(viewer.tab)
+  expect read_census(viewer.tab) == [
     "Released 760 141",
     "+ Born 0 0",
     "− Killed by birds 0 0",
@@ -144,14 +123,14 @@ test "a cloud that's taken back leaves the census, the list and the picture as t
   take_back_open_cloud(viewer.tab)
   expect viewer.tab.count(css(".entry")) == 0 and words(viewer.tab).is_empty()
   expect news(viewer.tab) == ["You took back your cloud from day 1."]
-  expect census(viewer.tab) == books and middle_colors(viewer) == picture
+  expect read_census(viewer.tab) == books and middle_colors(viewer) == picture
 }
 
 test "when the first of two clouds on one spot is taken back, the second stays, with the record" {
   set_time_limit(5m)
   var viewer = Viewer()
   viewer.zoom_in(vec2(100, 75))
-  for _ in 0..2 { release_in_the_middle(viewer.tab) }
+  for _ in 0..2 { press_enter_in_valley(viewer.tab) }
   expect read_chapter(viewer.tab, "Your clouds", ".lasted") == ["0.0 days", "0.0 days Record"]
   viewer.tab.click(css("#cloud-1 .entry"))
   viewer.tab.click("Take back")
@@ -168,18 +147,18 @@ test "when the first of two clouds on one spot is taken back, the second stays, 
 test "a fashion goes with its cloud, the easel, tool and pace stay, and no news mourns it" {
   set_time_limit(10m)
   var viewer = Viewer()
-  (tab, first_pattern) = (viewer.tab, fills_on_easel(viewer.tab))
+  (tab, first_colors) = (viewer.tab, colors_on_easel(viewer.tab))
   first_six = tab.texts(css(".entry"))
   for button in ["Chalk", "Fill every pane", "Release bitter"] { tab.click(button) }
-  release_in_the_middle(tab)
+  press_enter_in_valley(tab)
   expect first_six.size == 6 and tab.count(css(".entry")) == 7
 
   take_back_open_cloud(tab)
   expect read_chapter(tab, "Fashions", ".entry") == first_six
   expect ["Pause", "Release bitter"].all(button => tab.attribute(button, "aria-pressed") == "true")
-  expect fills_on_easel(tab) == fills(Wings.plain(:chalk))
+  expect colors_on_easel(tab) == fills(Wings.plain(:chalk))
   tab.click("Undo")
-  expect fills_on_easel(tab) == first_pattern
+  expect colors_on_easel(tab) == first_colors
 
   // News stays for five seconds, so none can slip between two looks.
   var told = List<Text>()
@@ -200,12 +179,12 @@ test "the notebook lists a displaced fashion again when the stray is taken strai
   tab.click("Release bitter")
   for pigment in ["Chalk", "Ink", "Ruby"] {
     for button in [pigment, "Fill every pane"] { tab.click(button) }
-    release_in_the_middle(tab)
+    press_enter_in_valley(tab)
   }
 
   eight = tab.texts(css(".entry"))
   expect tab.texts(css(".entry .words > strong"))[6..] == ["Chalk pipers", "Ink regents"]
-  release_in_the_middle(tab)
+  press_enter_in_valley(tab)
   expect tab.texts(css(".entry .words > strong"))[6..] == ["Ink regents", "Ruby dandies"]
   take_back_open_cloud(tab)
   expect read_chapter(tab, "Fashions", ".entry") == eight
@@ -214,16 +193,15 @@ test "the notebook lists a displaced fashion again when the stray is taken strai
 test "taking back a cloud makes room in a full valley for just one more, with a story of its own" {
   set_time_limit(5m)
   tab = open_tab("/?seed=1")
-  refusal = "The valley is full. Give the birds a moment."
-  for _ in 0..38 { release_in_the_middle(tab) }
+  for _ in 0..38 { press_enter_in_valley(tab) }
   tab.click("Your clouds")
   tab.click(css("#cloud-1 .entry"))
   tab.click("Take back")
 
-  release_in_the_middle(tab)
-  expect not tab.is_visible(refusal) and tab.texts(css("#cloud-39 .books")) == [forty_alive]
-  release_in_the_middle(tab)
-  expect tab.is_visible(refusal) and tab.count(css("#cloud-1")) == 0
+  press_enter_in_valley(tab)
+  expect not tab.is_visible(valley_is_full) and tab.texts(css("#cloud-39 .books")) == [forty_alive]
+  press_enter_in_valley(tab)
+  expect tab.is_visible(valley_is_full) and tab.count(css("#cloud-1")) == 0
   expect tab.texts(css(".entry .figure strong")) == List.filled(38, "40")
 }
 
@@ -237,7 +215,7 @@ test "the button stays through a pause at 0.9 days, and is gone at 1.0" {
     tab.click(button)
   }
 
-  release_in_the_middle(tab)
+  press_enter_in_valley(tab)
   viewer.play(34s)
   expect days_lasted(tab) == "0.9 days" and tab.is_visible("Take back")
   tab.set_frame_rate(1)
@@ -253,7 +231,7 @@ test "a cloud that died out in its first day has no button" {
   set_time_limit(5m)
   var viewer = Viewer(seed: 18)
   for button in ["Chalk", "Fill every pane", "Your clouds"] { viewer.tab.click(button) }
-  release_in_the_middle(viewer.tab)
+  press_enter_in_valley(viewer.tab)
   expect viewer.tab.is_visible("Take back")
   viewer.play(30s)
   expect words(viewer.tab)[1].starts_with("It lasted 0.6 days,")
@@ -265,11 +243,11 @@ test "when a cloud has died out, its books end at none alive, and its commonest 
   var viewer = Viewer(seed: 18)
   tab = viewer.tab
   for button in ["Chalk", "Fill every pane", "Your clouds"] { tab.click(button) }
-  release_in_the_middle(tab)
+  press_enter_in_valley(tab)
   expect tab.texts(css(".likeness small")) == ["Painted", "Commonest now"]
 
   tab.click("Watch a bird")
-  tab.press_in(css("canvas"), "enter")
+  press_enter_in_valley(tab)
   expect tab.texts(css(".bird-card header strong")) == ["Swallow 18 is asleep"]
 
   viewer.play(30s)
@@ -283,7 +261,7 @@ test "the keyboard takes back yesterday's cloud as time runs, and the news gives
   tab = viewer.tab
   viewer.play(95s)
   tab.click("Release bitter")
-  release_in_the_middle(tab)
+  press_enter_in_valley(tab)
   viewer.play(20s)
   expect tab.is_visible("Day 4")
   tab.click("Your clouds")
@@ -303,9 +281,9 @@ test "on a phone at night, the button is in view with its cloud's entry, and a t
   tab = viewer.tab
   viewer.play(30s)
   expect viewer.twin.time.is_night()
-  books = census(tab)
+  books = read_census(tab)
   tab.tap(css("canvas"))
-  expect census(tab) != books
+  expect read_census(tab) != books
 
   // The release opened the story, so this closes it and opens it again.
   tab.tap("Your clouds")
@@ -316,5 +294,5 @@ test "on a phone at night, the button is in view with its cloud's entry, and a t
   expect ["html", "aside", ".story"].all(part => not tab.overflows_horizontally(css(part)))
 
   tab.tap("Take back")
-  expect tab.count(css(".entry")) == 0 and census(tab) == books
+  expect tab.count(css(".entry")) == 0 and read_census(tab) == books
 }
