@@ -5,11 +5,12 @@ import ./life/clock
 import ./life/founders
 import ./life/land
 import ./life/valley { Valley }
+import ./page/specimen { css_color }
 import ./picture/lens { Lens, closest_zoom }
 import ./picture/wing_shape { Part }
 import ./rules/mind { Taste }
 import ./rules/panes
-import ./rules/wings { Wings }
+import ./rules/wings { Pigment, Wings }
 import ./survey/stories { Stories }
 
 // What the easel should show at a first visit. It isn't taken from the easel, so that it checks it.
@@ -17,11 +18,14 @@ pub const first_pattern = founders.tiger.repainted(panes.hind_eyespot, :azure)
 
 pub const valley_is_full = "The valley is full. Give the birds a moment."
 
-// Each pane's fill, in the order of a pattern's panes.
+// What the easel calls each of a pattern's panes.
+pub const pane_labels =
+  ["Forewing", "Hindwing"].flat_map(wing => Part.all.map(part => "{wing} {part.label}"))
+
+pub fn fill_of(pigment: Pigment) -> Text { "{css_color(pigment)}ff" }
+
 pub fn colors_on_easel(tab: BrowserTab) -> List<Text?> {
-  ["Forewing", "Hindwing"].flat_map(
-    wing => Part.all.map(part => tab.attribute("{wing} {part.label}", "fill"))
-  )
+  pane_labels.map(label => tab.attribute(label, "fill"))
 }
 
 // Enter uses the tool that's in hand at the very middle of the view.

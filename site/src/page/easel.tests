@@ -1,5 +1,7 @@
-import test_tabs { css, open_blank_tab, open_tab }
-import ../helpers { colors_on_easel }
+import test_tabs { BrowserTab, css, open_blank_tab, open_tab }
+import ../helpers { fill_of, pane_labels }
+import ../rules/panes
+import ../rules/wings { pane_count }
 
 with test_tabs
 
@@ -56,34 +58,57 @@ test "a right click paints nothing" {
 
 type Stroke = dip(Pigment) | dab(on_forewing: Bool) | fill | borrow | right_click | undo | reload
 
+// How many of the easel's panes have these wings' colors. It asks the page once and not twelve
+// times, since the drawn test below asks after each of two thousand strokes.
+fn panes_matching(tab: BrowserTab, wings: Wings) -> Int {
+  selectors = List.filled_by(
+    pane_count,
+    pane => "[aria-label='{pane_labels[pane]}'][fill='{fill_of(wings.panes[pane])}']",
+  )
+  tab.count(css(selectors.join(", ")))
+}
+
 test "whatever is done at the easel, a reload keeps the pattern, and Undo goes back through each" (
   strokes: [Stroke; 10],
 ) {
   set_time_limit(3m)
   tab = open_tab("/?seed=1")
-  var patterns: List<List<Text?>> = [colors_on_easel(tab)]
+  var shown = helpers.first_pattern, undoable = List<Wings>(), dipped = Pigment.azure
+  expect panes_matching(tab, shown) == pane_count
   for stroke in strokes {
-    expect tab.is_enabled("Undo") == (patterns.size > 1)
+    expect tab.is_enabled("Undo") == not undoable.is_empty()
+    before = shown
     match stroke {
-      :dip(pigment) => tab.click(pigment.label)
-      :dab(on_forewing) =>
-        tab.click(if on_forewing { "Forewing eyespot" } else { "Hindwing eyespot" })
-      :fill => tab.click("Fill every pane")
-      :borrow => tab.click("Borrow from the Ruby heralds")
+      :dip(pigment) => {
+        tab.click(pigment.label)
+        dipped = pigment
+      }
+      :dab(on_forewing) => {
+        pane = if on_forewing { panes.fore_eyespot } else { panes.hind_eyespot }
+        tab.click(pane_labels[pane])
+        shown = shown.repainted(pane, dipped)
+      }
+      :fill => {
+        tab.click("Fill every pane")
+        shown = Wings.plain(dipped)
+      }
+      :borrow => {
+        tab.click("Borrow from the Ruby heralds")
+        shown = founders.all[1]
+      }
       :right_click => tab.right_click("Forewing eyespot")
-      :undo => if patterns.size > 1 {
+      :undo => if undoable.pop() is some(last) {
         tab.click("Undo")
-        _ = patterns.pop()
+        shown = last
       }
       :reload => {
         tab.reload()
-        patterns.remove_range(0, patterns.size - 1)
+        (undoable, dipped) = ([], :azure)
       }
     }
 
-    shown = colors_on_easel(tab)
-    if stroke is :dab(_) | :fill | :borrow and patterns.last() != shown { patterns.push(shown) }
-    expect patterns.last() == shown
+    if stroke is not :undo and shown != before { undoable.push(before) }
+    expect panes_matching(tab, shown) == pane_count
   }
 }
 

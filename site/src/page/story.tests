@@ -1,17 +1,16 @@
 import shading { direction, vec2 }
 import test_tabs { BrowserTab, TestColor, css, open_tab, role, wait }
 import ../helpers {
-  Viewer, colors_on_easel, count_color, first_pattern, press_enter_in_valley, read_census,
+  Viewer, colors_on_easel, count_color, fill_of, first_pattern, press_enter_in_valley, read_census,
   read_chapter, valley_is_full,
 }
 import ../life/clock { ticks_a_day }
-import ./specimen { css_color }
 
 with test_tabs
 
 fn words(tab: BrowserTab) -> List<Text> { tab.texts(css(".story p")) }
 
-fn fills(wings: Wings) -> List<Text?> { wings.panes.map(pigment => "{css_color(pigment)}ff") }
+fn fills(wings: Wings) -> List<Text?> { wings.panes.map(pigment => fill_of(pigment)) }
 
 test "a release while paused has a story at once, with the hint's fear, and painting leaves it be" {
   set_time_limit(5m)
