@@ -28,9 +28,9 @@ test "after five days the founders have all died, and their descendants fill the
 test "the wind brings settlers to an empty valley, and then impostors who look like them" {
   var valley = empty_valley(1)
   run_for(edit valley, 7 * 36)
-  [settlers, strays] = valley.clouds else panic("there should be two clouds")
-  expect (settlers.flock.taste, strays.flock.taste) == (:bitter, :tasty)
-  expect look_alike(settlers.flock.wings, strays.flock.wings)
+  [settlers, impostors] = valley.clouds else panic("there should be two clouds")
+  expect (settlers.flock.taste, impostors.flock.taste) == (:bitter, :tasty)
+  expect look_alike(settlers.flock.wings, impostors.flock.wings)
   expect (valley.population.ledger(:bitter).released, valley.population.ledger(:tasty).released)
     == (60, 16)
 }

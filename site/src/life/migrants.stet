@@ -9,7 +9,7 @@ import ./founders
 
 pub data Flock { taste: Taste, wings: Wings, at: Vec2, size: Size }
 
-// Tasty strays that resemble some bitter resident, so the largest fashions attract the most.
+// Tasty butterflies that resemble some bitter resident, so the largest fashions attract the most.
 pub fn impostors(residents: [Butterfly<Body>], edit dice: Dice) -> Flock? {
   models = residents.filter(one => one.taste == :bitter)
   if models.is_empty() { return none }

@@ -70,6 +70,6 @@ test "once births have passed the limit, taking a cloud back doesn't make room f
 
   while valley.time.tick < 1080 { valley.step() }
   expect valley.population.butterflies.size == 2709
-  expect valley.take_back(40) and valley.population.butterflies.size == 2669
+  expect valley.take_back(valley.latest_cloud_id()) and valley.population.butterflies.size == 2669
   expect not valley.release(:bitter, founders.tiger, vec2(100, 75))
 }

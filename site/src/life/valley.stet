@@ -18,7 +18,7 @@ import ./land { Land }
 import ./migrants { Flock }
 import ./roosts { Roosts }
 
-// The butterflies that the valley starts with belong to this cloud.
+// The butterflies that the valley starts with belong to this cloud, which isn't listed in `clouds`.
 pub const wild_cloud = 0
 
 // Some of the founding fashions have impostors already, and one is close to being found out.
@@ -27,9 +27,10 @@ const first_impostors = [0, 0, 70, 25, 0, 6]
 // A bite is kept for this long, so that it can be shown.
 pub const bite_ticks = 45
 
-// A flock that was released, by the viewer or by the wind. `risk` is how risky its wings looked
-// there and then.
-pub data Cloud { key id: Int, flock: Flock, time: Time, risk: Int, is_viewers: Bool }
+pub type Origin = viewer | wind
+
+// A flock that was released. `risk` is how risky its wings looked there and then.
+pub data Cloud { key id: Int, flock: Flock, time: Time, risk: Int, origin: Origin }
 
 pub const cloud_size = 40
 
@@ -53,6 +54,8 @@ pub type Valley {
   // A cloud that was taken back never has a butterfly again.
   claim every one in @population.butterflies { not @taken_back.has(one.cloud) }
   claim every id in @taken_back { 1 <= id <= @clouds.size }
+  // The clouds are numbered from 1, in the order that they came.
+  claim every index, cloud in @clouds { cloud.id == index + 1 }
 
 pub fn Valley.new(seed: u32) -> Valley {
   var valley = Valley.empty(seed)
@@ -91,6 +94,12 @@ fn Valley.settle(edit self, taste: Taste, wings: Wings, center: Vec2, count: Int
   }
 }
 
+// The cloud with this id, even if it has died out or been taken back.
+pub fn Valley.cloud(self, id: Int) -> read Cloud? { @clouds.get(id - 1) }
+
+// It's the wild cloud's until another has come.
+pub fn Valley.latest_cloud_id(self) -> Int { @clouds.last()?.id else wild_cloud }
+
 // Lets the viewer's butterflies go. Returns false if the valley has no room for them.
 pub fn Valley.release(edit self, taste: Taste, wings: Wings, at: Vec2) -> Bool {
   claim result == (old @population.butterflies.size + 40 <= 2400)
@@ -101,7 +110,7 @@ pub fn Valley.release(edit self, taste: Taste, wings: Wings, at: Vec2) -> Bool {
     @clouds.last() is some(cloud)
       and identical(@clouds, old @clouds + [cloud])
       and cloud.id == @clouds.size
-      and cloud.is_viewers
+      and cloud.origin == :viewer
       and (cloud.flock.taste, cloud.flock.wings) == (taste, wings)
       and cloud.flock.size == 40
       and cloud.time == @time
@@ -118,7 +127,7 @@ pub fn Valley.release(edit self, taste: Taste, wings: Wings, at: Vec2) -> Bool {
   @add_cloud(
     Flock { taste, wings, at: land.inside(at, 3), size: cloud_size },
     @local_risk(wings, at),
-    true,
+    :viewer,
   )
   true
 }
@@ -146,13 +155,13 @@ spec fn has_joined(
     }
 }
 
-fn Valley.add_cloud(edit self, flock: Flock, risk: Int, is_viewers: Bool) {
-  spec cloud = Cloud { id: old @clouds.size + 1, flock, time: old @time, risk, is_viewers }
+fn Valley.add_cloud(edit self, flock: Flock, risk: Int, origin: Origin) {
+  spec cloud = Cloud { id: old @clouds.size + 1, flock, time: old @time, risk, origin }
   claim identical(@clouds, old @clouds + [cloud])
   claim has_joined(old @population, @population, cloud, flock.size)
 
-  id = @clouds.size + 1
-  @clouds.push(Cloud { id, flock, time: @time, risk, is_viewers })
+  id = @latest_cloud_id() + 1
+  @clouds.push(Cloud { id, flock, time: @time, risk, origin })
   for released in 0..flock.size {
     invariant has_joined(old @population, @population, cloud, released)
 
@@ -168,12 +177,12 @@ pub fn Valley.can_take_back(self, id: Int) -> Bool {
   // A day is 36 seconds, or 1,080 ticks.
   claim result
     == (1 <= id <= @clouds.size
-      and @clouds[id - 1].is_viewers
+      and @clouds[id - 1].origin == :viewer
       and @time.tick - @clouds[id - 1].time.tick < 1080
       and any one in @population.butterflies { one.cloud == id })
 
-  cloud = @clouds.get(id - 1) else return false
-  cloud.is_viewers
+  cloud = @cloud(id) else return false
+  cloud.origin == :viewer
     and @time.tick - cloud.time.tick < clock.ticks_a_day
     and @population.butterflies.any(one => one.cloud == id)
 }
@@ -308,7 +317,7 @@ fn Valley.admit_migrants(edit self) {
     else => none
   }
 
-  if arriving is some(flock) { @add_cloud(flock, @local_risk(flock.wings, flock.at), false) }
+  if arriving is some(flock) { @add_cloud(flock, @local_risk(flock.wings, flock.at), :wind) }
 }
 
 fn Valley.let_butterflies_fly(edit self) {

@@ -64,7 +64,7 @@ test "a butterfly that's eaten in the moment that it would have died of age is c
   valley.add_cloud(
     Flock { taste: :tasty, wings: founders.tiger, at: land.size / 2, size: 1 },
     0,
-    true,
+    :viewer,
   )
   var rehearsal = copy valley
   while rehearsal.bites.is_empty() { rehearsal.step() }
@@ -82,7 +82,7 @@ test "the viewer's clouds, the wind's and the wild butterflies add up to the cen
   var valley = Valley(1)
   for taste in Taste.all { expect valley.release(taste, founders.tiger, vec2(100, 120)) }
   run_for(edit valley, 4 * 36)
-  expect valley.clouds.map(cloud => cloud.is_viewers) == [true, true, false]
+  expect valley.clouds.map(cloud => cloud.origin) == [:viewer, :viewer, :wind]
   for taste in Taste.all {
     ledgers = [wild_cloud, 1, 2, 3].map(cloud => valley.population.cloud_ledger(taste, cloud))
     expect valley.population.ledger(taste) == Ledger {

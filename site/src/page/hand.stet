@@ -68,7 +68,7 @@ pub fn tap(at: Vec2) {
 
 fn release(taste: Taste, at: Vec2) {
   if game.release(taste, easel.pattern, at) {
-    @marked_cloud = game.valley.clouds.last()?.id
+    @marked_cloud = game.valley.latest_cloud_id()
   } else {
     toasts.show("The valley is full. Give the birds a moment.")
   }

@@ -90,14 +90,14 @@ test "of clouds that have died out, the latest twelve and the record are listed,
   for round in 0..14 {
     expect valley.release(:tasty, Wings.plain(:chalk), vec2(100, 75))
     if round > 0 { set_ticks_left(edit valley, Wings.plain(:chalk), 240) }
-    doomed = valley.clouds.size
+    doomed = valley.latest_cloud_id()
     while valley.population.butterflies.any(one => one.cloud == doomed) {
       valley.step()
       tales.follow(valley)
     }
   }
 
-  ids = valley.clouds.filter(cloud => cloud.is_viewers).map(cloud => cloud.id)
+  ids = valley.clouds.filter(cloud => cloud.origin == :viewer).map(cloud => cloud.id)
   expect ids.size < valley.clouds.size
   latest = ids[3..].reversed()
   expect listed_clouds(tales, none).map(story => story.cloud.id) == latest + [2, 1]

@@ -75,7 +75,7 @@ fn standing(fashion: Fashion) -> Standing? {
 pub fn Chronicle.cloud_news(edit self, valley: Valley, stories: Stories) -> List<Text> {
   var news = List<Text>()
   for cloud in valley.clouds[@clouds_seen..] {
-    if not cloud.is_viewers { news.push(arrival(cloud)) }
+    if cloud.origin == :wind { news.push(arrival(cloud)) }
   }
 
   @clouds_seen = valley.clouds.size

@@ -126,7 +126,7 @@ pub fn Stories.follow(edit self, valley: Valley) {
   }
 
   for cloud in valley.clouds[@clouds_seen..] {
-    if cloud.is_viewers and not valley.taken_back.has(cloud.id) { @all.push(Story(cloud)) }
+    if cloud.origin == :viewer and not valley.taken_back.has(cloud.id) { @all.push(Story(cloud)) }
   }
 
   @clouds_seen = valley.clouds.size

@@ -168,7 +168,7 @@ test "whatever is released and taken back, the stories and the census tell of ju
     match move {
       :release(taste) => kept.push(visit.release(taste, amber))
       :take_back(which) => {
-        id = Int(which) % (visit.valley.clouds.size + 1)
+        id = Int(which) % (visit.valley.latest_cloud_id() + 1)
         story = visit.stories().first_where(one => one.cloud.id == id)
         if story is some(one) and one.alive() > 0 and one.days().starts_with("0.") {
           visit.take_back(id)
@@ -185,14 +185,14 @@ test "whatever is released and taken back, the stories and the census tell of ju
     deaths_told = visit.news.count(line => line.contains("died out"))
     expect all.map(story => story.cloud.id) == kept
     expect deaths_told <= all.count(story => story.alive() == 0)
-    for cloud in valley.clouds.filter(one => one.is_viewers) {
+    for cloud in valley.clouds.filter(one => one.origin == :viewer) {
       alive = all.first_where(story => story.cloud.id == cloud.id)?.alive() else 0
       expect valley.population.butterflies.count(one => one.cloud == cloud.id) == alive
     }
 
     for taste in Taste.all {
       clouds = valley.clouds.filter(
-        one => one.flock.taste == taste and (kept.has(one.id) or not one.is_viewers)
+        one => one.flock.taste == taste and (kept.has(one.id) or one.origin == :wind)
       )
       expect valley.population.ledger(taste).released == clouds.sum(one => one.flock.size)
     }

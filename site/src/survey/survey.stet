@@ -53,14 +53,14 @@ pub fn Survey.follow(edit self, valley: Valley) -> List<Text> {
 // If the valley is paused, no tick will come to count the newcomers.
 pub fn Survey.notice_release(edit self, valley: Valley) {
   claim @snapshot is some(snapshot)
-    and snapshot.cloud == valley.clouds.size
+    and snapshot.cloud == valley.latest_cloud_id()
     and snapshot.strays_before == valley.taken_back.size
     and identical(snapshot.fashions, old @fashions)
     and identical(snapshot.patchwork, old @patchwork)
   claim identical(@chronicle, old @chronicle)
 
   @snapshot = Snapshot {
-    cloud: valley.clouds.size,
+    cloud: valley.latest_cloud_id(),
     strays_before: valley.taken_back.size,
     fashions: @fashions,
     patchwork: @patchwork,

@@ -28,7 +28,7 @@ pub fn Visit.play_until(edit self, tick: Int) { @play(tick - @valley.time.tick) 
 pub fn Visit.release(edit self, taste: Taste, wings: Wings, at: Vec2 = middle) -> ignorable Int {
   @release_unnoticed(taste, wings, at)
   @survey.notice_release(@valley)
-  @valley.clouds.size
+  @valley.latest_cloud_id()
 }
 
 // The survey finds this cloud only as time passes, which is how it finds the wind's.
@@ -39,7 +39,8 @@ pub fn Visit.release_unnoticed(edit self, taste: Taste, wings: Wings, at: Vec2 =
 pub fn Visit.take_back(edit self, cloud: Int) {
   expect @valley.take_back(cloud)
   @survey.notice_take_back(@valley)
-  @news.push("You took back your cloud from day {@valley.clouds[cloud - 1].time.day()}.")
+  stray = @valley.cloud(cloud) else panic("there's no such cloud")
+  @news.push("You took back your cloud from day {stray.time.day()}.")
 }
 
 // The valley refuses. The survey is told all the same, which mustn't upset it.

@@ -15,11 +15,11 @@ pub fn a_stray_leaves_no_trace(
   before = copy survey
   if valley.release(taste, wings, at) {
     survey.notice_release(valley)
-    prove valley.population.butterflies[valley.population.butterflies.size - 1].cloud
-      == valley.clouds.size
-    prove valley.can_take_back(valley.clouds.size)
+    stray = valley.latest_cloud_id()
+    prove valley.population.butterflies[valley.population.butterflies.size - 1].cloud == stray
+    prove valley.can_take_back(stray)
     spec earlier = valley.taken_back.size
-    _ = valley.take_back(valley.clouds.size)
+    _ = valley.take_back(stray)
     prove valley.taken_back.size == earlier + 1
     survey.notice_take_back(valley)
   }
