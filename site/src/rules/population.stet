@@ -59,7 +59,7 @@ pub spec fn is_booked<Body>(
 
 pub fn Population.new<Body>() -> Population<Body> { Population {} }
 
-fn Population.books<Body>(self, taste: Taste) -> read Books {
+fn Population.books<Body>(self, taste: Taste) -> edit Books {
   if taste == :bitter { @bitter } else { @tasty }
 }
 
@@ -91,8 +91,7 @@ pub fn Population.release<Body>(
 
   @butterflies.push(Butterfly { id: @next_id, taste, wings, cloud, body })
   @next_id += 1
-  edit accounts = if taste == :bitter { @bitter } else { @tasty }
-  accounts.enter(cloud, Ledger { released: 1 })
+  @books(taste).enter(cloud, Ledger { released: 1 })
 }
 
 pub data Mutation { pane: Pane, pigment: Pigment }
@@ -119,8 +118,7 @@ pub fn Population.breed<Body>(edit self, parent: Size, mutation: Mutation?, take
   if mutation is some(change) { wings = wings.repainted(change.pane, change.pigment) }
   @butterflies.push(Butterfly { id: @next_id, taste, wings, cloud, body })
   @next_id += 1
-  edit accounts = if taste == :bitter { @bitter } else { @tasty }
-  accounts.enter(cloud, Ledger { born: 1 })
+  @books(taste).enter(cloud, Ledger { born: 1 })
 }
 
 // The butterfly at this index has gone, and all the others are just as they were.
@@ -142,8 +140,7 @@ pub fn Population.die_of_age<Body>(edit self, index: Size) {
   claim has_lost_only(old self, self, index)
 
   Butterfly { taste, cloud, .. } = @butterflies.remove(index)
-  edit accounts = if taste == :bitter { @bitter } else { @tasty }
-  accounts.enter(cloud, Ledger { died_old: 1 })
+  @books(taste).enter(cloud, Ledger { died_old: 1 })
 }
 
 // A bird learns the true taste of what it bites. It swallows a tasty butterfly and spits out a
@@ -170,8 +167,7 @@ pub fn Population.bite<Body>(
   mind.learn(Meal { wings: @butterflies[index].wings, taste })
   if taste == :bitter and is_gentle { return false }
   cloud = @butterflies.remove(index).cloud
-  edit accounts = if taste == :bitter { @bitter } else { @tasty }
-  accounts.enter(cloud, Ledger { killed: 1 })
+  @books(taste).enter(cloud, Ledger { killed: 1 })
   true
 }
 
