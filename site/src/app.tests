@@ -1,6 +1,7 @@
 import shading { Vec2, direction, vec2 }
 import test_tabs { BoundingBox, css, open_tab, wait }
 import ./helpers { Viewer, clearing_near, crowd_at, is_central, is_close, press_enter_in_valley }
+import ./life/clock
 import ./life/founders
 import ./life/land
 import ./life/valley { Valley }
@@ -201,6 +202,28 @@ test "news is shown as it happens" {
 
   viewer.play(2s)
   expect viewer.tab.is_visible(news)
+}
+
+test "README.md's first bluff runs as it's shown there" {
+  set_time_limit(10m)
+  var viewer = Viewer(seed: 1)
+  tab = viewer.tab
+
+  // A newcomer takes a moment to find Pause.
+  viewer.play(3s)
+  tab.click("Borrow from the Ruby heralds")
+  expect tab.texts(css(".entry small .tasty"))[0] == "0 tasty"
+  viewer.tap(viewer.middle())
+  expect tab.texts(css(".entry small .tasty"))[0] == "40 tasty"
+
+  tab.click("Fast forward")
+  tab.click("Your clouds")
+  while not tab.is_visible("The birds have seen through the Ruby heralds.") {
+    expect not tab.is_visible("Day 12")
+    wait(2s)
+  }
+
+  expect viewer.shown_tick() is some(tick) and tick >= 4 * clock.ticks_a_day
 }
 
 test "the field guide opens and closes" {
