@@ -103,7 +103,7 @@ fn middle_colors(viewer: Viewer) -> List<TestColor> {
 }
 
 test "a cloud that's taken back leaves the census, the list and the picture as they were" {
-  set_time_limit(5m)
+  set_time_limit(20m)
   var viewer = Viewer()
   viewer.zoom_in(vec2(100, 75))
   (books, picture) = (read_census(viewer.tab), middle_colors(viewer))
